@@ -1,0 +1,137 @@
+// Reads a mesh in Gmsh's MSH 2.2 text format, a line at a time, so that the file is never held
+// whole.
+import io
+import ./mesh { Label, Mesh, Point, PointIndex, max_count }
+
+const max_line_size = 1 << 20
+
+pub table Problem | message: Str {
+  wrong_format    | "this isn't an MSH 2.2 text file"
+  bad_section     | "expected the start of a section"
+  bad_count       | "expected a count of at most 4,000,000,000"
+  bad_point       | "expected a node, as: id x y z"
+  bad_element     | "expected an element, as: id type tag-count tags nodes"
+  repeated_id     | "this id was used before"
+  unknown_point   | "the element names a node that wasn't listed"
+  too_large       | "the elements have more than 4,000,000,000 corners"
+  missing_end     | "expected the end of the section"
+  cut_short       | "the file ends too soon"
+}
+
+pub data BadMesh { line_number: Int, problem: Problem }
+
+pub BadMesh is Shown {
+  fn text(self) -> LogLine { "line {@line_number} of the mesh: {@problem.message}" }
+}
+
+type Section = nodes | elements
+
+// What the next line has to be.
+type Expected =
+  | header
+  | version
+  | section
+  | count(Section)
+  | rows(Section, left: Int)
+  | end(line: Text)
+  | anything_until(line: Text)
+
+type Reader {
+  mesh: Mesh = Mesh(),
+  expected: Expected = :header,
+  line_number: Size = 0,
+  has_elements: Bool = false,
+  point_indexes: Map<Int, PointIndex> = Map(),
+  element_ids: Set<Int> = Set(),
+}
+
+pub fn load(path: Path) -> Mesh {
+  var reader = Reader {}
+  io.open(path).each_line(max_line_size, line => reader.add_line(line))
+  reader.finish()
+}
+
+fn Reader.add_line(edit self, line: [u8]) {
+  @line_number += 1
+  trimmed = line.trim()
+  if trimmed.is_empty() { return }
+  @expected = @read(trimmed) catch problem { fail BadMesh { line_number: @line_number, problem } }
+}
+
+fn Reader.finish(take self) -> Mesh {
+  if @expected is not :section or not @has_elements {
+    fail BadMesh { line_number: @line_number + 1, problem: :cut_short }
+  }
+
+  take @mesh
+}
+
+// Reads a line that isn't blank, and returns what has to follow it.
+fn Reader.read(edit self, line: [u8]) -> Expected {
+  match @expected {
+    :header => if line == "$MeshFormat" { :version } else { fail Problem.wrong_format }
+    :version => {
+      if line.words().list() is not ["2.2", "0", _] { fail Problem.wrong_format }
+      :end("$EndMeshFormat")
+    }
+    :section => start_section(line)
+    :count(section) => {
+      count = line.parse_digits(10) else fail Problem.bad_count
+      if count > max_count { fail Problem.bad_count }
+      if section is :elements { @has_elements = true }
+      expect_rows(section, Int(count))
+    }
+    :rows(section, left) => {
+      match section {
+        :nodes => @add_point(line)
+        :elements => @add_element(line)
+      }
+
+      expect_rows(section, left - 1)
+    }
+    :end(end) => if line == end { :section } else { fail Problem.missing_end }
+    :anything_until(end) => if line == end { :section } else { :anything_until(end) }
+  }
+}
+
+fn start_section(line: [u8]) -> Expected {
+  match line.utf8()?.strip_prefix("$") else fail Problem.bad_section {
+    "Nodes" => :count(:nodes)
+    "Elements" => :count(:elements)
+    name => :anything_until("$End{name}")
+  }
+}
+
+table expect_rows(section: Section, left: Int) -> Expected {
+  :nodes    | 0 => :end("$EndNodes")
+  :elements | 0 => :end("$EndElements")
+  _         | _ => :rows(section, left)
+}
+
+fn Reader.add_point(edit self, line: [u8]) {
+  point = parse_point(line) else fail Problem.bad_point
+  if @point_indexes.has(point.id) { fail Problem.repeated_id }
+  if @mesh.points.size >= max_count { fail Problem.too_large }
+  @point_indexes[point.id] = @mesh.add_point(point)
+}
+
+fn parse_point(line: [u8]) -> Point? {
+  [id, x, y, z] = line.words().list() else return none
+  Point { id: try id.to_int(), x: try x.to_float(), y: try y.to_float(), z: try z.to_float() }
+}
+
+fn Reader.add_element(edit self, line: [u8]) {
+  numbers = line.words().map(word => word.to_int() else fail Problem.bad_element)
+  [id, kind, tag_count, ..] = numbers else fail Problem.bad_element
+
+  // At least one node has to follow the tags.
+  if not 0 <= tag_count < numbers.size - 3 { fail Problem.bad_element }
+  if not @element_ids.add(id) { fail Problem.repeated_id }
+
+  corners = numbers[3 + tag_count..].map(point_id => {
+    @point_indexes.get(point_id) else fail Problem.unknown_point
+  })
+
+  if @mesh.corners.size + corners.size > max_count { fail Problem.too_large }
+  @mesh.add_element(Label { id, kind, group: if tag_count > 0 { numbers[3] } else { 0 } }, corners)
+}

@@ -1,0 +1,81 @@
+import ./mesh { ElementIndex }
+
+fn parse(text: Str) -> Mesh {
+  var reader = Reader {}
+  for line in text.lines() { reader.add_line(line) }
+  reader.finish()
+}
+
+const header = "$MeshFormat\n2.2 0 8\n$EndMeshFormat\n"
+const three_nodes = "$Nodes\n3\n7 0 0 0\n30 1.5 -2 1e-3\n9 0 1 0\n$EndNodes\n"
+
+// The element is on line 12.
+fn with_element(line: Str) -> Text { "{header}{three_nodes}$Elements\n1\n{line}\n$EndElements\n" }
+
+test "ids, coordinates and the order of corners are kept" {
+  read = parse(with_element("41 2 2 5 6 9 7 30"))
+  expect read.points[1] == Point { id: 30, x: 1.5, y: -2.0, z: 0.001 }
+  expect read.elements.map(element => element.label) == [Label { id: 41, kind: 2, group: 5 }]
+  expect read.points_of(ElementIndex(0)).map(point => read.points[point].id) == [9, 7, 30]
+  expect read.smallest_limit == 3
+}
+
+test "a collapsed element needs room for each of its points just once" {
+  read = parse(with_element("1 3 0 7 30 9 9"))
+  expect read.corners.size == 4 and read.smallest_limit == 3
+  expect read.elements[0].label.group == 0
+}
+
+test "other sections, blank lines and extra spaces are skipped" {
+  names = "$PhysicalNames\r\n1\r\n2 5 \"deck\"\r\n$EndPhysicalNames\r\n\r\n"
+  read = parse("{header}{names}{three_nodes}$Elements\n1\n 1  1\t0 7 9 \n$EndElements")
+  expect read.elements.size == 1 and read.smallest_limit == 2
+}
+
+test "another version, or the binary format, is refused" {
+  expect parse("solid bridge") fails BadMesh { line_number: 1, problem: :wrong_format }
+  expect parse("$MeshFormat\n{each("4.1 0 8", "2.2 1 8")}") fails BadMesh {
+    line_number: 2,
+    problem: :wrong_format,
+  }
+}
+
+test "a bad element is refused, with its line" {
+  (line, problem) = each(
+    ("1 2 0 7 30 8", Problem.unknown_point),
+    ("1 2 0", Problem.bad_element),
+    ("1 2 2 7 30", Problem.bad_element),
+    ("1 2 -1 7 30", Problem.bad_element),
+    ("1 2 9223372036854775807 7", Problem.bad_element),
+    ("1 2 0 7 x", Problem.bad_element),
+  )
+  expect parse(with_element(line)) fails BadMesh(bad)
+    and bad == BadMesh { line_number: 12, problem }
+}
+
+test "a bad node is refused" {
+  expect parse(
+    "{header}$Nodes\n1\n{each("1 0 0", "1 0 0 nan", "1 0 0 1e999", "$EndNodes")}"
+  ) fails BadMesh { line_number: 6, problem: :bad_point }
+}
+
+test "an id can't be used twice" {
+  expect parse("{header}$Nodes\n2\n1 0 0 0\n1 1 1 1") fails BadMesh { problem: :repeated_id, .. }
+  expect parse("{header}{three_nodes}$Elements\n2\n4 15 0 7\n4 15 0 9") fails BadMesh {
+    problem: :repeated_id,
+    ..,
+  }
+}
+
+test "a count has to match its rows" {
+  expect parse("{header}$Nodes\n1\n1 0 0 0\n2 0 0 0") fails BadMesh { problem: :missing_end, .. }
+  expect parse("{header}$Nodes\n{each("-1", "4000000001")}") fails BadMesh {
+    problem: :bad_count,
+    ..,
+  }
+}
+
+test "a file that's cut off anywhere is refused" {
+  whole = with_element("41 2 2 5 6 9 7 30").trim_end()
+  for size in 0..whole.size { expect parse(whole[..size]) fails BadMesh { .. } }
+}

@@ -1,0 +1,30 @@
+// mesh-server --listen HOST:PORT --mesh FILE
+//
+// Streams a mesh to callers that can hold only some of its points. README.md has the protocol.
+
+import cli
+import net
+import tasks
+import server/listener
+import ./gmsh
+import ./talk
+
+data Options is cli.Cli {
+  listen: net.Address,  // where callers connect
+  mesh: cli.File,       // the mesh, in Gmsh's MSH 2.2 text format
+}
+
+// The exit code is 2 for a bad option, and 1 for any other failure.
+fn main() {
+  Options { listen: address, mesh: file } = cli.read<Options>("mesh-server")
+  mesh = gmsh.load(file.path())
+  has_listened = listener.serve(
+    address.host,
+    address.port,
+    talk.options,
+    port => Console.line("listening on {address.line_with_port(port)}"),
+    connection => talk.handle_connection(edit connection, mesh),
+    talk.send_goodbye,
+  )
+  if not has_listened { tasks.quit(1) }
+}
