@@ -1,0 +1,76 @@
+// Meshes for the tests. A point's id is its position plus 1, and an element's is its position plus
+// 1,001, so that a mix-up shows.
+import random
+import ./mesh { Label, Mesh, Point, PointIndex }
+
+// Each element is a list of its points' positions.
+pub type Shape = List<List<Int>>
+
+pub fn mesh_of(shape: Shape) -> Mesh {
+  var mesh = Mesh()
+  for i in 0..point_count(shape) { _ = mesh.add_point(point_at(i)) }
+  for i, corners in shape {
+    mesh.add_element(Label { id: i + 1001, kind: 3, group: i % 2 }, corners.map(p => PointIndex(p)))
+  }
+
+  mesh
+}
+
+pub fn point_count(shape: Shape) -> Int { (shape.flatten().max() else -1) + 1 }
+
+pub fn point_at(i: Int) -> Point { Point { id: i + 1, x: F64(i) / 10.0, y: -F64(i), z: 0.5 } }
+
+// A flat plate of quadrilaterals, listed in no useful order.
+pub fn plate(width: Int, length: Int) -> Shape {
+  var shape = Shape()
+  for x in 0..length {
+    for y in 0..width {
+      near = x * (width + 1) + y
+      far = near + width + 1
+      shape.push([near, near + 1, far + 1, far])
+    }
+  }
+
+  shuffled(shape)
+}
+
+// A solid bar of bricks with a square section, listed in no useful order.
+pub fn bar(side: Int, length: Int) -> Shape {
+  section = plate(side, side)
+  layer = (side + 1) * (side + 1)
+  var shape = Shape()
+  for x in 0..length {
+    for face in section {
+      shape.push(face.map(p => p + x * layer) + face.map(p => p + (x + 1) * layer))
+    }
+  }
+
+  shuffled(shape)
+}
+
+fn shuffled(take shape: Shape) -> Shape {
+  var rng = random.new(1)
+  rng.shuffle(edit shape)
+  shape
+}
+
+// With so few points, generated elements often share some, repeat one or are the same.
+pub type SmallPoint = Int where 0 <= it < 12
+
+pub data SmallElement {
+  first: SmallPoint,
+  second: SmallPoint?,
+  third: SmallPoint?,
+  fourth: SmallPoint?,
+}
+
+pub fn tangle(elements: [SmallElement]) -> Shape {
+  elements.map(element => {
+    var corners: List<Int> = [element.first]
+    for other in [element.second, element.third, element.fourth] {
+      if other is some(point) { corners.push(point) }
+    }
+
+    corners
+  })
+}
