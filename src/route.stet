@@ -1,0 +1,38 @@
+// An order of elements that's being built. Whatever a walk tries, it can't list an element twice.
+import ./mesh { ElementIndex }
+
+pub type Route { order: List<ElementIndex> = [], is_visited: List<Bool> }
+  claim every element in @order { Int(element) < @is_visited.size }
+  claim every i, is_visited in @is_visited { times_listed(@order, i) == Int(is_visited) }
+
+spec fn times_listed(order: [ElementIndex], position: Int) -> Int {
+  order.count(element => Int(element) == position)
+}
+
+// The order has each of the mesh's elements exactly once, and nothing else.
+pub spec fn has_each_once(order: [ElementIndex], element_count: Int) -> Bool {
+  (every element in order { Int(element) < element_count })
+    and (every i in 0..element_count { times_listed(order, i) == 1 })
+}
+
+pub fn Route.new(element_count: Size) -> Route {
+  Route { is_visited: List.filled(element_count, false) }
+}
+
+// Adds the element unless it's there already, and returns whether it did.
+pub fn Route.visit(edit self, element: ElementIndex) -> Bool {
+  if @is_visited[Int(element)] { return false }
+  @is_visited[Int(element)] = true
+  @order.push(element)
+  true
+}
+
+pub fn Route.finish(take self, element_count: Size) -> List<ElementIndex> {
+  claim has_each_once(result, element_count)
+
+  if @is_visited.size != element_count or @is_visited.has(false) {
+    panic("the walk missed an element")
+  }
+
+  take @order
+}
