@@ -1,0 +1,70 @@
+import ./shapes { Shape, SmallElement, mesh_of, tangle }
+
+// Takes the elements in the order that they're listed.
+fn choose_in_order(shape: Shape, limit: Size) -> Releases {
+  choose(mesh_of(shape), List.filled_by(shape.size, i => ElementIndex(i)), limit)
+}
+
+// Follows the releases as a caller would, and returns how many points it's sent.
+fn count_sends(shape: Shape, releases: Releases, limit: Int) -> Int {
+  var held = Set<Int>(), sends = 0, corner = 0
+  for corners in shape {
+    for point in corners { sends += Int(held.add(point)) }
+    expect held.size <= limit
+    for point in corners {
+      if releases.by_corner[corner] { expect held.swap_remove(point) }
+      corner += 1
+    }
+  }
+
+  expect held.is_empty()
+  sends
+}
+
+// Tries every way of keeping and dropping points. A set of points is a number's bits.
+fn fewest_sends(shape: Shape, limit: Int) -> Int {
+  var cost_by_held = Map.of_pairs([(u32(0), 0)])
+  for corners in shape {
+    var needed: u32 = 0, next = Map<u32, Int>()
+    for point in corners { needed |= u32(1) << point }
+    for held, cost in cost_by_held {
+      new_cost = cost + Int((needed & ~held).count_ones())
+      spare = held & ~needed
+      var subset = spare
+      loop {
+        after = subset | needed
+        if after.count_ones() <= limit {
+          edit best = next.get_or_insert(after, new_cost)
+          best = min(best, new_cost)
+        }
+
+        if subset == 0 { break }
+        subset = (subset - 1) & spare
+      }
+    }
+
+    cost_by_held = next
+  }
+
+  cost_by_held.values().min() else panic("every element fits")
+}
+
+type Slack = Int where 0 <= it <= 3
+
+test "no other choice of releases sends fewer points" (elements: List<SmallElement>, slack: Slack) {
+  shape = tangle(elements)
+  limit = mesh_of(shape).smallest_limit + slack
+  releases = choose_in_order(shape, limit)
+  sends = count_sends(shape, releases, limit)
+  expect sends == fewest_sends(shape, limit)
+  expect releases.repeats == sends - Set.of(shape.flatten()).size
+}
+
+test "the point that's needed last is dropped, right after its latest use" {
+  releases = choose_in_order([[0], [1], [2], [1], [0]], 2)
+  expect releases == Releases { by_corner: [true, false, true, true, true], repeats: 1 }
+}
+
+test "a collapsed element releases a point once" {
+  expect choose_in_order([[0, 1, 0]], 2).by_corner == [false, true, true]
+}
