@@ -1,0 +1,92 @@
+// Follows a plan in batches, and tracks which points the caller is holding.
+import ./mesh { ElementIndex, Mesh, PointIndex }
+import ./plan { Plan }
+
+// The caller stores the points in `sends`, uses the element, and forgets those in `releases`.
+pub data Step { sends: List<PointIndex>, element: ElementIndex, releases: List<PointIndex> }
+
+// `position` is how many elements have been given out.
+pub type Stream { pub readonly position: Size = 0, pub readonly held: Set<PointIndex> = Set() }
+
+pub fn Stream.new() -> Stream { Stream {} }
+
+// Whether a caller who began with `before`, and did as these steps say, has the point.
+spec fn caller_has(before: Set<PointIndex>, steps: [Step], point: PointIndex) -> Bool {
+  last = steps.last() else return before.has(point)
+  not last.releases.has(point)
+    and (last.sends.has(point) or caller_has(before, steps[..steps.size - 1], point))
+}
+
+// Returns the next steps, from one to `max_steps` of them.
+pub fn Stream.next_batch(edit self, mesh: Mesh, plan: Plan, max_steps: Size) -> List<Step> {
+  require max_steps >= 1, @position < plan.order.size
+
+  // The batch has the plan's next elements, with none skipped or repeated.
+  claim 1 <= result.size <= max_steps and @position == old @position + result.size
+  claim every i, step in result { step.element == plan.order[old @position + i] }
+
+  // An element's points are all there when it's used.
+  claim every i, step in result {
+    every point in mesh.points_of(step.element) {
+      step.sends.has(point) or caller_has(old @held, result[..i], point)
+    }
+  }
+
+  // The caller has room for all of the batch's points, before it releases any.
+  claim (old @held).size + result.sum(step => step.sends.size) <= plan.limit
+
+  // The server's idea of what the caller holds stays right.
+  claim every point: PointIndex { @held.has(point) == caller_has(old @held, result, point) }
+
+  var batch = List<Step>(), room = plan.limit - @held.size
+  loop {
+    invariant batch.size < max_steps and @position == old @position + batch.size
+    invariant room == plan.limit - (old @held).size - batch.sum(step => step.sends.size)
+    invariant every point: PointIndex { @held.has(point) == caller_has(old @held, batch, point) }
+    invariant every i, step in batch {
+      every point in mesh.points_of(step.element) {
+        step.sends.has(point) or caller_has(old @held, batch[..i], point)
+      }
+    }
+
+    step = @next_step(mesh, plan)
+    room -= step.sends.size
+    if room < 0 { panic("the plan goes over its limit") }
+    batch.push(step)
+    if batch.size == max_steps or @position == plan.order.size { return batch }
+
+    // This counts a collapsed element's point twice, which can only end the batch early.
+    if mesh.points_of(plan.order[@position]).count(point => not @held.has(point)) > room {
+      return batch
+    }
+  }
+}
+
+fn Stream.next_step(edit self, mesh: Mesh, plan: Plan) -> Step {
+  claim result.element == plan.order[old @position] and @position == old @position + 1
+
+  // A point is sent just when this element needs it and the caller doesn't have it.
+  claim every point: PointIndex {
+    result.sends.has(point)
+      == (mesh.points_of(result.element).has(point) and not (old @held).has(point))
+  }
+
+  claim every point: PointIndex {
+    @held.has(point)
+      == (not result.releases.has(point) and (result.sends.has(point) or (old @held).has(point)))
+  }
+
+  element = plan.order[@position]
+  var step = Step { sends: [], element, releases: [] }
+  for point in mesh.points_of(element) {
+    if @held.add(point) { step.sends.push(point) }
+  }
+
+  for corner in mesh.elements[element].first_corner..mesh.elements[element].end_corner {
+    if plan.releases.by_corner[corner] { step.releases.push(mesh.corners[corner]) }
+  }
+
+  for point in step.releases { @held.swap_remove(point) }
+  @position += 1
+  step
+}
