@@ -6,6 +6,7 @@ import cli
 import net
 import tasks
 import server/listener
+import ./atlas { Atlas }
 import ./gmsh
 import ./talk
 
@@ -18,12 +19,13 @@ data Options is cli.Cli {
 fn main() {
   Options { listen: address, mesh: file } = cli.read<Options>("mesh-server")
   mesh = gmsh.load(file.path())
+  atlas = Atlas(mesh)
   has_listened = listener.serve(
     address.host,
     address.port,
     talk.options,
     port => Console.line("listening on {address.line_with_port(port)}"),
-    connection => talk.handle_connection(edit connection, mesh),
+    connection => talk.handle_connection(edit connection, mesh, atlas),
     talk.send_goodbye,
   )
   if not has_listened { tasks.quit(1) }

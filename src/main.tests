@@ -36,3 +36,75 @@ test "a shutdown doesn't wait for an idle caller" {
     expect checkpoint().at - since.at < 1000
   })
 }
+
+// These checks were confirmed with zlib's CRC-32.
+const first_batch = """
+  batch 0 1
+  point 1 0 0 0
+  point 2 2.5 0 0
+  point 5 2.5 2 0.1
+  point 4 0 2 0.1
+  element 101 3 1 1 2 5 4
+  release 1
+  check 271fda51
+
+  """
+
+const other_batches = """
+  batch 1 2
+  point 8 2.5 4 0
+  point 7 0 4 0
+  element 103 3 1 4 5 8 7
+  release 4
+  release 7
+  check 3bba53b7
+  batch 2 3
+  point 6 5 2 0.1
+  point 9 5 4 0
+  element 104 3 1 5 6 9 8
+  release 9
+  release 8
+  check 315535ca
+  batch 3 4
+  point 3 5 0 0
+  element 102 3 1 2 3 6 5
+  release 2
+  release 3
+  release 6
+  release 5
+  check f5b3659a
+
+  """
+
+test "the deck is streamed through room for five points" {
+  with_server(deck, () => {
+    expect send("a", "start 5") == "stream 4 0\ncheck 9546675a\n"
+    expect send("a", "next 0 1") == first_batch
+    expect send("a", "next 1 100") == other_batches
+    expect send("a", "next 4 1") == "done 4\n"
+  })
+}
+
+test "a limit that's too small for an element is refused at the start" {
+  with_server(deck, () => {
+    reply = write_bytes("a", "start {each(0, 3)}\nnext 0 1\n", 1s)
+    expect reply.bytes() == "error limit-too-small 4\n"
+    expect reply.is_closed()
+    expect send("b", "start 4").starts_with("stream ")
+  })
+}
+
+test "no more is sent unless the caller confirms exactly what it was sent" {
+  with_server(deck, () => {
+    expect send("a", "next 0 1") == "error no-stream\n"
+    _ = send("b", "start 9\nnext 0 2")
+    expect send("b", "next {each(0, 1, 3, 4)} 2") == "error wrong-count 2\n"
+  })
+}
+
+test "a mesh with no elements is done at once" {
+  with_server("$MeshFormat\n2.2 0 8\n$EndMeshFormat\n$Elements\n0\n$EndElements\n", () => {
+    expect send("a", "start 0").starts_with("stream ")
+    expect send("a", "next 0 1") == "done 0\n"
+  })
+}

@@ -1,30 +1,126 @@
-// Handles one connection.
+// Handles one connection. The server keeps nothing about a caller once its connection has ended.
+import cores
 import net
-import server/listener
+import tasks
+import server/listener { Connection }
+import ./atlas { Atlas }
 import ./mesh { Mesh }
+import ./plan { Plan }
+import ./replies { Output }
+import ./requests
+import ./stream { Stream }
 
 const max_line_size = 256
+const max_batch_size = 256  // in elements
+const send_size = 64 << 10  // A long reply is sent in pieces of about this many bytes.
 
 pub const options: listener.Options = listener.Options {
   shutdown_timeout: 4s,
   files_per_connection: 0,
 }
 
-pub fn handle_connection(edit connection: listener.Connection, mesh: Mesh) {
+// The caller gets an `error` line, and the connection is closed. So the requests that it had
+// already sent can't run on a stream that it didn't mean, or as some other protocol's data.
+type Refusal =
+  | bad_request
+  | limit_too_small(smallest: Size)
+  | no_stream
+  | wrong_count(sent: Size)
+  | busy
+
+table error_line(refusal: Refusal) -> Text {
+  :bad_request               => "error bad-request\n"
+  :limit_too_small(smallest) => "error limit-too-small {smallest}\n"
+  :no_stream                 => "error no-stream\n"
+  :wrong_count(sent)         => "error wrong-count {sent}\n"
+  :busy                      => "error busy\n"
+}
+
+type Session { plan: Frozen<Plan>, stream: Stream }
+
+pub fn handle_connection(edit connection: Connection, mesh: Mesh, atlas: Atlas) {
+  var session: Session? = none
   loop {
     connection.mark_idle()  // A shutdown doesn't wait for a connection that is between requests.
     line = connection.read_line(max_line_size)
-
-    // A bad line closes the connection, since the client may be speaking some other protocol.
-    if line != "info" { return connection.send("error bad-request\n") }
-    connection.send("mesh {mesh.points.size} {mesh.elements.size} {mesh.smallest_limit}\n")
+    respond(edit connection, edit session, mesh, atlas, line) catch Refusal(refusal) {
+      return connection.send(error_line(refusal))
+    }
   }
 }
 
 pub fn send_goodbye(socket: net.Conn, reason: listener.EndReason) {
   match reason {
-    :full => _ = Net.write(socket, "error busy\n")
-    :too_long => _ = Net.write(socket, "error bad-request\n")
+    :full => _ = Net.write(socket, error_line(:busy))
+    :too_long => _ = Net.write(socket, error_line(:bad_request))
     :draining | :idle | :stopped(_) | :closed | :aborted => {}
   }
+}
+
+fn respond(
+  edit connection: Connection,
+  edit session: Session?,
+  mesh: Mesh,
+  atlas: Atlas,
+  line: [u8],
+) {
+  match requests.parse(line) else fail Refusal.bad_request {
+    :info => connection.send("mesh {mesh.points.size} {mesh.elements.size} {mesh.smallest_limit}\n")
+    :start(limit) => {
+      session = none  // Free the old plan before making another.
+      connection.flush()
+      opened = open_session(mesh, atlas, limit)
+      send_opening(edit connection, opened)
+      session = opened
+    }
+    :next(confirmed, count) => {
+      edit current = session else fail Refusal.no_stream
+      send_next(edit connection, edit current, mesh, confirmed, count)
+    }
+  }
+}
+
+fn open_session(mesh: Mesh, atlas: Atlas, limit: Size) -> Session {
+  if limit < mesh.smallest_limit { fail Refusal.limit_too_small(mesh.smallest_limit) }
+  plan = cores.compute(() => Frozen.of(Plan(mesh, atlas, limit))) else fail Refusal.busy
+  Session { plan, stream: Stream() }
+}
+
+fn send_opening(edit connection: Connection, session: Session) {
+  var output = Output()
+  output.add_heading(session.plan.value)
+  output.add_check()
+  connection.send(output.take_lines())
+}
+
+// Sends the next `count` elements, or as many as are left, once all earlier ones are confirmed.
+fn send_next(
+  edit connection: Connection,
+  edit session: Session,
+  mesh: Mesh,
+  confirmed: Size,
+  count: Size,
+) {
+  total = session.plan.order.size
+  if confirmed != session.stream.position { fail Refusal.wrong_count(session.stream.position) }
+  if confirmed == total { return connection.send("done {total}\n") }
+
+  end = min(confirmed + count, total)
+  var output = Output()
+  while session.stream.position < end {
+    first = session.stream.position
+    steps = session.stream.next_batch(mesh, session.plan.value, min(end - first, max_batch_size))
+    output.add_batch(mesh, first, steps)
+    send_if_large(edit connection, edit output)
+  }
+
+  connection.send(output.take_lines())
+}
+
+fn send_if_large(edit connection: Connection, edit output: Output) {
+  if output.size() < send_size { return }
+  connection.send(output.take_lines())
+
+  // A send to a fast reader never waits, so this gives the other callers their turns.
+  if not tasks.yield_now() { fail listener.EndReason.aborted }
 }
