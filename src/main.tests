@@ -37,6 +37,9 @@ test "a shutdown doesn't wait for an idle caller" {
   })
 }
 
+const deck_id = "cd0eb120fe1bbca1"
+const deck_heading = "stream {deck_id} 4 0\ncheck 22431658\n"
+
 // These checks were confirmed with zlib's CRC-32.
 const first_batch = """
   batch 0 1
@@ -47,6 +50,15 @@ const first_batch = """
   element 101 3 1 1 2 5 4
   release 1
   check 271fda51
+
+  """
+
+const held_after_first = """
+  stream {deck_id} 4 0
+  point 4 0 2 0.1
+  point 2 2.5 0 0
+  point 5 2.5 2 0.1
+  check 12f279c1
 
   """
 
@@ -78,10 +90,34 @@ const other_batches = """
 
 test "the deck is streamed through room for five points" {
   with_server(deck, () => {
-    expect send("a", "start 5") == "stream 4 0\ncheck 9546675a\n"
+    expect send("a", "start 5") == deck_heading
     expect send("a", "next 0 1") == first_batch
     expect send("a", "next 1 100") == other_batches
     expect send("a", "next 4 1") == "done 4\n"
+  })
+}
+
+test "a resume sends the points that were held, and goes on from there" {
+  with_server(deck, () => {
+    _ = send("a", "start 5\nnext 0 4")
+    connection = each("a", "b")
+    expect send(connection, "resume 5 {deck_id} 1") == held_after_first
+    expect send(connection, "next 1 100") == other_batches
+  })
+}
+
+test "a resume is refused if its bookmark is from another stream, or is past the end" {
+  with_server(deck, () => {
+    expect send("a", "resume 6 {deck_id} 1") == "error wrong-stream\n"
+    expect send("b", "resume 3 {deck_id} 1") == "error limit-too-small 4\n"
+    expect send("c", "resume 5 {deck_id} 5") == "error past-end 4\n"
+    expect send("d", "resume 5 {deck_id} 4\nnext 4 1") == "{deck_heading}done 4\n"
+  })
+}
+
+test "a resume is refused if a point has moved since" {
+  with_server(deck.replace("9 5 4 0", "9 5 4 1"), () => {
+    expect send("a", "resume 5 {deck_id} 1") == "error wrong-stream\n"
   })
 }
 

@@ -36,7 +36,7 @@ pub fn Output.add_check(edit self) {
 }
 
 pub fn Output.add_heading(edit self, plan: Plan) {
-  @text.add("stream {plan.order.size} {plan.releases.repeats}\n")
+  @text.add("stream {plan.id.hex(16)} {plan.order.size} {plan.releases.repeats}\n")
 }
 
 // `first` is how many elements came before this batch.
@@ -51,7 +51,7 @@ pub fn Output.add_batch(edit self, mesh: Mesh, first: Size, steps: [Step]) {
   @add_check()
 }
 
-fn Output.add_point(edit self, mesh: Mesh, index: PointIndex) {
+pub fn Output.add_point(edit self, mesh: Mesh, index: PointIndex) {
   point = mesh.points[index]
   @text.add("point {point.id} {point.x} {point.y} {point.z}\n")
 }

@@ -1,5 +1,5 @@
 // Follows a plan in batches, and tracks which points the caller is holding.
-import ./mesh { ElementIndex, Mesh, PointIndex }
+import ./mesh { Element, ElementIndex, Mesh, PointIndex }
 import ./plan { Plan }
 
 // The caller stores the points in `sends`, uses the element, and forgets those in `releases`.
@@ -8,7 +8,43 @@ pub data Step { sends: List<PointIndex>, element: ElementIndex, releases: List<P
 // `position` is how many elements have been given out.
 pub type Stream { pub readonly position: Size = 0, pub readonly held: Set<PointIndex> = Set() }
 
-pub fn Stream.new() -> Stream { Stream {} }
+// Whether the point should be in memory once the plan's first `position` elements are done.
+spec fn should_hold(mesh: Mesh, plan: Plan, position: Int, point: PointIndex) -> Bool {
+  if position <= 0 { return false }
+  index = plan.order.get(position - 1) else return false
+  element = mesh.elements.get(Int(index)) else return false
+  not is_released(mesh, plan, element, point)
+    and (is_used(mesh, element, point) or should_hold(mesh, plan, position - 1, point))
+}
+
+spec fn is_used(mesh: Mesh, element: Element, point: PointIndex) -> Bool {
+  any corner in element.first_corner..element.end_corner { mesh.corners.get(corner) == point }
+}
+
+spec fn is_released(mesh: Mesh, plan: Plan, element: Element, point: PointIndex) -> Bool {
+  any corner in element.first_corner..element.end_corner {
+    mesh.corners.get(corner) == point and plan.releases.by_corner.get(corner) == true
+  }
+}
+
+// What's held depends only on the position, and not on how the stream got there.
+spec fn Stream.follows(self, mesh: Mesh, plan: Plan) -> Bool {
+  every point: PointIndex {
+    @held.has(point) == should_hold(mesh, plan, @position, point)
+  }
+}
+
+// Rebuilds the state that a stream has after `position` elements.
+pub fn Stream.at(mesh: Mesh, plan: Plan, position: Size) -> Stream {
+  require position <= plan.order.size
+  claim result.position == position and result.follows(mesh, plan)
+  claim result.held.size <= plan.limit
+
+  var stream = Stream {}
+  while stream.position < position { _ = stream.next_step(mesh, plan) }
+  if stream.held.size > plan.limit { panic("the plan goes over its limit") }
+  stream
+}
 
 // Whether a caller who began with `before`, and did as these steps say, has the point.
 spec fn caller_has(before: Set<PointIndex>, steps: [Step], point: PointIndex) -> Bool {
@@ -37,6 +73,7 @@ pub fn Stream.next_batch(edit self, mesh: Mesh, plan: Plan, max_steps: Size) -> 
 
   // The server's idea of what the caller holds stays right.
   claim every point: PointIndex { @held.has(point) == caller_has(old @held, result, point) }
+  claim if (old self).follows(mesh, plan) { @follows(mesh, plan) }
 
   var batch = List<Step>(), room = plan.limit - @held.size
   loop {
@@ -64,6 +101,7 @@ pub fn Stream.next_batch(edit self, mesh: Mesh, plan: Plan, max_steps: Size) -> 
 
 fn Stream.next_step(edit self, mesh: Mesh, plan: Plan) -> Step {
   claim result.element == plan.order[old @position] and @position == old @position + 1
+  claim if (old self).follows(mesh, plan) { @follows(mesh, plan) }
 
   // A point is sent just when this element needs it and the caller doesn't have it.
   claim every point: PointIndex {
@@ -83,7 +121,20 @@ fn Stream.next_step(edit self, mesh: Mesh, plan: Plan) -> Step {
   }
 
   for corner in mesh.elements[element].first_corner..mesh.elements[element].end_corner {
+    invariant every point: PointIndex {
+      step.releases.has(point)
+        == is_released(mesh, plan, Element { ..mesh.elements[element], end_corner: corner }, point)
+    }
+
     if plan.releases.by_corner[corner] { step.releases.push(mesh.corners[corner]) }
+  }
+
+  prove every point: PointIndex {
+    mesh.points_of(element).has(point) == is_used(mesh, mesh.elements[element], point)
+  }
+
+  prove every point: PointIndex {
+    step.releases.has(point) == is_released(mesh, plan, mesh.elements[element], point)
   }
 
   for point in step.releases { @held.swap_remove(point) }

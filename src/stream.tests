@@ -9,9 +9,13 @@ fn check_stream(shape: Shape, slack: Int, max_steps: Size) {
   mesh = mesh_of(shape)
   limit = mesh.smallest_limit + slack
   plan = Plan(mesh, Atlas(mesh), limit)
-  var stream = Stream(), held = Set<Int>(), delivered = List<Int>(), repeats = 0
+  var stream = Stream.at(mesh, plan, 0), held = Set<Int>(), delivered = List<Int>(), repeats = 0
   var released_at = Map<Int, Int>(), latest_full_step = -1
   while stream.position < shape.size {
+    // A resume here would rebuild just what the caller has.
+    rebuilt = Stream.at(mesh, plan, delivered.size)
+    expect Set.of(rebuilt.held.map(point => Int(point))) == held
+
     batch = stream.next_batch(mesh, plan, max_steps)
     expect 1 <= batch.size <= max_steps
     expect held.size + batch.sum(step => step.sends.size) <= limit
@@ -61,6 +65,7 @@ test "a point that every element shares is sent once, if there's room for it" {
 
 test "a batch is as long as asked, if there's room" {
   mesh = mesh_of(plate(4, 10))
-  var stream = Stream()
-  expect stream.next_batch(mesh, Plan(mesh, Atlas(mesh), 55), 40).size == 40
+  plan = Plan(mesh, Atlas(mesh), 55)
+  var stream = Stream.at(mesh, plan, 0)
+  expect stream.next_batch(mesh, plan, 40).size == 40
 }

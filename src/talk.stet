@@ -7,7 +7,7 @@ import ./atlas { Atlas }
 import ./mesh { Mesh }
 import ./plan { Plan }
 import ./replies { Output }
-import ./requests
+import ./requests { Bookmark }
 import ./stream { Stream }
 
 const max_line_size = 256
@@ -26,6 +26,8 @@ type Refusal =
   | limit_too_small(smallest: Size)
   | no_stream
   | wrong_count(sent: Size)
+  | wrong_stream
+  | past_end(total: Size)
   | busy
 
 table error_line(refusal: Refusal) -> Text {
@@ -33,6 +35,8 @@ table error_line(refusal: Refusal) -> Text {
   :limit_too_small(smallest) => "error limit-too-small {smallest}\n"
   :no_stream                 => "error no-stream\n"
   :wrong_count(sent)         => "error wrong-count {sent}\n"
+  :wrong_stream              => "error wrong-stream\n"
+  :past_end(total)           => "error past-end {total}\n"
   :busy                      => "error busy\n"
 }
 
@@ -66,13 +70,8 @@ fn respond(
 ) {
   match requests.parse(line) else fail Refusal.bad_request {
     :info => connection.send("mesh {mesh.points.size} {mesh.elements.size} {mesh.smallest_limit}\n")
-    :start(limit) => {
-      session = none  // Free the old plan before making another.
-      connection.flush()
-      opened = open_session(mesh, atlas, limit)
-      send_opening(edit connection, opened)
-      session = opened
-    }
+    :start(limit) => open(edit connection, edit session, mesh, atlas, limit, none)
+    :resume(limit, bookmark) => open(edit connection, edit session, mesh, atlas, limit, bookmark)
     :next(confirmed, count) => {
       edit current = session else fail Refusal.no_stream
       send_next(edit connection, edit current, mesh, confirmed, count)
@@ -80,17 +79,40 @@ fn respond(
   }
 }
 
-fn open_session(mesh: Mesh, atlas: Atlas, limit: Size) -> Session {
-  if limit < mesh.smallest_limit { fail Refusal.limit_too_small(mesh.smallest_limit) }
-  plan = cores.compute(() => Frozen.of(Plan(mesh, atlas, limit))) else fail Refusal.busy
-  Session { plan, stream: Stream() }
-}
+// Begins a stream, or goes back to a bookmark in one, and sends the points that are held there.
+fn open(
+  edit connection: Connection,
+  edit session: Session?,
+  mesh: Mesh,
+  atlas: Atlas,
+  limit: Size,
+  bookmark: Bookmark?,
+) {
+  session = none  // Free the old plan before making another.
+  connection.flush()
+  opened = prepare(mesh, atlas, limit, bookmark)
 
-fn send_opening(edit connection: Connection, session: Session) {
   var output = Output()
-  output.add_heading(session.plan.value)
+  output.add_heading(opened.plan.value)
+  for point in opened.stream.held {
+    output.add_point(mesh, point)
+    send_if_large(edit connection, edit output)
+  }
+
   output.add_check()
   connection.send(output.take_lines())
+  session = opened
+}
+
+fn prepare(mesh: Mesh, atlas: Atlas, limit: Size, bookmark: Bookmark?) -> Session {
+  if limit < mesh.smallest_limit { fail Refusal.limit_too_small(mesh.smallest_limit) }
+  plan = cores.compute(() => Frozen.of(Plan(mesh, atlas, limit))) else fail Refusal.busy
+  if bookmark is some(saved) and saved.stream_id != plan.id { fail Refusal.wrong_stream }
+
+  position = bookmark?.confirmed else 0
+  if position > plan.order.size { fail Refusal.past_end(plan.order.size) }
+  stream = cores.compute(() => Stream.at(mesh, plan.value, position)) else fail Refusal.busy
+  Session { plan, stream }
 }
 
 // Sends the next `count` elements, or as many as are left, once all earlier ones are confirmed.
