@@ -1,5 +1,8 @@
 // These tests run the real main on a simulated network, disk and clock.
-import server/scenarios { checkpoint, send_sigterm, write_bytes }
+import tasks
+import server/scenarios { checkpoint, kill, send_sigterm, start, write_bytes, write_bytes_until }
+import ./caller { Caller, Mishap }
+import ./shapes { bar, file_of, plate }
 
 with scenarios
 
@@ -142,5 +145,84 @@ test "a mesh with no elements is done at once" {
   with_server("$MeshFormat\n2.2 0 8\n$EndMeshFormat\n$Elements\n0\n$EndElements\n", () => {
     expect send("a", "start 0").starts_with("stream ")
     expect send("a", "next 0 1") == "done 0\n"
+  })
+}
+
+type Count = Int where 1 <= it <= 6
+type Limit = Int where 4 <= it <= 9
+type Event = ask(Count) | ask_with(Count, Mishap) | interrupt | restart_server
+
+test "each element is confirmed once, whatever is cut off or damaged" (
+  limit: Limit,
+  events: [Event; 8],
+) {
+  shape = plate(4, 5)
+  with_server(file_of(shape), () => {
+    var caller = Caller("a", shape, limit)
+    for event in events {
+      match event {
+        :ask(count) => caller.advance(count)
+        :ask_with(count, mishap) => caller.advance(count, mishap)
+        :interrupt => caller.interrupt()
+        :restart_server => {
+          kill()
+          start([])
+        }
+      }
+    }
+
+    caller.finish(20)
+  })
+}
+
+test "a caller can be interrupted after every element" {
+  shape = bar(2, 3)
+  with_server(file_of(shape), () => {
+    var caller = Caller("a", shape, each(8, 11, 100))
+    for _ in shape {
+      caller.interrupt()
+      caller.advance(1)
+      caller.advance(1)
+    }
+
+    expect caller.is_finished()
+    caller.finish(1)
+  })
+}
+
+test "a reply that takes several sends has every element, in checked batches" {
+  shape = plate(30, 40)
+  with_server(file_of(shape), () => {
+    var caller = Caller("a", shape, each(4, 20, 2000))
+    caller.advance(1)
+    caller.advance(1_000_000)
+    expect caller.is_finished()
+    caller.finish(1)
+  })
+}
+
+test "callers with the same and different limits don't disturb each other" {
+  shape = plate(3, 4)
+  with_server(file_of(shape), () => {
+    simulate(only: [], () => {
+      _ = tasks.map_index(4, i => {
+        var caller = Caller("caller-{i}", shape, 4 + i % 3)
+        caller.advance(5)
+        caller.advance(5)
+        caller.interrupt()
+        caller.finish(5)
+      })
+    })
+  })
+}
+
+test "a caller that stops reading doesn't hold up another" {
+  shape = plate(30, 40)
+  with_server(file_of(shape), () => {
+    _ = write_bytes_until("stalled", "start 4\nnext 0 1200\n", 1s, reply => reply.bytes().size > 0)
+    var caller = Caller("a", shape, 4)
+    caller.advance(1)
+    caller.advance(1200)
+    expect caller.is_finished()
   })
 }

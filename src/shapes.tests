@@ -74,3 +74,19 @@ pub fn tangle(elements: [SmallElement]) -> Shape {
     corners
   })
 }
+
+// The same mesh as `mesh_of` gives, as a file.
+pub fn file_of(shape: Shape) -> Text {
+  var file = "$MeshFormat\n2.2 0 8\n$EndMeshFormat\n$Nodes\n{point_count(shape)}\n"
+  for i in 0..point_count(shape) {
+    point = point_at(i)
+    file.add("{point.id} {point.x} {point.y} {point.z}\n")
+  }
+
+  file.add("$EndNodes\n$Elements\n{shape.size}\n")
+  for i, corners in shape {
+    file.add("{i + 1001} 3 1 {i % 2} {corners.map(point => "{point + 1}").join(" ")}\n")
+  }
+
+  file + "$EndElements\n"
+}
