@@ -1,0 +1,147 @@
+#!/usr/bin/env python3
+"""Streams a large mesh from the built server to a caller that checks every line.
+
+The server is killed partway, and the caller resumes from a new one. The test runner sets PROGRAM and
+PORT. The mesh is a girder of bricks, and an argument sets its length: 10000 gives 4 million.
+"""
+import os
+import random
+import socket
+import subprocess
+import sys
+import time
+import zlib
+from concurrent.futures import ThreadPoolExecutor
+
+PORT = int(os.environ["PORT"])
+SIDE = 20
+LENGTH = int(sys.argv[1]) if len(sys.argv) > 1 else 2500
+ROW, LAYER = SIDE + 1, (SIDE + 1) ** 2
+POINTS, ELEMENTS = LAYER * (LENGTH + 1), SIDE * SIDE * LENGTH
+
+
+def coordinates(point):
+    return b"%d.5 %d -%d.25" % (point // LAYER, point % LAYER // ROW, point % ROW)
+
+
+def corners(element):
+    x, rest = divmod(element, SIDE * SIDE)
+    near = x * LAYER + rest // SIDE * ROW + rest % SIDE
+    face = [near, near + 1, near + ROW + 1, near + ROW]
+    return face + [point + LAYER for point in face]
+
+
+def write_mesh():
+    order = list(range(ELEMENTS))
+    random.Random(1).shuffle(order)
+    with open("girder.msh", "wb") as file:
+        file.write(b"$MeshFormat\n2.2 0 8\n$EndMeshFormat\n$Nodes\n%d\n" % POINTS)
+        file.writelines(b"%d %s\n" % (point, coordinates(point)) for point in range(POINTS))
+        file.write(b"$EndNodes\n$Elements\n%d\n" % ELEMENTS)
+        file.writelines(b"%d 5 0 %d %d %d %d %d %d %d %d\n" % (e, *corners(e)) for e in order)
+        file.write(b"$EndElements\n")
+
+
+def start_server():
+    command = [os.environ["PROGRAM"], "--listen", f"127.0.0.1:{PORT}", "--mesh", "girder.msh"]
+    began = time.time()
+    server = subprocess.Popen(command, stdout=subprocess.PIPE)
+    assert server.stdout.readline().startswith(b"listening"), "the server didn't start"
+    print(f"loaded {ELEMENTS} elements in {time.time() - began:.1f} s")
+    return server
+
+
+class Caller:
+    def __init__(self, limit):
+        self.limit = limit
+        self.stream_id = None
+        self.confirmed = 0
+        self.is_delivered = bytearray(ELEMENTS)
+
+    def connect(self):
+        """Starts or resumes, with nothing in memory. Returns how many repeats the stream has."""
+        self.socket = socket.create_connection(("127.0.0.1", PORT), timeout=120)
+        self.lines = self.socket.makefile("rb")
+        self.held = set()
+        if self.stream_id is None:
+            self.socket.sendall(b"start %d\n" % self.limit)
+        else:
+            self.socket.sendall(b"resume %d %s %d\n" % (self.limit, self.stream_id, self.confirmed))
+        heading, *points = self.read_block()
+        _, self.stream_id, total, repeats = heading.split()
+        assert int(total) == ELEMENTS
+        self.use(points)
+        return int(repeats)
+
+    def read_block(self):
+        block = []
+        for line in self.lines:
+            assert not line.startswith(b"error"), line
+            if line.startswith(b"check "):
+                data = b"".join(block)
+                assert int(line[6:], 16) == zlib.crc32(data)
+                assert len(self.held) + data.count(b"point ") <= self.limit
+                return block
+            block.append(line)
+        raise AssertionError("the connection ended")
+
+    def use(self, lines):
+        for line in lines:
+            word, number, *rest = line.split()
+            number = int(number)
+            if word == b"point":
+                assert number not in self.held and b" ".join(rest) == coordinates(number)
+                self.held.add(number)
+            elif word == b"release":
+                self.held.remove(number)
+            else:
+                assert word == b"element" and not self.is_delivered[number]
+                points = list(map(int, rest[2:]))
+                assert points == corners(number) and self.held.issuperset(points)
+                self.is_delivered[number] = 1
+                self.confirmed += 1
+
+    def receive(self, count, stop_at):
+        """Asks for `count` elements, and reads batches until it has confirmed `stop_at`."""
+        self.socket.sendall(b"next %d %d\n" % (self.confirmed, count))
+        while self.confirmed < stop_at:
+            heading, *lines = self.read_block()
+            first = self.confirmed
+            self.use(lines)
+            assert heading == b"batch %d %d\n" % (first, self.confirmed)
+
+
+def sample(limit):
+    caller = Caller(limit)
+    began = time.time()
+    repeats = caller.connect()
+    print(f"limit {limit}: {repeats / POINTS:.0%} repeats, ready in {time.time() - began:.1f} s")
+    caller.receive(1000, 1000)
+    return repeats
+
+
+write_mesh()
+server = start_server()
+try:
+    caller = Caller(200)
+    caller.connect()
+    caller.receive(ELEMENTS, ELEMENTS // 2)
+    server.kill()
+    server.wait()
+
+    server = start_server()
+    held_before = caller.held
+    caller.connect()
+    assert caller.held == held_before
+    caller.receive(ELEMENTS, ELEMENTS)
+    assert all(caller.is_delivered) and not caller.held
+
+    # Several callers at once. The last two have room for a cross-section and a little more.
+    with ThreadPoolExecutor(6) as pool:
+        repeats = list(pool.map(sample, [8, 64, 200, 200, LAYER + 2 * ROW + 1, 1 << 56]))
+    assert repeats[0] > repeats[1] > repeats[2] == repeats[3] > repeats[4] == repeats[5] == 0
+
+    server.terminate()
+    assert server.wait(10) == 0, "the server didn't stop cleanly"
+finally:
+    server.kill()
