@@ -8,6 +8,7 @@ import tasks
 import server/listener
 import ./atlas { Atlas }
 import ./gmsh
+import ./planner { Plans, Shelf }
 import ./talk
 
 data Options is cli.Cli {
@@ -20,13 +21,15 @@ fn main() {
   Options { listen: address, mesh: file } = cli.read<Options>("mesh-server")
   mesh = gmsh.load(file.path())
   atlas = Atlas(mesh)
-  has_listened = listener.serve(
-    address.host,
-    address.port,
-    talk.options,
-    port => Console.line("listening on {address.line_with_port(port)}"),
-    connection => talk.handle_connection(edit connection, mesh, atlas),
-    talk.send_goodbye,
-  )
-  if not has_listened { tasks.quit(1) }
+  with Plans = Shelf() {
+    has_listened = listener.serve(
+      address.host,
+      address.port,
+      talk.options(mesh),
+      port => Console.line("listening on {address.line_with_port(port)}"),
+      connection => talk.handle_connection(edit connection, mesh, atlas),
+      talk.send_goodbye,
+    )
+    if not has_listened { tasks.quit(1) }
+  }
 }

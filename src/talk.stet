@@ -6,6 +6,7 @@ import server/listener { Connection }
 import ./atlas { Atlas }
 import ./mesh { Mesh }
 import ./plan { Plan }
+import ./planner
 import ./replies { Output }
 import ./requests { Bookmark }
 import ./stream { Stream }
@@ -14,9 +15,17 @@ const max_line_size = 256
 const max_batch_size = 256  // in elements
 const send_size = 64 << 10  // A long reply is sent in pieces of about this many bytes.
 
-pub const options: listener.Options = listener.Options {
-  shutdown_timeout: 4s,
-  files_per_connection: 0,
+pub fn options(mesh: Mesh) -> listener.Options {
+  listener.Options {
+    // A checking tool may work on one batch for a long time.
+    idle_timeout: 10m,
+    write_timeout: 10m,
+    request_read_timeout: 30s,
+    shutdown_timeout: 4s,
+    files_per_connection: 0,
+    // Each caller may have a plan of its own. The megabyte is for its output and its held points.
+    memory_per_connection: 4 * mesh.elements.size + mesh.corners.size + (1 << 20),
+  }
 }
 
 // The caller gets an `error` line, and the connection is closed. So the requests that it had
@@ -106,7 +115,7 @@ fn open(
 
 fn prepare(mesh: Mesh, atlas: Atlas, limit: Size, bookmark: Bookmark?) -> Session {
   if limit < mesh.smallest_limit { fail Refusal.limit_too_small(mesh.smallest_limit) }
-  plan = cores.compute(() => Frozen.of(Plan(mesh, atlas, limit))) else fail Refusal.busy
+  plan = planner.plan_for(mesh, atlas, limit) else fail Refusal.busy
   if bookmark is some(saved) and saved.stream_id != plan.id { fail Refusal.wrong_stream }
 
   position = bookmark?.confirmed else 0

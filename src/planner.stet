@@ -1,0 +1,45 @@
+// Makes plans for callers. One takes seconds and a lot of memory for a large mesh, so only a few
+// are made at a time, and the latest are kept for callers that resume or have the same limit.
+import cores
+import lru
+import server/slots
+import ./atlas { Atlas }
+import ./mesh { Mesh }
+import ./plan { Plan }
+
+const max_kept = 8
+const max_at_once = 3
+const max_wait = 2m
+
+// The limit is enough for a key, since the mesh never changes while the server runs.
+pub type Shelf { plans: lru.Lru<Int, Frozen<Plan>> = lru.Lru.new(max_kept, max_kept) }
+
+pub shared port Plans = Shelf { find, keep }
+
+pub fn Shelf.new() -> Shelf { Shelf {} }
+
+fn Shelf.find(edit self, limit: Size) -> Frozen<Plan>? { @plans.get(limit) }
+
+fn Shelf.keep(edit self, take plan: Frozen<Plan>) { _ = @plans.put(plan.limit, plan, 1) }
+
+// Returns none if the server is too busy.
+pub fn plan_for(mesh: Mesh, atlas: Atlas, limit: Size) -> Frozen<Plan>? {
+  // Callers with the same limit go one at a time, so all but the first find its plan on the shelf.
+  try slots.run_when_free("limit {limit}", () => 1, max_wait, () => {
+    Plans.find(limit) else make_plan(mesh, atlas, limit)
+  })
+}
+
+fn make_plan(mesh: Mesh, atlas: Atlas, limit: Size) -> Frozen<Plan>? {
+  // One address can't take the last slot.
+  plan = try try slots.run_when_free(
+    "planning",
+    () => max_at_once,
+    max_wait,
+    max_per_tenant: max_at_once - 1,
+    () => cores.compute(() => Frozen.of(Plan(mesh, atlas, limit))),
+  )
+
+  Plans.keep(plan)
+  plan
+}
