@@ -2,7 +2,7 @@
 import tasks
 import server/scenarios { checkpoint, kill, send_sigterm, start, write_bytes, write_bytes_until }
 import ./caller { Caller, Mishap }
-import ./shapes { bar, file_of, plate }
+import ./shapes { SmallElement, bar, file_of, plate, tangle }
 
 with scenarios
 
@@ -224,5 +224,27 @@ test "a caller that stops reading doesn't hold up another" {
     caller.advance(1)
     caller.advance(1200)
     expect caller.is_finished()
+  })
+}
+
+test "a limit is accepted just when the largest element fits" (
+  first: SmallElement,
+  others: List<SmallElement>,
+) {
+  shape = tangle([first]) + tangle(others)
+  needed = shape.map(corners => Set.of(corners).size).max() else panic("there's an element")
+  with_server(file_of(shape), () => {
+    expect send("small", "start {needed - 1}") == "error limit-too-small {needed}\n"
+    var caller = Caller("exact", shape, needed)
+    caller.finish(7)
+  })
+}
+
+test "the server doesn't start on a mesh that's cut short" {
+  files: List<(Str, [u8])> = [("bridge.msh", deck[..100])]
+  scenarios.run(main, autostart: false, files: files, () => {
+    result = scenarios.run_command(settings.join(" "))
+    expect result.exit_code == 1 and result.stdout == ""
+    expect result.stderr.contains("the file ends too soon")
   })
 }
