@@ -77,7 +77,6 @@ pub fn Stream.next_batch(edit self, mesh: Mesh, plan: Plan, max_steps: Size) -> 
 
   var batch = List<Step>(), room = plan.limit - @held.size
   loop {
-    invariant batch.size < max_steps and @position == old @position + batch.size
     invariant room == plan.limit - (old @held).size - batch.sum(step => step.sends.size)
     invariant every point: PointIndex { @held.has(point) == caller_has(old @held, batch, point) }
     invariant every i, step in batch {
@@ -115,11 +114,7 @@ fn Stream.next_step(edit self, mesh: Mesh, plan: Plan) -> Step {
   }
 
   element = plan.order[@position]
-  var step = Step { sends: [], element, releases: [] }
-  for point in mesh.points_of(element) {
-    if @held.add(point) { step.sends.push(point) }
-  }
-
+  var step = Step { sends: hold(edit @held, mesh.points_of(element)), element, releases: [] }
   for corner in mesh.elements[element].first_corner..mesh.elements[element].end_corner {
     invariant every point: PointIndex {
       step.releases.has(point)
@@ -130,14 +125,39 @@ fn Stream.next_step(edit self, mesh: Mesh, plan: Plan) -> Step {
   }
 
   prove every point: PointIndex {
-    mesh.points_of(element).has(point) == is_used(mesh, mesh.elements[element], point)
-  }
-
-  prove every point: PointIndex {
     step.releases.has(point) == is_released(mesh, plan, mesh.elements[element], point)
   }
 
   for point in step.releases { @held.swap_remove(point) }
   @position += 1
+  proof one_step_follows(mesh, plan, old self, self, mesh.elements[element])
   step
+}
+
+// Adds the points, and returns those that weren't held yet.
+fn hold(edit held: Set<PointIndex>, points: [PointIndex]) -> List<PointIndex> {
+  claim every point: PointIndex {
+    held.has(point) == (points.has(point) or (old held).has(point))
+      and result.has(point) == (points.has(point) and not (old held).has(point))
+  }
+
+  var added = List<PointIndex>()
+  for new in points {
+    if held.add(new) { added.push(new) }
+  }
+
+  added
+}
+
+proof fn one_step_follows(mesh: Mesh, plan: Plan, before: Stream, after: Stream, element: Element) {
+  require plan.order.get(before.position) is some(index)
+    and mesh.elements.get(Int(index)) == element
+  require after.position == before.position + 1
+  require every point: PointIndex {
+    after.held.has(point)
+      == (not is_released(mesh, plan, element, point)
+        and (is_used(mesh, element, point) or before.held.has(point)))
+  }
+
+  claim if before.follows(mesh, plan) { after.follows(mesh, plan) }
 }
