@@ -13,3 +13,16 @@
 5. A point comes just before I need it, and I'm told to forget it right after I've used it. It comes again only if I had no room to keep it.
 6. When I resume, I get back exactly the points that I was holding. If the mesh has changed, I'm refused.
 7. I can tell a damaged or unfinished batch from a good one before I use it.
+
+## Other rules
+- A resume needs the limit that the stream began with, since the order depends on it.
+- A batch has at most 256 elements, and as few as one when memory is tight.
+- A point that no element uses is never sent. `info` still counts it.
+- An element that names a point twice needs room for it once.
+- An element's type isn't checked against its number of points. Its group is its first tag, or 0, and its other tags are dropped.
+- Coordinates are 64-bit floats, sent in a short form that reads back to the same number, and may have an exponent. -0 is sent as 0.
+- The file is read once, at startup. If it's damaged or cut short, uses an id twice or names a node that wasn't listed above, the server names the line and exits with 1. Sections other than nodes and elements are skipped.
+- A mesh may have 4 billion points and 4 billion corners, and a line of its file may have 1 MiB.
+- A request may have 256 bytes, and take 30 s to arrive. A caller that's silent, or reads nothing, for 10 minutes is disconnected, and can resume.
+- Three plans are made at a time, and the latest eight are kept. A caller that waits 2 minutes for a turn gets `error busy`.
+- On SIGTERM, a reply that's under way has about 3 s to finish, and is then cut off.

@@ -1,6 +1,92 @@
 # A mesh through small memory
 
-A TCP server that streams a huge engineering mesh to callers that can hold only some of its points.
+A TCP server that streams a huge engineering mesh to callers that can hold only some of its points. A caller says how many it can keep. The server walks through neighboring elements, sends each point just before it's needed, and says when to forget it. After an interruption, it sends the points that were in memory and goes on.
 
     stet build
     tmp/main --listen 127.0.0.1:7400 --mesh examples/deck.msh
+
+The mesh is a file in Gmsh's MSH 2.2 text format, which `gmsh -format msh22` writes. There's no sign-in or encryption, so anyone who can reach the port can read the mesh.
+
+To try it, run this in bash. It asks for the deck's first element, with room for five points.
+
+    exec 3<> /dev/tcp/127.0.0.1/7400
+    printf 'start 5\nnext 0 1\n' >&3
+    head -n 10 <&3
+
+It prints:
+
+    stream cd0eb120fe1bbca1 4 0
+    check 22431658
+    batch 0 1
+    point 1 0 0 0
+    point 2 2.5 0 0
+    point 5 2.5 2 0.1
+    point 4 0 2 0.1
+    element 101 3 1 1 2 5 4
+    release 1
+    check 271fda51
+
+Later, on any connection, `resume 5 cd0eb120fe1bbca1 1` sends points 4, 2 and 5 again, and `next 1 100` sends the other three elements.
+
+## The protocol
+Requests and replies are lines of words, each ended by LF.
+
+| Request | Reply |
+|-|-|
+| `info` | `mesh POINTS ELEMENTS SMALLEST-LIMIT` |
+| `start LIMIT` | `stream ID ELEMENTS REPEATS`, then `check`. REPEATS is how many extra times points will be sent, in all |
+| `next CONFIRMED COUNT` | Batches with the next COUNT elements, or all that are left. If none are left, `done ELEMENTS` |
+| `resume LIMIT ID CONFIRMED` | Forget all points first. The reply is the `stream` line, a `point` for each one to hold, then `check` |
+
+CONFIRMED is how many elements the caller has checked and used. In `next`, it has to be all that were sent. In `resume`, it can be any number up to ELEMENTS.
+
+| A line of a batch | Meaning |
+|-|-|
+| `batch FIRST END` | The batch begins. FIRST elements came before it, and END will have come after it |
+| `point ID X Y Z` | Hold this point |
+| `element ID TYPE GROUP POINT-ID…` | Use this element. The ids, Gmsh's type and the physical group are the file's |
+| `release ID` | Forget this point |
+| `check CRC` | The batch ends. This is zlib's CRC-32 of the reply's lines since the previous `check`, with their LFs, in 8 hex digits |
+
+The points already held and all of a batch's points fit the limit together. So a caller can do this:
+1. Read a batch to its end, and compare its check.
+2. Use it, and save the results together with the stream's ID and the batch's END.
+3. If a check is wrong or missing, or either side stops, connect again and resume from what was saved.
+
+The server closes the connection after an error.
+
+| Error | Meaning |
+|-|-|
+| `error limit-too-small SMALLEST` | Some element has more points than the limit |
+| `error wrong-stream` | The mesh, the limit or the server's way of ordering has changed. Start over |
+| `error wrong-count SENT` | `next` didn't confirm just what was sent. Resume |
+| `error past-end ELEMENTS` | `resume` confirmed more elements than there are |
+| `error no-stream` | `next` came before `start` or `resume` |
+| `error bad-request` | The line isn't a request |
+| `error busy` | Try again later |
+
+## Size and speed
+On four cores, a girder of 4 million bricks (a 400 MB file, with 441 points in a cross-section) loads in 7 s and takes under 700 MB. The first `start` with a given limit takes 4 s and keeps 50 MB, a `resume` takes up to 2 s more, and the whole stream takes 3 to 6 s to send.
+
+| Limit | 8 | 64 | 200 | 484 |
+|-|-|-|-|-|
+| Repeats, as a share of its points | 366% | 73% | 30% | none |
+
+## What's proved, checked and tested
+**Proved,** of the batches before they're written as text:
+- The order never has an element twice, and each batch takes the next elements of that order, with none skipped.
+- A caller that follows the batches has all of an element's points when the element comes.
+- A resume rebuilds the same set of points that an unbroken stream has at that element.
+
+**Checked on every call,** with a proof that the check isn't skipped. A failure closes the connection before the bad part is sent.
+- The order leaves out no element.
+- The points held and a batch's new points fit the limit together, and so do a resume's.
+
+**Only tested:**
+- Reading the file, looking up an element's points, writing the lines and their checks, and handling requests, which includes refusing a small limit or a wrong resume.
+- That the same mesh and limit give the same stream after a restart, and that the run-time checks above never fail.
+- That the walk goes through neighbors, that points come and go right beside an element that uses them, and that the repeats are the fewest for the order, which is compared with an exhaustive search.
+- Whole callers that meet cut and damaged replies, restarts and other callers. test/large.py streams a million elements from the built server, and kills it halfway.
+
+## The code
+gmsh.stet reads the file into mesh.stet, and atlas.stet finds its neighbors and ends. For each limit, walk.stet orders the elements and releases.stet decides when points are dropped, which makes a plan. stream.stet follows a plan in batches, and talk.stet handles a connection.
