@@ -25,39 +25,103 @@ pub type Mesh {
   // The most different points that any element has.
   pub readonly smallest_limit: Size = 0,
   hash: xxh.Xxh64 = xxh.Xxh64.new(),
+  // For each corner, the position of its element.
+  pub readonly owners: ProofOnly<List<Int>> = proof_only([]),
+}
+  claim @points.size <= max_count and @elements.size <= @corners.size <= max_count
+  claim every point in @corners { 0 <= Int(point) < @points.size }
+
+  // The elements share out the corners in order, and each has at least one.
+  claim every element in @elements { element.first_corner < element.end_corner <= @corners.size }
+  claim every i, element in @elements { element.first_corner == corners_before(@elements, i) }
+  claim @corners.size == corners_before(@elements, @elements.size)
+  claim @owners.size == @corners.size
+  claim every corner, owner in @owners {
+    0 <= owner < @elements.size
+      and @elements[owner].first_corner <= corner < @elements[owner].end_corner
+  }
+  claim every i, element in @elements {
+    every corner in element.first_corner..element.end_corner { @owners[corner] == i }
+  }
+
+  // Every element fits the smallest limit, and some element needs all of it.
+  claim every element in @elements { room_for(@corners, element) <= @smallest_limit }
+  claim @smallest_limit == 0
+    or any element in @elements { room_for(@corners, element) == @smallest_limit }
+
+pub spec fn corners_before(elements: [Element], position: Int) -> Int {
+  if 1 <= position <= elements.size { elements[position - 1].end_corner } else { 0 }
+}
+
+// How many different points the element has.
+pub spec fn room_for(corners: [PointIndex], element: Element) -> Int {
+  if not element.first_corner <= element.end_corner <= corners.size { return 0 }
+  different(corners[element.first_corner..element.end_corner]).size
+}
+
+pub spec fn different(points: [PointIndex]) -> [PointIndex] {
+  claim result.size <= points.size and result.all_distinct(point => point)
+  claim every point: PointIndex { result.has(point) == points.has(point) }
+
+  last = points.last() else return []
+  earlier = different(points[..points.size - 1])
+  if earlier.has(last) { earlier } else { earlier + [last] }
+}
+
+// Whether a caller with this limit has room for each element by itself.
+pub spec fn Mesh.fits(self, limit: Int) -> Bool {
+  every element in @elements { room_for(@corners, element) <= limit }
+}
+
+pub proof fn smallest_limit_is_exact(mesh: Mesh, limit: Size) {
+  claim mesh.fits(limit) == (limit >= mesh.smallest_limit)
 }
 
 pub fn Mesh.new() -> Mesh { Mesh {} }
 
 pub fn Mesh.add_point(edit self, point: Point) -> PointIndex {
   require @points.size < max_count
+  claim Int(result) == old @points.size and identical(@points, old @points + [point])
 
-  @hash_numbers([u64.wrap(point.id), point.x.bits(), point.y.bits(), point.z.bits()])
+  hash_numbers(edit @hash, [u64.wrap(point.id), point.x.bits(), point.y.bits(), point.z.bits()])
   @points.push(point)
   PointIndex.at(@points, @points.size - 1)
 }
 
 pub fn Mesh.add_element(edit self, label: Label, corners: [PointIndex]) {
   require not corners.is_empty(), @corners.size + corners.size <= max_count
+  require corners.all(point => Int(point) < @points.size)
 
-  @hash_numbers([
+  hash_numbers(edit @hash, [
     u64.wrap(label.id),
     u64.wrap(label.kind),
     u64.wrap(label.group),
     u64(corners.size),
   ])
-  for point in corners { @hash_numbers([u64(Int(point))]) }
+  for point in corners { hash_numbers(edit @hash, [u64(Int(point))]) }
 
   first_corner = u32(@corners.size)
+  @owners = proof_only(@owners + corners.map(_ => @elements.size))
   @corners.extend(corners)
   @elements.push(Element { label, first_corner, end_corner: u32(@corners.size) })
 
   // Counting is skipped where it can't matter, which is for nearly every element.
-  if corners.size > @smallest_limit { @smallest_limit = max(@smallest_limit, Set.of(corners).size) }
+  if corners.size > @smallest_limit {
+    @smallest_limit = max(@smallest_limit, count_different(corners))
+  }
 }
 
-fn Mesh.hash_numbers(edit self, numbers: [u64]) {
-  for number in numbers { @hash.add(number.le_bytes()) }
+fn count_different(points: [PointIndex]) -> Size {
+  claim result == different(points).size
+
+  set = Set.of(points)
+  proof pigeonhole(set.keys(), point => point, different(points))
+  proof pigeonhole(different(points), point => point, set.keys())
+  set.size
+}
+
+fn hash_numbers(edit hash: xxh.Xxh64, numbers: [u64]) {
+  for number in numbers { hash.add(number.le_bytes()) }
 }
 
 // A hash of everything that a caller can learn about the mesh.
