@@ -2,6 +2,7 @@
 import ./mesh { ElementIndex, Mesh, PointIndex }
 
 pub type Atlas {
+  pub readonly mesh: Frozen<Mesh>,
   // The elements at point p are `elements[offsets[p]..offsets[p + 1]]`.
   offsets: List<u32>,
   elements: List<ElementIndex>,
@@ -11,15 +12,16 @@ pub type Atlas {
   pub readonly ends: Set<PointIndex> = Set(),
 }
 
-pub fn Atlas.new(mesh: Mesh) -> Atlas {
+pub fn Atlas.new(take source: Mesh) -> Atlas {
+  mesh = Frozen.of(source)
   var atlas = list_elements_by_point(mesh)
-  var first_search = Reached(mesh), second_search = Reached(mesh)
+  var first_search = Reached(mesh.value), second_search = Reached(mesh.value)
   for point in mesh.corners {
     if first_search.points[point] { continue }
 
     // What's farthest from any point is at one end, and what's farthest from there is the other.
-    one_end = atlas.farthest_from(mesh, point, edit first_search)
-    other_end = atlas.farthest_from(mesh, atlas.outermost(one_end), edit second_search)
+    one_end = atlas.farthest_from(point, edit first_search)
+    other_end = atlas.farthest_from(atlas.outermost(one_end), edit second_search)
     atlas.starts.push(atlas.outermost(other_end))
     atlas.ends.extend(other_end)
   }
@@ -33,7 +35,7 @@ pub fn Atlas.elements_at(self, point: PointIndex) -> [ElementIndex] {
 }
 
 // This is a counting sort of the corners.
-fn list_elements_by_point(mesh: Mesh) -> Atlas {
+fn list_elements_by_point(mesh: Frozen<Mesh>) -> Atlas {
   var offsets = List.filled(mesh.points.size + 1, u32(0))
   for point in mesh.corners { offsets[Int(point)] += 1 }
   for i in 1..offsets.size { offsets[i] += offsets[i - 1] }
@@ -48,7 +50,7 @@ fn list_elements_by_point(mesh: Mesh) -> Atlas {
     }
   }
 
-  Atlas { offsets, elements }
+  Atlas { mesh, offsets, elements }
 }
 
 type Reached { points: SideTable<PointIndex, Bool>, elements: SideTable<ElementIndex, Bool> }
@@ -61,12 +63,7 @@ fn Reached.new(mesh: Mesh) -> Reached {
 }
 
 // Returns the last level of a breadth-first search, and marks all of the piece as reached.
-fn Atlas.farthest_from(
-  self,
-  mesh: Mesh,
-  start: PointIndex,
-  edit reached: Reached,
-) -> List<PointIndex> {
+fn Atlas.farthest_from(self, start: PointIndex, edit reached: Reached) -> List<PointIndex> {
   var level: List<PointIndex> = [start]
   reached.points[start] = true
   loop {
@@ -74,7 +71,7 @@ fn Atlas.farthest_from(
     for point in level {
       for element in @elements_at(point) {
         if replace(edit reached.elements[element], true) { continue }
-        for neighbor in mesh.points_of(element) {
+        for neighbor in @mesh.points_of(element) {
           if not replace(edit reached.points[neighbor], true) { next_level.push(neighbor) }
         }
       }

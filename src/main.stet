@@ -19,15 +19,14 @@ data Options is cli.Cli {
 // The exit code is 2 for a bad option, and 1 for any other failure.
 fn main() {
   Options { listen: address, mesh: file } = cli.read<Options>("mesh-server")
-  mesh = gmsh.load(file.path())
-  atlas = Atlas(mesh)
+  atlas = Atlas(gmsh.load(file.path()))
   with Plans = Shelf() {
     has_listened = listener.serve(
       address.host,
       address.port,
-      talk.options(mesh),
+      talk.options(atlas.mesh.value),
       port => Console.line("listening on {address.line_with_port(port)}"),
-      connection => talk.handle_connection(edit connection, mesh, atlas),
+      connection => talk.handle_connection(edit connection, atlas),
       talk.send_goodbye,
     )
     if not has_listened { tasks.quit(1) }

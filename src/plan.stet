@@ -8,20 +8,22 @@ import ./walk
 
 // The same mesh and limit always give the same plan, so a resume can work it out again.
 pub type Plan {
+  pub readonly mesh: Frozen<Mesh>,
   pub readonly id: u64,
   pub readonly limit: Size,
   pub readonly order: List<ElementIndex>,
   pub readonly releases: Releases,
 }
+  claim has_each_once(@order, @mesh.elements.size)
 
-pub fn Plan.new(mesh: Mesh, atlas: Atlas, limit: Size) -> Plan {
-  require limit >= mesh.smallest_limit
-  claim has_each_once(result.order, mesh.elements.size)
-  claim result.limit == limit
+pub fn Plan.new(atlas: Atlas, limit: Size) -> Plan {
+  require limit >= atlas.mesh.smallest_limit
+  claim identical(result.mesh, atlas.mesh) and result.limit == limit
 
-  order = walk.order_elements(mesh, atlas, limit)
-  chosen = releases.choose(mesh, order, limit)
-  Plan { id: identify(mesh, limit, order, chosen), limit, order, releases: chosen }
+  mesh = atlas.mesh
+  order = walk.order_elements(atlas, limit)
+  chosen = releases.choose(mesh.value, order, limit)
+  Plan { mesh, id: identify(mesh.value, limit, order, chosen), limit, order, releases: chosen }
 }
 
 // The id covers the order and the releases too, since another version of the server may choose

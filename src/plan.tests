@@ -8,7 +8,7 @@ fn id_of(point: Point, element: Label, corners: [Int], limit: Size) -> u64 {
   _ = mesh.add_point(point)
   _ = mesh.add_point(Point { ..origin, id: 2 })
   mesh.add_element(element, corners.map(i => PointIndex(i)))
-  Plan(mesh, Atlas(mesh), limit).id
+  Plan(Atlas(mesh), limit).id
 }
 
 test "the id changes with the limit, and with anything that a caller is sent" {

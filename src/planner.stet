@@ -4,7 +4,6 @@ import cores
 import lru
 import server/slots
 import ./atlas { Atlas }
-import ./mesh { Mesh }
 import ./plan { Plan }
 
 const max_kept = 8
@@ -23,21 +22,21 @@ fn Shelf.find(edit self, limit: Size) -> Frozen<Plan>? { @plans.get(limit) }
 fn Shelf.keep(edit self, take plan: Frozen<Plan>) { _ = @plans.put(plan.limit, plan, 1) }
 
 // Returns none if the server is too busy.
-pub fn plan_for(mesh: Mesh, atlas: Atlas, limit: Size) -> Frozen<Plan>? {
+pub fn plan_for(atlas: Atlas, limit: Size) -> Frozen<Plan>? {
   // Callers with the same limit go one at a time, so all but the first find its plan on the shelf.
   try slots.run_when_free("limit {limit}", () => 1, max_wait, () => {
-    Plans.find(limit) else make_plan(mesh, atlas, limit)
+    Plans.find(limit) else make_plan(atlas, limit)
   })
 }
 
-fn make_plan(mesh: Mesh, atlas: Atlas, limit: Size) -> Frozen<Plan>? {
+fn make_plan(atlas: Atlas, limit: Size) -> Frozen<Plan>? {
   // One address can't take the last slot.
   plan = try try slots.run_when_free(
     "planning",
     () => max_at_once,
     max_wait,
     max_per_tenant: max_at_once - 1,
-    () => cores.compute(() => Frozen.of(Plan(mesh, atlas, limit))),
+    () => cores.compute(() => Frozen.of(Plan(atlas, limit))),
   )
 
   Plans.keep(plan)

@@ -4,19 +4,16 @@ import ./shapes { mesh_of, plate }
 with Plans = Shelf()
 
 test "callers that ask at once for the same limit share one plan" {
-  mesh = mesh_of(plate(3, 3))
-  atlas = Atlas(mesh)
-  limits =
-    simulate(only: [], () => tasks.map_index(8, i => plan_for(mesh, atlas, 4 + i % 4)?.limit))
+  atlas = Atlas(mesh_of(plate(3, 3)))
+  limits = simulate(only: [], () => tasks.map_index(8, i => plan_for(atlas, 4 + i % 4)?.limit))
   expect limits == [4, 5, 6, 7, 4, 5, 6, 7]
   expect Plans.keep.calls.size == 4
 }
 
 test "a plan that has left the shelf is made again, just as it was" {
-  mesh = mesh_of(plate(3, 3))
-  atlas = Atlas(mesh)
-  first = plan_for(mesh, atlas, 4) else panic("busy")
-  for limit in 5..5 + max_kept { _ = plan_for(mesh, atlas, limit) }
+  atlas = Atlas(mesh_of(plate(3, 3)))
+  first = plan_for(atlas, 4) else panic("busy")
+  for limit in 5..5 + max_kept { _ = plan_for(atlas, limit) }
   expect Plans.find(4) is none
-  expect plan_for(mesh, atlas, 4)?.id == first.id
+  expect plan_for(atlas, 4)?.id == first.id
 }

@@ -6,7 +6,17 @@ import ./plan { Plan }
 pub data Step { sends: List<PointIndex>, element: ElementIndex, releases: List<PointIndex> }
 
 // `position` is how many elements have been given out.
-pub type Stream { pub readonly position: Size = 0, pub readonly held: Set<PointIndex> = Set() }
+pub type Stream {
+  pub readonly plan: Frozen<Plan>,
+  pub readonly position: Size = 0,
+  pub readonly held: Set<PointIndex> = Set(),
+}
+  claim @position <= @plan.order.size
+
+  // What's held depends only on the position, and not on how the stream got there.
+  claim every point: PointIndex {
+    @held.has(point) == should_hold(@plan.mesh.value, @plan.value, @position, point)
+  }
 
 // Whether the point should be in memory once the plan's first `position` elements are done.
 spec fn should_hold(mesh: Mesh, plan: Plan, position: Int, point: PointIndex) -> Bool {
@@ -27,22 +37,15 @@ spec fn is_released(mesh: Mesh, plan: Plan, element: Element, point: PointIndex)
   }
 }
 
-// What's held depends only on the position, and not on how the stream got there.
-spec fn Stream.follows(self, mesh: Mesh, plan: Plan) -> Bool {
-  every point: PointIndex {
-    @held.has(point) == should_hold(mesh, plan, @position, point)
-  }
-}
-
 // Rebuilds the state that a stream has after `position` elements.
-pub fn Stream.at(mesh: Mesh, plan: Plan, position: Size) -> Stream {
+pub fn Stream.at(take plan: Frozen<Plan>, position: Size) -> Stream {
   require position <= plan.order.size
-  claim result.position == position and result.follows(mesh, plan)
-  claim result.held.size <= plan.limit
+  claim result.position == position and identical(result.plan, old plan)
+  claim result.held.size <= result.plan.limit
 
-  var stream = Stream {}
-  while stream.position < position { _ = stream.next_step(mesh, plan) }
-  if stream.held.size > plan.limit { panic("the plan goes over its limit") }
+  var stream = Stream { plan }
+  while stream.position < position { _ = stream.next_step() }
+  if stream.held.size > stream.plan.limit { panic("the plan goes over its limit") }
   stream
 }
 
@@ -54,58 +57,58 @@ spec fn caller_has(before: Set<PointIndex>, steps: [Step], point: PointIndex) ->
 }
 
 // Returns the next steps, from one to `max_steps` of them.
-pub fn Stream.next_batch(edit self, mesh: Mesh, plan: Plan, max_steps: Size) -> List<Step> {
-  require max_steps >= 1, @position < plan.order.size
+pub fn Stream.next_batch(edit self, max_steps: Size) -> List<Step> {
+  require max_steps >= 1, @position < @plan.order.size
 
   // The batch has the plan's next elements, with none skipped or repeated.
   claim 1 <= result.size <= max_steps and @position == old @position + result.size
-  claim every i, step in result { step.element == plan.order[old @position + i] }
+  claim every i, step in result { step.element == @plan.order[old @position + i] }
 
   // An element's points are all there when it's used.
   claim every i, step in result {
-    every point in mesh.points_of(step.element) {
+    every point in @plan.mesh.points_of(step.element) {
       step.sends.has(point) or caller_has(old @held, result[..i], point)
     }
   }
 
   // The caller has room for all of the batch's points, before it releases any.
-  claim (old @held).size + result.sum(step => step.sends.size) <= plan.limit
+  claim (old @held).size + result.sum(step => step.sends.size) <= @plan.limit
 
   // The server's idea of what the caller holds stays right.
   claim every point: PointIndex { @held.has(point) == caller_has(old @held, result, point) }
-  claim if (old self).follows(mesh, plan) { @follows(mesh, plan) }
+  claim identical(@plan, old @plan)
 
-  var batch = List<Step>(), room = plan.limit - @held.size
+  var batch = List<Step>(), room = @plan.limit - @held.size
   loop {
-    invariant room == plan.limit - (old @held).size - batch.sum(step => step.sends.size)
+    invariant room == @plan.limit - (old @held).size - batch.sum(step => step.sends.size)
     invariant every point: PointIndex { @held.has(point) == caller_has(old @held, batch, point) }
     invariant every i, step in batch {
-      every point in mesh.points_of(step.element) {
+      every point in @plan.mesh.points_of(step.element) {
         step.sends.has(point) or caller_has(old @held, batch[..i], point)
       }
     }
 
-    step = @next_step(mesh, plan)
+    step = @next_step()
     room -= step.sends.size
     if room < 0 { panic("the plan goes over its limit") }
     batch.push(step)
-    if batch.size == max_steps or @position == plan.order.size { return batch }
+    if batch.size == max_steps or @position == @plan.order.size { return batch }
 
     // This counts a collapsed element's point twice, which can only end the batch early.
-    if mesh.points_of(plan.order[@position]).count(point => not @held.has(point)) > room {
+    if @plan.mesh.points_of(@plan.order[@position]).count(point => not @held.has(point)) > room {
       return batch
     }
   }
 }
 
-fn Stream.next_step(edit self, mesh: Mesh, plan: Plan) -> Step {
-  claim result.element == plan.order[old @position] and @position == old @position + 1
-  claim if (old self).follows(mesh, plan) { @follows(mesh, plan) }
+fn Stream.next_step(edit self) -> Step {
+  claim result.element == @plan.order[old @position] and @position == old @position + 1
+  claim identical(@plan, old @plan)
 
   // A point is sent just when this element needs it and the caller doesn't have it.
   claim every point: PointIndex {
     result.sends.has(point)
-      == (mesh.points_of(result.element).has(point) and not (old @held).has(point))
+      == (@plan.mesh.points_of(result.element).has(point) and not (old @held).has(point))
   }
 
   claim every point: PointIndex {
@@ -113,24 +116,28 @@ fn Stream.next_step(edit self, mesh: Mesh, plan: Plan) -> Step {
       == (not result.releases.has(point) and (result.sends.has(point) or (old @held).has(point)))
   }
 
-  element = plan.order[@position]
-  var step = Step { sends: hold(edit @held, mesh.points_of(element)), element, releases: [] }
-  for corner in mesh.elements[element].first_corner..mesh.elements[element].end_corner {
+  element = @plan.order[@position]
+  var step = Step { sends: hold(edit @held, @plan.mesh.points_of(element)), element, releases: [] }
+  for corner in @plan.mesh.elements[element].first_corner..@plan.mesh.elements[element].end_corner {
     invariant every point: PointIndex {
-      step.releases.has(point)
-        == is_released(mesh, plan, Element { ..mesh.elements[element], end_corner: corner }, point)
+      step.releases.has(point) == is_released(
+        @plan.mesh.value,
+        @plan.value,
+        Element { ..@plan.mesh.elements[element], end_corner: corner },
+        point,
+      )
     }
 
-    if plan.releases.by_corner[corner] { step.releases.push(mesh.corners[corner]) }
+    if @plan.releases.by_corner[corner] { step.releases.push(@plan.mesh.corners[corner]) }
   }
 
   prove every point: PointIndex {
-    step.releases.has(point) == is_released(mesh, plan, mesh.elements[element], point)
+    step.releases.has(point)
+      == is_released(@plan.mesh.value, @plan.value, @plan.mesh.elements[element], point)
   }
 
   for point in step.releases { @held.swap_remove(point) }
   @position += 1
-  proof one_step_follows(mesh, plan, old self, self, mesh.elements[element])
   step
 }
 
@@ -147,17 +154,4 @@ fn hold(edit held: Set<PointIndex>, points: [PointIndex]) -> List<PointIndex> {
   }
 
   added
-}
-
-proof fn one_step_follows(mesh: Mesh, plan: Plan, before: Stream, after: Stream, element: Element) {
-  require plan.order.get(before.position) is some(index)
-    and mesh.elements.get(Int(index)) == element
-  require after.position == before.position + 1
-  require every point: PointIndex {
-    after.held.has(point)
-      == (not is_released(mesh, plan, element, point)
-        and (is_used(mesh, element, point) or before.held.has(point)))
-  }
-
-  claim if before.follows(mesh, plan) { after.follows(mesh, plan) }
 }

@@ -8,15 +8,15 @@ type BatchSize = Int where 1 <= it <= 5
 fn check_stream(shape: Shape, slack: Int, max_steps: Size) {
   mesh = mesh_of(shape)
   limit = mesh.smallest_limit + slack
-  plan = Plan(mesh, Atlas(mesh), limit)
-  var stream = Stream.at(mesh, plan, 0), held = Set<Int>(), delivered = List<Int>(), repeats = 0
+  plan = Frozen.of(Plan(Atlas(mesh), limit))
+  var stream = Stream.at(plan, 0), held = Set<Int>(), delivered = List<Int>(), repeats = 0
   var released_at = Map<Int, Int>(), latest_full_step = -1
   while stream.position < shape.size {
     // A resume here would rebuild just what the caller has.
-    rebuilt = Stream.at(mesh, plan, delivered.size)
+    rebuilt = Stream.at(plan, delivered.size)
     expect Set.of(rebuilt.held.map(point => Int(point))) == held
 
-    batch = stream.next_batch(mesh, plan, max_steps)
+    batch = stream.next_batch(max_steps)
     expect 1 <= batch.size <= max_steps
     expect held.size + batch.sum(step => step.sends.size) <= limit
     for step in batch {
@@ -60,12 +60,12 @@ test "a point that every element shares is sent once, if there's room for it" {
   for i in 1..=500 { spokes.push([0, i]) }
   check_stream(spokes, 0, 64)
   mesh = mesh_of(spokes)
-  expect Plan(mesh, Atlas(mesh), 2).releases.repeats == 0
+  expect Plan(Atlas(mesh), 2).releases.repeats == 0
 }
 
 test "a batch is as long as asked, if there's room" {
   mesh = mesh_of(plate(4, 10))
-  plan = Plan(mesh, Atlas(mesh), 55)
-  var stream = Stream.at(mesh, plan, 0)
-  expect stream.next_batch(mesh, plan, 40).size == 40
+  plan = Frozen.of(Plan(Atlas(mesh), 55))
+  var stream = Stream.at(plan, 0)
+  expect stream.next_batch(40).size == 40
 }

@@ -5,7 +5,6 @@ import tasks
 import server/listener { Connection }
 import ./atlas { Atlas }
 import ./mesh { Mesh }
-import ./plan { Plan }
 import ./planner
 import ./replies { Output }
 import ./requests { Bookmark }
@@ -49,14 +48,12 @@ table error_line(refusal: Refusal) -> Text {
   :busy                      => "error busy\n"
 }
 
-type Session { plan: Frozen<Plan>, stream: Stream }
-
-pub fn handle_connection(edit connection: Connection, mesh: Mesh, atlas: Atlas) {
-  var session: Session? = none
+pub fn handle_connection(edit connection: Connection, atlas: Atlas) {
+  var session: Stream? = none
   loop {
     connection.mark_idle()  // A shutdown doesn't wait for a connection that is between requests.
     line = connection.read_line(max_line_size)
-    respond(edit connection, edit session, mesh, atlas, line) catch Refusal(refusal) {
+    respond(edit connection, edit session, atlas, line) catch Refusal(refusal) {
       return connection.send(error_line(refusal))
     }
   }
@@ -70,20 +67,15 @@ pub fn send_goodbye(socket: net.Conn, reason: listener.EndReason) {
   }
 }
 
-fn respond(
-  edit connection: Connection,
-  edit session: Session?,
-  mesh: Mesh,
-  atlas: Atlas,
-  line: [u8],
-) {
+fn respond(edit connection: Connection, edit session: Stream?, atlas: Atlas, line: [u8]) {
+  mesh = atlas.mesh.value
   match requests.parse(line) else fail Refusal.bad_request {
     :info => connection.send("mesh {mesh.points.size} {mesh.elements.size} {mesh.smallest_limit}\n")
-    :start(limit) => open(edit connection, edit session, mesh, atlas, limit, none)
-    :resume(limit, bookmark) => open(edit connection, edit session, mesh, atlas, limit, bookmark)
+    :start(limit) => open(edit connection, edit session, atlas, limit, none)
+    :resume(limit, bookmark) => open(edit connection, edit session, atlas, limit, bookmark)
     :next(confirmed, count) => {
       edit current = session else fail Refusal.no_stream
-      send_next(edit connection, edit current, mesh, confirmed, count)
+      send_next(edit connection, edit current, confirmed, count)
     }
   }
 }
@@ -91,20 +83,19 @@ fn respond(
 // Begins a stream, or goes back to a bookmark in one, and sends the points that are held there.
 fn open(
   edit connection: Connection,
-  edit session: Session?,
-  mesh: Mesh,
+  edit session: Stream?,
   atlas: Atlas,
   limit: Size,
   bookmark: Bookmark?,
 ) {
   session = none  // Free the old plan before making another.
   connection.flush()
-  opened = prepare(mesh, atlas, limit, bookmark)
+  opened = prepare(atlas, limit, bookmark)
 
   var output = Output()
   output.add_heading(opened.plan.value)
-  for point in opened.stream.held {
-    output.add_point(mesh, point)
+  for point in opened.held {
+    output.add_point(opened.plan.mesh.value, point)
     send_if_large(edit connection, edit output)
   }
 
@@ -113,35 +104,29 @@ fn open(
   session = opened
 }
 
-fn prepare(mesh: Mesh, atlas: Atlas, limit: Size, bookmark: Bookmark?) -> Session {
-  if limit < mesh.smallest_limit { fail Refusal.limit_too_small(mesh.smallest_limit) }
-  plan = planner.plan_for(mesh, atlas, limit) else fail Refusal.busy
+fn prepare(atlas: Atlas, limit: Size, bookmark: Bookmark?) -> Stream {
+  smallest = atlas.mesh.smallest_limit
+  if limit < smallest { fail Refusal.limit_too_small(smallest) }
+  plan = planner.plan_for(atlas, limit) else fail Refusal.busy
   if bookmark is some(saved) and saved.stream_id != plan.id { fail Refusal.wrong_stream }
 
   position = bookmark?.confirmed else 0
   if position > plan.order.size { fail Refusal.past_end(plan.order.size) }
-  stream = cores.compute(() => Stream.at(mesh, plan.value, position)) else fail Refusal.busy
-  Session { plan, stream }
+  cores.compute(() => Stream.at(plan, position)) else fail Refusal.busy
 }
 
 // Sends the next `count` elements, or as many as are left, once all earlier ones are confirmed.
-fn send_next(
-  edit connection: Connection,
-  edit session: Session,
-  mesh: Mesh,
-  confirmed: Size,
-  count: Size,
-) {
-  total = session.plan.order.size
-  if confirmed != session.stream.position { fail Refusal.wrong_count(session.stream.position) }
+fn send_next(edit connection: Connection, edit stream: Stream, confirmed: Size, count: Size) {
+  total = stream.plan.order.size
+  if confirmed != stream.position { fail Refusal.wrong_count(stream.position) }
   if confirmed == total { return connection.send("done {total}\n") }
 
   end = min(confirmed + count, total)
   var output = Output()
-  while session.stream.position < end {
-    first = session.stream.position
-    steps = session.stream.next_batch(mesh, session.plan.value, min(end - first, max_batch_size))
-    output.add_batch(mesh, first, steps)
+  while stream.position < end {
+    first = stream.position
+    steps = stream.next_batch(min(end - first, max_batch_size))
+    output.add_batch(stream.plan.mesh.value, first, steps)
     send_if_large(edit connection, edit output)
   }
 

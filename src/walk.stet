@@ -7,7 +7,7 @@
 // walk puts that front aside, and starts a new patch from one of its points. Then only the points
 // between patches are repeated.
 import ./atlas { Atlas }
-import ./mesh { ElementIndex, Mesh, PointIndex }
+import ./mesh { ElementIndex, PointIndex }
 import ./route { Route, has_each_once }
 
 // The points that the walk has reached, in the order that it will go to them. Those at the mesh's
@@ -30,9 +30,10 @@ type Walk {
   put_aside: List<PointIndex> = [],
 }
 
-pub fn order_elements(mesh: Mesh, atlas: Atlas, limit: Size) -> List<ElementIndex> {
-  claim has_each_once(result, mesh.elements.size)
+pub fn order_elements(atlas: Atlas, limit: Size) -> List<ElementIndex> {
+  claim has_each_once(result, atlas.mesh.elements.size)
 
+  mesh = atlas.mesh.value
   var walk = Walk {
     route: Route(mesh.elements.size),
     progress: SideTable {
@@ -47,14 +48,14 @@ pub fn order_elements(mesh: Mesh, atlas: Atlas, limit: Size) -> List<ElementInde
 
     // The newest point is beside the last patch, whose points the caller may still have.
     while walk.put_aside.pop() is some(seed) {
-      if walk.progress[seed].uses_left > 0 { walk.cover_patch(mesh, atlas, seed, limit) }
+      if walk.progress[seed].uses_left > 0 { walk.cover_patch(atlas, seed, limit) }
     }
   }
 
   (take walk.route).finish(mesh.elements.size)
 }
 
-fn Walk.cover_patch(edit self, mesh: Mesh, atlas: Atlas, seed: PointIndex, limit: Size) {
+fn Walk.cover_patch(edit self, atlas: Atlas, seed: PointIndex, limit: Size) {
   @patch += 1
   @progress[seed].latest_patch = @patch
   var front = Front {}, unfinished = 1
@@ -63,7 +64,7 @@ fn Walk.cover_patch(edit self, mesh: Mesh, atlas: Atlas, seed: PointIndex, limit
     if @progress[point].uses_left == 0 { continue }
     for element in atlas.elements_at(point) {
       if not @route.visit(element) { continue }
-      for neighbor in mesh.points_of(element) {
+      for neighbor in atlas.mesh.points_of(element) {
         edit progress = @progress[neighbor]
         if replace(edit progress.latest_patch, @patch) != @patch {
           front.add(atlas, neighbor)

@@ -7,7 +7,7 @@ type Limit = Int where 4 <= it <= 12
 
 fn walked(shape: Shape, limit: Size) -> List<Int> {
   mesh = mesh_of(shape)
-  order_elements(mesh, Atlas(mesh), limit).map(element => Int(element))
+  order_elements(Atlas(mesh), limit).map(element => Int(element))
 }
 
 // The most points that are between their first use and their last at one time.
@@ -54,7 +54,7 @@ test "the front of a long shape is little more than its cross-section" {
 
 fn repeats(shape: Shape, limit: Size) -> Int {
   mesh = mesh_of(shape)
-  releases.choose(mesh, order_elements(mesh, Atlas(mesh), limit), limit).repeats
+  releases.choose(mesh, order_elements(Atlas(mesh), limit), limit).repeats
 }
 
 test "nothing is repeated if the sweep's front fits" (elements: List<SmallElement>) {
