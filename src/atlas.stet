@@ -1,56 +1,34 @@
 // What every walk needs to know about a mesh's shape. It's worked out once, at startup.
+import ./incidence { Incidence }
 import ./mesh { ElementIndex, Mesh, PointIndex }
 
 pub type Atlas {
   pub readonly mesh: Frozen<Mesh>,
-  // The elements at point p are `elements[offsets[p]..offsets[p + 1]]`.
-  offsets: List<u32>,
-  elements: List<ElementIndex>,
+  pub readonly incidence: Incidence,
   // For each connected piece of the mesh, a point at one of its ends.
-  pub readonly starts: List<PointIndex> = [],
+  pub readonly starts: List<PointIndex>,
   // The points at those ends, such as the whole end face of a girder.
-  pub readonly ends: Set<PointIndex> = Set(),
+  pub readonly ends: Set<PointIndex>,
 }
+  claim @incidence.describes(@mesh.value)
 
-pub fn Atlas.new(take source: Mesh) -> Atlas {
-  mesh = Frozen.of(source)
-  var atlas = list_elements_by_point(mesh)
-  var first_search = Reached(mesh.value), second_search = Reached(mesh.value)
+pub fn Atlas.new(take mesh: Mesh) -> Atlas {
+  claim identical(result.mesh.value, old mesh)
+
+  incidence = Incidence(mesh)
+  var starts = List<PointIndex>(), ends = Set<PointIndex>()
+  var first_search = Reached(mesh), second_search = Reached(mesh)
   for point in mesh.corners {
     if first_search.points[point] { continue }
 
     // What's farthest from any point is at one end, and what's farthest from there is the other.
-    one_end = atlas.farthest_from(point, edit first_search)
-    other_end = atlas.farthest_from(atlas.outermost(one_end), edit second_search)
-    atlas.starts.push(atlas.outermost(other_end))
-    atlas.ends.extend(other_end)
+    one_end = farthest_from(mesh, incidence, point, edit first_search)
+    other_end = farthest_from(mesh, incidence, outermost(incidence, one_end), edit second_search)
+    starts.push(outermost(incidence, other_end))
+    ends.extend(other_end)
   }
 
-  atlas
-}
-
-// An element is listed once for each corner that it has at the point.
-pub fn Atlas.elements_at(self, point: PointIndex) -> [ElementIndex] {
-  @elements[@offsets[Int(point)]..@offsets[Int(point) + 1]]
-}
-
-// This is a counting sort of the corners.
-fn list_elements_by_point(mesh: Frozen<Mesh>) -> Atlas {
-  var offsets = List.filled(mesh.points.size + 1, u32(0))
-  for point in mesh.corners { offsets[Int(point)] += 1 }
-  for i in 1..offsets.size { offsets[i] += offsets[i - 1] }
-
-  // Each offset begins at the end of its point's range, and moves down as the range is filled.
-  var elements = List.filled(mesh.corners.size, ElementIndex(0))
-  for i in reverse 0..mesh.elements.size {
-    element = ElementIndex(i)
-    for point in mesh.points_of(element) {
-      offsets[Int(point)] -= 1
-      elements[offsets[Int(point)]] = element
-    }
-  }
-
-  Atlas { mesh, offsets, elements }
+  Atlas { mesh: Frozen.of(mesh), incidence, starts, ends }
 }
 
 type Reached { points: SideTable<PointIndex, Bool>, elements: SideTable<ElementIndex, Bool> }
@@ -63,15 +41,20 @@ fn Reached.new(mesh: Mesh) -> Reached {
 }
 
 // Returns the last level of a breadth-first search, and marks all of the piece as reached.
-fn Atlas.farthest_from(self, start: PointIndex, edit reached: Reached) -> List<PointIndex> {
+fn farthest_from(
+  mesh: Mesh,
+  incidence: Incidence,
+  start: PointIndex,
+  edit reached: Reached,
+) -> List<PointIndex> {
   var level: List<PointIndex> = [start]
   reached.points[start] = true
   loop {
     var next_level = List<PointIndex>()
     for point in level {
-      for element in @elements_at(point) {
+      for element in incidence.elements_at(point) {
         if replace(edit reached.elements[element], true) { continue }
-        for neighbor in @mesh.points_of(element) {
+        for neighbor in mesh.points_of(element) {
           if not replace(edit reached.points[neighbor], true) { next_level.push(neighbor) }
         }
       }
@@ -83,6 +66,6 @@ fn Atlas.farthest_from(self, start: PointIndex, edit reached: Reached) -> List<P
 }
 
 // Returns the point with the fewest elements, which is likely to be at an edge or a corner.
-fn Atlas.outermost(self, level: [PointIndex]) -> PointIndex {
-  level.min_by(point => @elements_at(point).size) else panic("a level is never empty")
+fn outermost(incidence: Incidence, level: [PointIndex]) -> PointIndex {
+  level.min_by(point => incidence.elements_at(point).size) else panic("a level is never empty")
 }

@@ -1,14 +1,4 @@
-import ./shapes { SmallElement, mesh_of, plate, tangle }
-
-test "each point lists the elements that have a corner there" (elements: List<SmallElement>) {
-  shape = tangle(elements)
-  atlas = Atlas(mesh_of(shape))
-  for point in 0..shapes.point_count(shape) {
-    var expected = List<Int>()
-    for element, corners in shape { expected.grow_by(corners.count(p => p == point), element) }
-    expect atlas.elements_at(PointIndex(point)).map(element => Int(element)) == expected
-  }
-}
+import ./shapes { mesh_of, plate }
 
 test "a strip starts at a corner of one of its short edges" {
   atlas = Atlas(mesh_of(plate(2, 10)))

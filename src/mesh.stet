@@ -68,6 +68,13 @@ pub spec fn different(points: [PointIndex]) -> [PointIndex] {
   if earlier.has(last) { earlier } else { earlier + [last] }
 }
 
+pub spec fn Mesh.has_corner(self, element: Int, point: PointIndex) -> Bool {
+  0 <= element < @elements.size
+    and any corner in Int(@elements[element].first_corner)..Int(@elements[element].end_corner) {
+      @corners[corner] == point
+    }
+}
+
 // Whether a caller with this limit has room for each element by itself.
 pub spec fn Mesh.fits(self, limit: Int) -> Bool {
   every element in @elements { room_for(@corners, element) <= limit }

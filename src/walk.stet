@@ -38,7 +38,7 @@ pub fn order_elements(atlas: Atlas, limit: Size) -> List<ElementIndex> {
     route: Route(mesh.elements.size),
     progress: SideTable {
       items: List.filled_by(mesh.points.size, i => {
-        Progress { uses_left: u32(atlas.elements_at(PointIndex(i)).size) }
+        Progress { uses_left: u32(atlas.incidence.elements_at(PointIndex(i)).size) }
       }),
     },
   }
@@ -62,7 +62,7 @@ fn Walk.cover_patch(edit self, atlas: Atlas, seed: PointIndex, limit: Size) {
   front.add(atlas, seed)
   while front.next() is some(point) {
     if @progress[point].uses_left == 0 { continue }
-    for element in atlas.elements_at(point) {
+    for element in atlas.incidence.elements_at(point) {
       if not @route.visit(element) { continue }
       for neighbor in atlas.mesh.points_of(element) {
         edit progress = @progress[neighbor]
