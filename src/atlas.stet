@@ -122,6 +122,7 @@ fn farthest_from(
 
 // Returns the point with the fewest elements, which is likely to be at an edge or a corner.
 fn outermost(incidence: Incidence, level: [PointIndex]) -> PointIndex {
+  proved require not level.is_empty() and every point in level { incidence.has_row(Int(point)) }
   claim level.has(result)
 
   level.min_by(point => incidence.elements_at(point).size) else panic("a level is never empty")

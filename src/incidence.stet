@@ -8,7 +8,9 @@ pub type Incidence { offsets: List<u32>, elements: List<ElementIndex> }
 
 // An element is listed once for each corner that it has at the point.
 pub fn Incidence.elements_at(self, point: PointIndex) -> [ElementIndex] {
+  proved require @has_row(Int(point))
   claim result == @listed_at(point)
+  claim never panics
 
   @elements[@offsets[Int(point)]..@offsets[Int(point) + 1]]
 }

@@ -1,9 +1,10 @@
 // An order of elements that's being built. Whatever a walk tries, it can't list an element twice.
 import ./mesh { ElementIndex }
 
-pub type Route { order: List<ElementIndex> = [], is_visited: List<Bool> }
+pub type Route { pub readonly order: List<ElementIndex> = [], pub readonly is_visited: List<Bool> }
   claim every element in @order { Int(element) < @is_visited.size }
   claim every i, is_visited in @is_visited { times_listed(@order, i) == Int(is_visited) }
+  claim @order.size == @is_visited.count(is_visited => is_visited)
 
 spec fn times_listed(order: [ElementIndex], position: Int) -> Int {
   order.count(element => Int(element) == position)
@@ -11,7 +12,8 @@ spec fn times_listed(order: [ElementIndex], position: Int) -> Int {
 
 // The order has each of the mesh's elements exactly once, and nothing else.
 pub spec fn has_each_once(order: [ElementIndex], element_count: Int) -> Bool {
-  (every element in order { Int(element) < element_count })
+  order.size == element_count
+    and (every element in order { Int(element) < element_count })
     and (every i in 0..element_count { times_listed(order, i) == 1 })
 }
 
@@ -28,7 +30,9 @@ pub fn Route.visit(edit self, element: ElementIndex) -> Bool {
 }
 
 pub fn Route.finish(take self, element_count: Size) -> List<ElementIndex> {
+  proved require @is_visited.size == element_count and not @is_visited.has(false)
   claim has_each_once(result, element_count)
+  claim never panics
 
   if @is_visited.size != element_count or @is_visited.has(false) {
     panic("the walk missed an element")
