@@ -4,6 +4,7 @@ import ./atlas { Atlas }
 import ./mesh { ElementIndex, Mesh }
 import ./releases { Releases }
 import ./route { has_each_once }
+import ./schedule { Schedule }
 import ./walk
 
 // The same mesh and limit always give the same plan, so a resume can work it out again.
@@ -15,10 +16,17 @@ pub type Plan {
   pub readonly releases: Releases,
 }
   claim has_each_once(@order, @mesh.elements.size)
+  claim @schedule().keeps_the_rules(@limit)
+
+pub spec fn Plan.schedule(self) -> Schedule {
+  Schedule { mesh: @mesh.value, order: @order, by_corner: @releases.by_corner }
+}
 
 pub fn Plan.new(atlas: Atlas, limit: Size) -> Plan {
   require limit >= atlas.mesh.smallest_limit
   claim identical(result.mesh, atlas.mesh) and result.limit == limit
+  claim never panics
+  claim terminates
 
   mesh = atlas.mesh
   order = walk.order_elements(atlas, limit)

@@ -3,7 +3,12 @@
 // This is Belady's rule, which sends the fewest points possible: when there's no room, drop the
 // point whose next use is farthest away. Since it's all worked out in advance, the caller is told
 // to drop that point right after its latest use, and doesn't keep it until the room is needed.
-import ./mesh { ElementIndex, Mesh, PointIndex }
+part proofs/next_uses, proofs/releases
+
+import ./kept { Kept, KeptPoints }
+import ./mesh { ElementIndex, Mesh, PointIndex, different }
+import ./route { has_each_once }
+import ./schedule { Schedule, is_at_step, is_used, points_of_a_step }
 
 pub data Releases {
   // For each of the mesh's corners, whether its point is released after its element.
@@ -15,58 +20,157 @@ pub data Releases {
 // A step is a position in the order. No step is this large.
 const no_step: u32 = 0xFFFF_FFFF
 
-// A point that's kept from its use at `corner` until the step `next_use`.
-data Kept { corner: u32, next_use: u32 }
-
-fn is_needed_later(a: Kept, b: Kept) -> Bool { a.next_use > b.next_use }
-
 pub fn choose(mesh: Mesh, order: [ElementIndex], limit: Size) -> Releases {
   require limit >= mesh.smallest_limit
+  proved require has_each_once(order, mesh.elements.size)
 
-  next_uses = find_next_uses(mesh, order)
-  var releases = Releases { by_corner: List.filled(mesh.corners.size, false), repeats: 0 }
-  var is_held = SideTable<PointIndex, Bool>.filled(mesh.points, false), held_count = 0
+  claim Schedule { mesh, order, by_corner: result.by_corner }.keeps_the_rules(limit)
+  claim never panics
+  claim terminates
 
-  // An entry goes stale when its next use comes. It's then below every live one, so is never
-  // popped.
-  var kept = Heap<Kept>()
-  for step, element in order {
-    for point in mesh.points_of(element) {
-      if not replace(edit is_held[point], true) { held_count += 1 }
-    }
-
-    while held_count > limit {
-      dropped = kept.pop(is_needed_later) else panic("an element alone fits the limit")
-      releases.by_corner[dropped.corner] = true
-      releases.repeats += 1
-      is_held[mesh.corners[dropped.corner]] = false
-      held_count -= 1
-    }
-
-    for corner in mesh.elements[element].first_corner..mesh.elements[element].end_corner {
-      next_use = next_uses[corner]
-      if next_use == no_step {
-        releases.by_corner[corner] = true
-        is_held[mesh.corners[corner]] = false
-        held_count -= 1
-      } else if next_use > step {
-        kept.push(Kept { corner, next_use }, is_needed_later)
-      }
-    }
-
-    if kept.size > 2 * held_count { kept.retain(entry => entry.next_use > step, is_needed_later) }
+  proof each_corner_has_a_step(mesh, order)
+  var memory = Memory {
+    mesh,
+    order,
+    limit,
+    next_uses: find_next_uses(mesh, order),
+    releases: Releases { by_corner: List.filled(mesh.corners.size, false), repeats: 0 },
+    is_held: SideTable.filled(mesh.points, false),
   }
 
-  releases
+  spec start = memory
+  for step in 0..order.size {
+    invariant memory.has_inputs_of(start) and memory.is_before(step)
+
+    memory.load_points(step)
+    while memory.held_count > limit {
+      invariant memory.has_inputs_of(start) and memory.is_during(step)
+      decreases memory.held_count
+
+      memory.drop_farthest(proof_only(step))
+    }
+
+    memory.keep_or_release(step)
+  }
+
+  proof the_rules_hold(memory)
+  take memory.releases
+}
+
+// The caller's memory, as it goes through the order.
+type Memory {
+  mesh: read Mesh,
+  order: [ElementIndex],
+  limit: Size,
+  next_uses: List<u32>,
+  releases: Releases,
+  is_held: SideTable<PointIndex, Bool>,
+  held_count: Int = 0,
+  // An entry goes stale when its next use comes. It's then below every live one, so is never
+  // popped.
+  kept: KeptPoints = KeptPoints(),
+}
+
+fn Memory.load_points(edit self, step: Size) {
+  proved require step < @order.size and @is_before(step)
+  claim @has_inputs_of(old self) and @is_during(step)
+  claim never panics
+  claim terminates
+
+  points = @mesh.points_of(@order[step])
+  for done, point in points {
+    invariant identical(self, Memory { ..old self, is_held: @is_held, held_count: @held_count })
+    invariant @is_counted()
+    invariant every i, is_held in @is_held.items {
+      is_held == ((old @is_held).items[i] or points[..done].has(PointIndex(i)))
+    }
+
+    if not replace(edit @is_held[point], true) { @held_count += 1 }
+  }
+
+  proof points_of_a_step(@mesh, @order, step)
+}
+
+fn Memory.drop_farthest(edit self, step: ProofOnly<Int>) {
+  proved require @is_during(step) and @held_count > @limit
+  claim @has_inputs_of(old self) and @is_during(step) and @held_count == old @held_count - 1
+  claim never panics
+  claim terminates
+
+  proof some_point_is_idle(self, step)
+  dropped = @kept.pop_farthest() else panic("an element alone fits the limit")
+  proof a_kept_point_is_held(old self, step, dropped)
+  @releases.by_corner[dropped.corner] = true
+  @releases.repeats += 1
+  @is_held[@mesh.corners[dropped.corner]] = false
+  @held_count -= 1
+  proof a_drop_keeps_the_state(old self, self, step, dropped)
+}
+
+// Releases each of the element's points that won't be used again, and keeps the others.
+fn Memory.keep_or_release(edit self, step: Size) {
+  proved require @is_during(step) and @held_count <= @limit
+  claim @has_inputs_of(old self) and @is_before(step + 1)
+  claim never panics
+  claim terminates
+
+  element = @mesh.elements[@order[step]]
+  proof corners_of_a_step(@mesh, @order, step)
+  for corner in element.first_corner..element.end_corner {
+    invariant @has_passed(old self, Int(element.first_corner), Int(corner))
+
+    proof a_corner_is_untouched(old self, self, step, Int(corner))
+    next_use = @next_uses[corner]
+    if next_use == no_step {
+      @releases.by_corner[corner] = true
+      @is_held[@mesh.corners[corner]] = false
+      @held_count -= 1
+    } else if next_use > step {
+      @kept.add(Kept { corner, next_use })
+    }
+  }
+
+  proof a_step_keeps_the_state(old self, self, step)
+  if @kept.size() > 2 * @held_count {
+    spec before = self
+    @kept.remove_stale(step)
+    proof stale_entries_can_go(before, self, step + 1)
+  }
 }
 
 // For each corner, returns the step of the next corner at the same point. In a collapsed element,
 // that can be the corner's own step.
 fn find_next_uses(mesh: Mesh, order: [ElementIndex]) -> List<u32> {
+  proved require has_steps(mesh, order)
+  claim are_next_uses(mesh, order, result)
+  claim never panics
+  claim terminates
+
   var next_uses = List.filled(mesh.corners.size, no_step)
   var upcoming = SideTable<PointIndex, u32>.filled(mesh.points, no_step)
   for step, element in reverse order {
+    invariant every point, use in upcoming.items { is_first_use(mesh, order, point, step, use) }
+    invariant every corner, use in next_uses {
+      if step_of(mesh, order, corner) >= step { is_next_use(mesh, order, corner, use) }
+    }
+
+    proof corners_of_a_step(mesh, order, step)
+    spec end = Int(mesh.elements[element].end_corner)
     for corner in reverse mesh.elements[element].first_corner..mesh.elements[element].end_corner {
+      invariant every point, use in upcoming.items {
+        if has_point(mesh, Int(corner), end, point) {
+          use == step
+        } else {
+          is_first_use(mesh, order, point, step + 1, use)
+        }
+      }
+
+      invariant every other, use in next_uses {
+        if step_of(mesh, order, other) > step or corner <= other < end {
+          is_next_use(mesh, order, other, use)
+        }
+      }
+
       next_uses[corner] = replace(edit upcoming[mesh.corners[corner]], u32(step))
     }
   }

@@ -17,6 +17,12 @@ pub spec fn has_each_once(order: [ElementIndex], element_count: Int) -> Bool {
     and (every i in 0..element_count { times_listed(order, i) == 1 })
 }
 
+pub proof fn listed_at_one_step(order: [ElementIndex], element_count: Int, position: Int) {
+  require has_each_once(order, element_count), 0 <= position < element_count
+  claim order.find_where(element => Int(element) == position) is some(step)
+    and every other, element in order { (Int(element) == position) == (other == step) }
+}
+
 pub fn Route.new(element_count: Size) -> Route {
   Route { is_visited: List.filled(element_count, false) }
 }
