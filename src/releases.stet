@@ -3,7 +3,7 @@
 // This is Belady's rule, which sends the fewest points possible: when there's no room, drop the
 // point whose next use is farthest away. Since it's all worked out in advance, the caller is told
 // to drop that point right after its latest use, and doesn't keep it until the room is needed.
-part proofs/next_uses, proofs/releases
+part proofs/next_uses, proofs/releases, proofs/repeats
 
 import ./kept { Kept, KeptPoints }
 import ./mesh { ElementIndex, Mesh, PointIndex, different }
@@ -36,15 +36,18 @@ pub fn choose(mesh: Mesh, order: [ElementIndex], limit: Size) -> Releases {
     next_uses: find_next_uses(mesh, order),
     releases: Releases { by_corner: List.filled(mesh.corners.size, false), repeats: 0 },
     is_held: SideTable.filled(mesh.points, false),
+    full_at: proof_only(mesh.corners.map(_ => 0)),
   }
 
   spec start = memory
   for step in 0..order.size {
     invariant memory.has_inputs_of(start) and memory.is_before(step)
+    invariant memory.drops_were_forced(step)
 
     memory.load_points(step)
     while memory.held_count > limit {
       invariant memory.has_inputs_of(start) and memory.is_during(step)
+      invariant memory.drops_were_forced(step)
       decreases memory.held_count
 
       memory.drop_farthest(proof_only(step))
@@ -53,6 +56,7 @@ pub fn choose(mesh: Mesh, order: [ElementIndex], limit: Size) -> Releases {
     memory.keep_or_release(step)
   }
 
+  proof repeats_were_forced(memory)
   proof the_rules_hold(memory)
   take memory.releases
 }
@@ -69,11 +73,13 @@ type Memory {
   // An entry goes stale when its next use comes. It's then below every live one, so is never
   // popped.
   kept: KeptPoints = KeptPoints(),
+  // For each corner whose point was dropped, a step at which there was no room for it.
+  full_at: ProofOnly<List<Int>>,
 }
 
 fn Memory.load_points(edit self, step: Size) {
-  proved require step < @order.size and @is_before(step)
-  claim @has_inputs_of(old self) and @is_during(step)
+  proved require step < @order.size and @is_before(step) and @drops_were_forced(step)
+  claim @has_inputs_of(old self) and @is_during(step) and @drops_were_forced(step)
   claim never panics
   claim terminates
 
@@ -92,7 +98,8 @@ fn Memory.load_points(edit self, step: Size) {
 }
 
 fn Memory.drop_farthest(edit self, step: ProofOnly<Int>) {
-  proved require @is_during(step) and @held_count > @limit
+  proved require @is_during(step) and @held_count > @limit and @drops_were_forced(step)
+  claim @drops_were_forced(step)
   claim @has_inputs_of(old self) and @is_during(step) and @held_count == old @held_count - 1
   claim never panics
   claim terminates
@@ -104,13 +111,15 @@ fn Memory.drop_farthest(edit self, step: ProofOnly<Int>) {
   @releases.repeats += 1
   @is_held[@mesh.corners[dropped.corner]] = false
   @held_count -= 1
+  @full_at = proof_only((old self).full_after_drop(step, dropped))
   proof a_drop_keeps_the_state(old self, self, step, dropped)
+  proof a_drop_is_forced(old self, self, step, dropped)
 }
 
 // Releases each of the element's points that won't be used again, and keeps the others.
 fn Memory.keep_or_release(edit self, step: Size) {
-  proved require @is_during(step) and @held_count <= @limit
-  claim @has_inputs_of(old self) and @is_before(step + 1)
+  proved require @is_during(step) and @held_count <= @limit and @drops_were_forced(step)
+  claim @has_inputs_of(old self) and @is_before(step + 1) and @drops_were_forced(step + 1)
   claim never panics
   claim terminates
 
@@ -118,6 +127,7 @@ fn Memory.keep_or_release(edit self, step: Size) {
   proof corners_of_a_step(@mesh, @order, step)
   for corner in element.first_corner..element.end_corner {
     invariant @has_passed(old self, Int(element.first_corner), Int(corner))
+    invariant @full_at == old @full_at
 
     proof a_corner_is_untouched(old self, self, step, Int(corner))
     next_use = @next_uses[corner]
@@ -131,6 +141,7 @@ fn Memory.keep_or_release(edit self, step: Size) {
   }
 
   proof a_step_keeps_the_state(old self, self, step)
+  proof drops_stay_forced(old self, self, step)
   if @kept.size() > 2 * @held_count {
     spec before = self
     @kept.remove_stale(step)

@@ -46,7 +46,7 @@ pub spec fn Schedule.room_used(self, step: Int) -> Int {
 }
 
 pub spec fn Schedule.keeps_the_rules(self, limit: Int) -> Bool {
-  @stays_within(limit) and @ends_empty() and @releases_once()
+  @stays_within(limit) and @ends_empty() and @repeats_only_if_full(limit) and @releases_once()
 }
 
 pub spec fn Schedule.stays_within(self, limit: Int) -> Bool {
@@ -56,6 +56,19 @@ pub spec fn Schedule.stays_within(self, limit: Int) -> Bool {
 // It follows that no point is held after its last use, since only a use can release it.
 pub spec fn Schedule.ends_empty(self) -> Bool {
   every point in 0..@mesh.points.size { not @should_hold(@order.size, point) }
+}
+
+// A point that's released is only needed again if memory is full at some step in between.
+pub spec fn Schedule.repeats_only_if_full(self, limit: Int) -> Bool {
+  every point in 0..@mesh.points.size {
+    every later in 0..@order.size {
+      every step in 0..later {
+        if @is_released(step, point) and is_used(@mesh, @order, later, point) {
+          any between in step + 1..later { @room_used(between) >= limit }
+        }
+      }
+    }
+  }
 }
 
 // A collapsed element doesn't release a point twice.

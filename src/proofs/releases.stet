@@ -281,6 +281,9 @@ proof fn a_drop_keeps_the_state(before: Memory, after: Memory, step: Int, droppe
   }
 
   claim after.is_during(step)
+  claim every at in 0..before.step_of(dropped.corner) + 1 {
+    after.schedule().room_used(at) >= before.schedule().room_used(at)
+  }
 
   spec (was, now) = (before.schedule(), after.schedule())
   spec since = before.step_of(dropped.corner)
@@ -305,6 +308,10 @@ proof fn a_drop_keeps_the_state(before: Memory, after: Memory, step: Int, droppe
 
   prove every at in 0..step { now.room_used(at) <= was.room_used(at) } by {
     fewer_points_use_less_room(now, was, at)
+  }
+
+  prove every at in 0..since + 1 { was.room_used(at) <= now.room_used(at) } by {
+    fewer_points_use_less_room(was, now, at)
   }
 
   prove after.has_good_releases(step)
@@ -371,6 +378,9 @@ proof fn a_step_keeps_the_state(before: Memory, after: Memory, step: Int) {
   require after.has_passed(before, Int(element.first_corner), Int(element.end_corner))
 
   claim after.is_before(step + 1)
+  claim every at in 0..step + 1 {
+    after.schedule().room_used(at) == before.schedule().room_used(at)
+  }
 
   spec (was, now) = (before.schedule(), after.schedule())
   corners_of_a_step(before.mesh, before.order, step)
@@ -389,8 +399,9 @@ proof fn a_step_keeps_the_state(before: Memory, after: Memory, step: Int) {
     one_more_release(was, now, step, 0, at)
   }
 
-  prove every at in 0..step + 1 { now.room_used(at) <= was.room_used(at) } by {
+  prove every at in 0..step + 1 { now.room_used(at) == was.room_used(at) } by {
     fewer_points_use_less_room(now, was, at)
+    fewer_points_use_less_room(was, now, at)
   }
 
   prove every point in 0..before.mesh.points.size {
@@ -419,7 +430,7 @@ proof fn stale_entries_can_go(before: Memory, after: Memory, step: Int) {
 }
 
 proof fn the_rules_hold(memory: Memory) {
-  require memory.is_before(memory.order.size)
+  require memory.is_before(memory.order.size), memory.schedule().repeats_only_if_full(memory.limit)
   claim memory.schedule().keeps_the_rules(memory.limit)
 
   spec schedule = memory.schedule()
