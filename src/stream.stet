@@ -1,6 +1,7 @@
 // Follows a plan in batches, and tracks which points the caller is holding.
-import ./mesh { Element, ElementIndex, Mesh, PointIndex }
+import ./mesh { ElementIndex, PointIndex }
 import ./plan { Plan }
+import ./schedule { is_used, points_of_a_step }
 
 // The caller stores the points in `sends`, uses the element, and forgets those in `releases`.
 pub data Step { sends: List<PointIndex>, element: ElementIndex, releases: List<PointIndex> }
@@ -15,26 +16,38 @@ pub type Stream {
 
   // What's held depends only on the position, and not on how the stream got there.
   claim every point: PointIndex {
-    @held.has(point) == should_hold(@plan.mesh.value, @plan.value, @position, point)
+    @held.has(point) == @plan.schedule().should_hold(@position, Int(point))
   }
 
-// Whether the point should be in memory once the plan's first `position` elements are done.
-spec fn should_hold(mesh: Mesh, plan: Plan, position: Int, point: PointIndex) -> Bool {
-  if position <= 0 { return false }
-  index = plan.order.get(position - 1) else return false
-  element = mesh.elements.get(Int(index)) else return false
-  not is_released(mesh, plan, element, point)
-    and (is_used(mesh, element, point) or should_hold(mesh, plan, position - 1, point))
-}
-
-spec fn is_used(mesh: Mesh, element: Element, point: PointIndex) -> Bool {
-  any corner in element.first_corner..element.end_corner { mesh.corners.get(corner) == point }
-}
-
-spec fn is_released(mesh: Mesh, plan: Plan, element: Element, point: PointIndex) -> Bool {
-  any corner in element.first_corner..element.end_corner {
-    mesh.corners.get(corner) == point and plan.releases.by_corner.get(corner) == true
+// A caller never holds more than its limit, and holds nothing before the first element or after the
+// last.
+pub proof fn held_points_fit(stream: Stream) {
+  claim stream.held.size <= stream.plan.limit
+  claim if stream.position == 0 or stream.position == stream.plan.order.size {
+    stream.held.is_empty()
   }
+
+  if stream.position < stream.plan.order.size {
+    points_fit(stream.plan.value, stream.position, stream.held.keys())
+  }
+
+  if stream.held.keys().first() is some(point) {
+    prove stream.plan.schedule().should_hold(stream.position, Int(point))
+  }
+}
+
+// This is the plan's step at `position`. It sends just the points that its element needs and the
+// caller lacks, and releases just those that the plan says, each once.
+pub spec fn Step.is_planned(self, plan: Plan, position: Int) -> Bool {
+  plan.order.get(position) == @element
+    and @sends.all_distinct(point => point)
+    and @releases.all_distinct(point => point)
+    and every point: PointIndex {
+      @sends.has(point)
+          == (is_used(plan.mesh.value, plan.order, position, Int(point))
+            and not plan.schedule().should_hold(position, Int(point)))
+        and @releases.has(point) == plan.schedule().is_released(position, Int(point))
+    }
 }
 
 // Rebuilds the state that a stream has after `position` elements.
@@ -42,9 +55,12 @@ pub fn Stream.at(take plan: Frozen<Plan>, position: Size) -> Stream {
   require position <= plan.order.size
   claim result.position == position and identical(result.plan, old plan)
   claim result.held.size <= result.plan.limit
+  claim never panics
+  claim terminates
 
   var stream = Stream { plan }
   while stream.position < position { _ = stream.next_step() }
+  proof held_points_fit(stream)
   if stream.held.size > stream.plan.limit { panic("the plan goes over its limit") }
   stream
 }
@@ -63,6 +79,7 @@ pub fn Stream.next_batch(edit self, max_steps: Size) -> List<Step> {
   // The batch has the plan's next elements, with none skipped or repeated.
   claim 1 <= result.size <= max_steps and @position == old @position + result.size
   claim every i, step in result { step.element == @plan.order[old @position + i] }
+  claim every i, step in result { step.is_planned(@plan.value, old @position + i) }
 
   // An element's points are all there when it's used.
   claim every i, step in result {
@@ -78,8 +95,23 @@ pub fn Stream.next_batch(edit self, max_steps: Size) -> List<Step> {
   claim every point: PointIndex { @held.has(point) == caller_has(old @held, result, point) }
   claim identical(@plan, old @plan)
 
+  // So the check on `room` never fails.
+  claim never panics
+  claim terminates
+
   var batch = List<Step>(), room = @plan.limit - @held.size
   loop {
+    invariant identical(@plan, old @plan)
+      and @position == old @position + batch.size < @plan.order.size
+      and batch.size < max_steps
+    invariant every i, step in batch { step.is_planned(@plan.value, old @position + i) }
+    invariant if batch.is_empty() {
+      identical(@held, old @held)
+    } else {
+      count_missing(@held, @plan.mesh.points_of(@plan.order[@position])) <= room
+    }
+
+    decreases max_steps - batch.size
     invariant room == @plan.limit - (old @held).size - batch.sum(step => step.sends.size)
     invariant every point: PointIndex { @held.has(point) == caller_has(old @held, batch, point) }
     invariant every i, step in batch {
@@ -95,15 +127,20 @@ pub fn Stream.next_batch(edit self, max_steps: Size) -> List<Step> {
     if batch.size == max_steps or @position == @plan.order.size { return batch }
 
     // This counts a collapsed element's point twice, which can only end the batch early.
-    if @plan.mesh.points_of(@plan.order[@position]).count(point => not @held.has(point)) > room {
-      return batch
-    }
+    if count_missing(@held, @plan.mesh.points_of(@plan.order[@position])) > room { return batch }
   }
 }
 
+fn count_missing(held: Set<PointIndex>, points: [PointIndex]) -> Size {
+  points.count(point => not held.has(point))
+}
+
 fn Stream.next_step(edit self) -> Step {
-  claim result.element == @plan.order[old @position] and @position == old @position + 1
+  proved require @position < @plan.order.size
+  claim result.is_planned(@plan.value, old @position) and @position == old @position + 1
   claim identical(@plan, old @plan)
+  claim (old @held).size + result.sends.size <= @plan.limit
+  claim result.sends.size <= count_missing(old @held, @plan.mesh.points_of(result.element))
 
   // A point is sent just when this element needs it and the caller doesn't have it.
   claim every point: PointIndex {
@@ -116,29 +153,17 @@ fn Stream.next_step(edit self) -> Step {
       == (not result.releases.has(point) and (result.sends.has(point) or (old @held).has(point)))
   }
 
+  claim never panics
+  claim terminates
+
   element = @plan.order[@position]
-  var step = Step { sends: hold(edit @held, @plan.mesh.points_of(element)), element, releases: [] }
-  for corner in @plan.mesh.elements[element].first_corner..@plan.mesh.elements[element].end_corner {
-    invariant every point: PointIndex {
-      step.releases.has(point) == is_released(
-        @plan.mesh.value,
-        @plan.value,
-        Element { ..@plan.mesh.elements[element], end_corner: corner },
-        point,
-      )
-    }
-
-    if @plan.releases.by_corner[corner] { step.releases.push(@plan.mesh.corners[corner]) }
-  }
-
-  prove every point: PointIndex {
-    step.releases.has(point)
-      == is_released(@plan.mesh.value, @plan.value, @plan.mesh.elements[element], point)
-  }
-
-  for point in step.releases { @held.swap_remove(point) }
+  proof points_of_a_step(@plan.mesh.value, @plan.order, @position)
+  sends = hold(edit @held, @plan.mesh.points_of(element))
+  proof points_fit(@plan.value, @position, @held.keys())
+  releases = released_at(@plan.value, @position)
+  for point in releases { @held.swap_remove(point) }
   @position += 1
-  step
+  Step { sends, element, releases }
 }
 
 // Adds the points, and returns those that weren't held yet.
@@ -148,10 +173,65 @@ fn hold(edit held: Set<PointIndex>, points: [PointIndex]) -> List<PointIndex> {
       and result.has(point) == (points.has(point) and not (old held).has(point))
   }
 
+  claim result.all_distinct(point => point) and held.size == (old held).size + result.size
+  claim result.size <= count_missing(old held, points)
+  claim never panics
+  claim terminates
+
   var added = List<PointIndex>()
-  for new in points {
+  for done, new in points {
+    invariant added.size <= count_missing(old held, points[..done])
+    invariant added.all_distinct(point => point) and held.size == (old held).size + added.size
+    invariant every point: PointIndex {
+      held.has(point) == (points[..done].has(point) or (old held).has(point))
+        and added.has(point) == (points[..done].has(point) and not (old held).has(point))
+    }
+
     if held.add(new) { added.push(new) }
   }
 
   added
+}
+
+fn released_at(plan: Plan, position: Size) -> List<PointIndex> {
+  proved require position < plan.order.size
+  claim every point: PointIndex {
+    result.has(point) == plan.schedule().is_released(position, Int(point))
+  }
+
+  claim result.all_distinct(point => point)
+  claim never panics
+  claim terminates
+
+  element = plan.mesh.elements[plan.order[position]]
+  var points = List<PointIndex>()
+  for corner in element.first_corner..element.end_corner {
+    invariant points.all_distinct(point => point)
+    invariant every point: PointIndex {
+      points.has(point) == any earlier in element.first_corner..corner {
+        plan.mesh.corners[earlier] == point and plan.releases.by_corner[earlier]
+      }
+    }
+
+    if plan.releases.by_corner[corner] { points.push(plan.mesh.corners[corner]) }
+  }
+
+  points
+}
+
+proof fn points_fit(plan: Plan, position: Int, points: [PointIndex]) {
+  require 0 <= position < plan.order.size, points.all_distinct(point => point)
+  require every point in points { plan.schedule().is_in_memory(position, Int(point)) }
+  claim points.size <= plan.limit
+
+  spec schedule = plan.schedule()
+  spec in_memory =
+    range_list(0, plan.mesh.points.size).filter(point => schedule.is_in_memory(position, point))
+  prove every point in points { in_memory.has(Int(point)) } by {
+    prove Int(point) < plan.mesh.points.size
+    prove range_list(0, plan.mesh.points.size)[Int(point)] == Int(point)
+  }
+
+  pigeonhole(points, point => Int(point), in_memory)
+  prove in_memory.size == schedule.room_used(position)
 }
