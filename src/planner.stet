@@ -11,18 +11,32 @@ const max_at_once = 3
 const max_wait = 2m
 
 // The limit is enough for a key, since the mesh never changes while the server runs.
-pub type Shelf { plans: lru.Lru<Int, Frozen<Plan>> = lru.Lru.new(max_kept, max_kept) }
+pub shared type Shelf { plans: lru.Lru<Int, Frozen<Plan>> = lru.Lru.new(max_kept, max_kept) }
+  claim lru.is_well_formed(@plans)
+  claim every limit: Int {
+    if lru.value_of(@plans, limit) is some(plan) { plan.limit == limit }
+  }
 
-pub shared port Plans = Shelf { find, keep }
+pub port Plans {
+  find(limit: Size) -> Frozen<Plan>?
+    claim if result is some(plan) { plan.limit == limit }
+
+  keep(take plan: Frozen<Plan>)
+}
 
 pub fn Shelf.new() -> Shelf { Shelf {} }
 
-fn Shelf.find(edit self, limit: Size) -> Frozen<Plan>? { @plans.get(limit) }
+pub Shelf is Plans {
+  fn find(edit self, limit: Size) -> Frozen<Plan>? { @plans.get(limit) }
 
-fn Shelf.keep(edit self, take plan: Frozen<Plan>) { _ = @plans.put(plan.limit, plan, 1) }
+  fn keep(edit self, take plan: Frozen<Plan>) { _ = @plans.put(plan.limit, plan, 1) }
+}
 
 // Returns none if the server is too busy.
 pub fn plan_for(atlas: Atlas, limit: Size) -> Frozen<Plan>? {
+  proved require limit >= atlas.mesh.smallest_limit
+  claim if result is some(plan) { plan.limit == limit }
+
   // Callers with the same limit go one at a time, so all but the first find its plan on the shelf.
   try slots.run_when_free("limit {limit}", () => 1, max_wait, () => {
     Plans.find(limit) else make_plan(atlas, limit)
@@ -30,6 +44,8 @@ pub fn plan_for(atlas: Atlas, limit: Size) -> Frozen<Plan>? {
 }
 
 fn make_plan(atlas: Atlas, limit: Size) -> Frozen<Plan>? {
+  claim if result is some(plan) { plan.limit == limit }
+
   // One address can't take the last slot.
   plan = try try slots.run_when_free(
     "planning",

@@ -5,6 +5,7 @@ import tasks
 import server/listener { Connection }
 import ./atlas { Atlas }
 import ./mesh { Mesh }
+import ./plan { Plan }
 import ./planner
 import ./replies { Output }
 import ./requests { Bookmark }
@@ -104,7 +105,38 @@ fn open(
   session = opened
 }
 
+// The stream is for the caller's limit, and is at the start, or else just where the bookmark says.
+spec fn is_opened_at(stream: Stream, limit: Int, bookmark: Bookmark?) -> Bool {
+  stream.plan.limit == limit and match bookmark {
+    none => stream.position == 0
+    some(saved) => stream.position == saved.confirmed and stream.plan.id == saved.stream_id
+  }
+}
+
 fn prepare(atlas: Atlas, limit: Size, bookmark: Bookmark?) -> Stream {
+  // A limit is refused just when some element doesn't fit.
+  claim (fails :limit_too_small(_)) == not atlas.mesh.fits(limit)
+  claim if fails :limit_too_small(smallest) {
+    atlas.mesh.fits(smallest) and not atlas.mesh.fits(smallest - 1)
+  }
+
+  claim if succeeds { is_opened_at(result, limit, bookmark) }
+
+  // Any other refusal is of a wrong bookmark, or is because the server had no time.
+  claim if fails refusal {
+    match refusal {
+      :limit_too_small(_) => true
+      :wrong_stream => bookmark is some(saved)
+        and last planner.plan_for returned some(plan)
+        and plan.id != saved.stream_id
+      :past_end(total) => bookmark is some(saved)
+        and last planner.plan_for returned some(plan)
+        and total == plan.order.size < saved.confirmed
+      :busy => planner.plan_for returned none or rebuild returned none
+      :bad_request | :no_stream | :wrong_count(_) => false
+    }
+  }
+
   smallest = atlas.mesh.smallest_limit
   if limit < smallest { fail Refusal.limit_too_small(smallest) }
   plan = planner.plan_for(atlas, limit) else fail Refusal.busy
@@ -112,7 +144,16 @@ fn prepare(atlas: Atlas, limit: Size, bookmark: Bookmark?) -> Stream {
 
   position = bookmark?.confirmed else 0
   if position > plan.order.size { fail Refusal.past_end(plan.order.size) }
-  cores.compute(() => Stream.at(plan, position)) else fail Refusal.busy
+  rebuild(plan, position) else fail Refusal.busy
+}
+
+// This takes seconds on a large mesh, so it's done on another core. Returns none if the server is
+// too busy.
+fn rebuild(plan: Frozen<Plan>, position: Size) -> Stream? {
+  proved require position <= plan.order.size
+  claim if result is some(stream) { identical(stream.plan, plan) and stream.position == position }
+
+  cores.compute(() => Stream.at(plan, position))
 }
 
 // Sends the next `count` elements, or as many as are left, once all earlier ones are confirmed.
