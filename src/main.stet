@@ -18,6 +18,9 @@ data Options is cli.Cli {
 
 // The exit code is 2 for a bad option, and 1 for any other failure.
 fn main() {
+  // A plan can only come from an atlas, so all of those on the shelf are of this one mesh.
+  claim Atlas.new.calls.size <= 1
+
   Options { listen: address, mesh: file } = cli.read<Options>("mesh-server")
   atlas = Atlas(gmsh.load(file.path()))
   with Plans = Shelf() {

@@ -69,6 +69,31 @@ pub fn send_goodbye(socket: net.Conn, reason: listener.EndReason) {
 }
 
 fn respond(edit connection: Connection, edit session: Stream?, atlas: Atlas, line: [u8]) {
+  // Each request that's answered leaves the session just where its words say.
+  claim if succeeds {
+    requests.parse(line) is some(request) and match request {
+      :info => identical(session, old session)
+      :start(limit) => session is some(stream) and is_opened_at(stream, limit, none)
+      :resume(limit, bookmark) => session is some(stream) and is_opened_at(stream, limit, bookmark)
+      :next(confirmed, count) => (old session) is some(was)
+        and session is some(stream)
+        and was.position == confirmed
+        and identical(stream.plan, was.plan)
+        and stream.position == min(confirmed + count, was.plan.order.size)
+    }
+  }
+
+  // A request that's in order isn't refused, unless the server is busy.
+  claim if fails Refusal(refusal) and requests.parse(line) is some(request) {
+    match request {
+      :info => false
+      :start(limit) => refusal is :busy or not atlas.mesh.fits(limit)
+      :resume(limit, _) =>
+        refusal is :busy | :wrong_stream | :past_end(_) or not atlas.mesh.fits(limit)
+      :next(confirmed, _) => (old session)?.position != confirmed
+    }
+  }
+
   mesh = atlas.mesh.value
   match requests.parse(line) else fail Refusal.bad_request {
     :info => connection.send("mesh {mesh.points.size} {mesh.elements.size} {mesh.smallest_limit}\n")
@@ -89,6 +114,19 @@ fn open(
   limit: Size,
   bookmark: Bookmark?,
 ) {
+  claim if succeeds {
+    session is some(stream) and is_opened_at(stream, limit, bookmark)
+  }
+
+  claim if succeeds { atlas.mesh.fits(limit) }
+  claim if fails Refusal(_) { prepare(limit: limit, bookmark: bookmark) failed _ }
+
+  // The points that are written are just those that the stream holds.
+  claim if succeeds and session is some(stream) {
+    Output.add_point.calls.size == stream.held.size
+      and every point in stream.held { Output.add_point(index: point) called }
+  }
+
   session = none  // Free the old plan before making another.
   connection.flush()
   opened = prepare(atlas, limit, bookmark)
@@ -158,6 +196,28 @@ fn rebuild(plan: Frozen<Plan>, position: Size) -> Stream? {
 
 // Sends the next `count` elements, or as many as are left, once all earlier ones are confirmed.
 fn send_next(edit connection: Connection, edit stream: Stream, confirmed: Size, count: Size) {
+  proved require count >= 1
+
+  // Nothing is sent unless the caller has confirmed just what it was sent.
+  claim (fails Refusal(_)) == (confirmed != old stream.position)
+  claim before Connection.send(_, _) { confirmed == old stream.position }
+
+  claim identical(stream.plan, old stream.plan)
+  claim if succeeds {
+    stream.position == min(confirmed + count, stream.plan.order.size)
+  }
+
+  // The batches that are written are the plan's, from the confirmed count to the new position.
+  // The 256 is from NOTES.md.
+  claim before Output.add_batch(_, mesh, first, steps) {
+    is_written_up_to(confirmed, first)
+      and identical(mesh, (old stream).plan.mesh.value)
+      and 1 <= steps.size <= 256
+      and every i, step in steps { step.is_planned((old stream).plan.value, first + i) }
+  }
+
+  claim if succeeds { is_written_up_to(confirmed, stream.position) }
+
   total = stream.plan.order.size
   if confirmed != stream.position { fail Refusal.wrong_count(stream.position) }
   if confirmed == total { return connection.send("done {total}\n") }
@@ -165,6 +225,9 @@ fn send_next(edit connection: Connection, edit stream: Stream, confirmed: Size, 
   end = min(confirmed + count, total)
   var output = Output()
   while stream.position < end {
+    invariant identical(stream.plan, old stream.plan) and stream.position <= end
+    invariant is_written_up_to(confirmed, stream.position)
+
     first = stream.position
     steps = stream.next_batch(min(end - first, max_batch_size))
     output.add_batch(stream.plan.mesh.value, first, steps)
@@ -172,6 +235,15 @@ fn send_next(edit connection: Connection, edit stream: Stream, confirmed: Size, 
   }
 
   connection.send(output.take_lines())
+}
+
+// The latest batch ended at `position`, or there's been none since `start`.
+spec fn is_written_up_to(start: Int, position: Int) -> Bool {
+  if Output.add_batch called {
+    last Output.add_batch(_, _, first, steps) returned _ and first + steps.size == position
+  } else {
+    position == start
+  }
 }
 
 fn send_if_large(edit connection: Connection, edit output: Output) {
