@@ -1,6 +1,6 @@
 // These tests run the real main on a simulated network, disk and clock.
 import tasks
-import server/scenarios { checkpoint, kill, send_sigterm, start, write_bytes, write_bytes_until }
+import server/scenarios { checkpoint, kill, send_sigterm, start, wait, write_bytes }
 import ./caller { Caller, Mishap }
 import ./shapes { SmallElement, bar, file_of, plate, tangle }
 
@@ -219,11 +219,12 @@ test "callers with the same and different limits don't disturb each other" {
 test "a caller that stops reading doesn't hold up another" {
   shape = plate(30, 40)
   with_server(file_of(shape), () => {
-    _ = write_bytes_until("stalled", "start 4\nnext 0 1200\n", 1s, reply => reply.bytes().size > 0)
+    stall("stalled")
     var caller = Caller("a", shape, 4)
     caller.advance(1)
     caller.advance(1200)
     expect caller.is_finished()
+    expect gets_the_rest("stalled")
   })
 }
 
@@ -246,5 +247,86 @@ test "the server doesn't start on a mesh that's cut short" {
     result = scenarios.run_command(settings.join(" "))
     expect result.exit_code == 1 and result.stdout == ""
     expect result.stderr.contains("the file ends too soon")
+  })
+}
+
+test "a batch has at most 256 elements, however much room there is" {
+  with_server(file_of(plate(20, 30)), () => {
+    batches =
+      send("a", "start 9999\nnext 0 600").lines().filter(it => it.starts_with("batch ")).join(", ")
+    expect batches == "batch 0 256, batch 256 512, batch 512 600"
+  })
+}
+
+test "a request may have 256 bytes, and no more" {
+  with_server(deck, () => {
+    expect send("a", "info".pad_end(256)) == "mesh 9 4 4\n"
+    expect send("a", "info".pad_end(257)) == "error bad-request\n"
+  })
+}
+
+// Listens, and returns whether the server has closed the connection.
+fn is_closed(connection: Str) -> Bool { write_bytes(connection, "", 100ms).is_closed() }
+
+test "a request may take 30 s to arrive, even if it keeps trickling in" {
+  with_server(deck, () => {
+    for connection in ["in time", "late"] { _ = write_bytes(connection, "i", 10ms) }
+    wait(20s)
+    for connection in ["in time", "late"] { _ = write_bytes(connection, "n", 10ms) }
+    wait(9s)
+    expect send("in time", "fo") == "mesh 9 4 4\n"
+    expect not is_closed("late")
+    wait(2s)
+    expect is_closed("late")
+  })
+}
+
+test "a caller that's silent for 10 minutes is disconnected, and can resume" {
+  with_server(deck, () => {
+    expect send("a", "start 5") == deck_heading
+    wait(595s)
+    expect send("a", "next 0 1") == first_batch
+    wait(595s)
+    expect not is_closed("a")
+    wait(10s)
+    expect is_closed("a")
+    expect send("b", "resume 5 {deck_id} 1") == held_after_first
+  })
+}
+
+// Asks for a stream that's far too long to wait in the network, and reads none of it.
+fn stall(connection: Str) {
+  _ = send(connection, "start 4")
+  expect write_bytes(connection, "next 0 1200\nnext 1200 1\n", 0s).bytes().is_empty()
+}
+
+fn gets_the_rest(connection: Str) -> Bool {
+  write_bytes(connection, "", 10s).bytes().ends_with("done 1200\n")
+}
+
+test "a caller that reads nothing for 10 minutes is disconnected" {
+  with_server(file_of(plate(30, 40)), () => {
+    stall("in time")
+    stall("late")
+    wait(590s)
+    expect gets_the_rest("in time")
+    wait(20s)
+    expect not gets_the_rest("late")
+  })
+}
+
+test "a shutdown gives a reply about 3 s to finish" {
+  with_server(file_of(plate(30, 40)), () => {
+    stall("in time")
+    stall("late")
+    since = checkpoint()
+    _ = tasks.all(send_sigterm, () => {
+      _ = tasks.sleep(2.5s)
+      expect gets_the_rest("in time")
+    })
+
+    expect since.exit_codes() == [0]
+    expect 3000 <= checkpoint().at - since.at <= 4100
+    expect not gets_the_rest("late")
   })
 }
