@@ -22,7 +22,10 @@ fn main() {
   claim Atlas.new.calls.size <= 1
 
   Options { listen: address, mesh: file } = cli.read<Options>("mesh-server")
-  atlas = Atlas(gmsh.load(file.path()))
+  serve(address, Atlas(gmsh.load(file.path())))
+}
+
+fn serve(address: net.Address, atlas: Atlas) {
   with Plans = Shelf() {
     has_listened = listener.serve(
       address.host,

@@ -1,6 +1,7 @@
 // These tests run the real main on a simulated network, disk and clock.
 import tasks
 import server/scenarios { checkpoint, kill, send_sigterm, start, wait, write_bytes }
+import server/slots
 import ./caller { Caller, Mishap }
 import ./shapes { SmallElement, bar, file_of, plate, tangle }
 
@@ -328,5 +329,65 @@ test "a shutdown gives a reply about 3 s to finish" {
     expect since.exit_codes() == [0]
     expect 3000 <= checkpoint().at - since.at <= 4100
     expect not gets_the_rest("late")
+  })
+}
+
+// Work takes no time in a scene, so tasks that sleep in the planner's slots stand in for other
+// callers' slow plans. They can't reach main's slots, so this serves the deck itself.
+fn with_slow_plans(count: Int, time: Duration, scenario: fn()) {
+  scenarios.run(
+    () => serve_beside_slow_plans(count, time),
+    settings: settings,
+    files: [("bridge.msh", deck)],
+    scenario,
+  )
+}
+
+fn serve_beside_slow_plans(count: Int, time: Duration) -> u8 {
+  address = cli.read<Options>("mesh-server").listen
+  atlas = Atlas(gmsh.load("bridge.msh") catch _ { panic("the deck is a mesh") })
+  tasks.cancel_when(
+    () => serve(address, atlas),
+    () => {
+      _ = tasks.map_index(
+        count,
+        _ => slots.run_when_free("planning", () => count, 1s, () => tasks.sleep(time)),
+      )
+      _ = tasks.sleep(forever)
+    },
+  )
+  0
+}
+
+test "a third plan is made at once" {
+  with_slow_plans(2, 1h, () => { expect send("a", "start 5") == deck_heading })
+}
+
+test "a fourth plan waits for its turn" {
+  with_slow_plans(3, 110s, () => {
+    expect write_bytes("a", "start 5\n", 105s).bytes().is_empty()
+    expect write_bytes("a", "", 10s).bytes() == deck_heading
+  })
+}
+
+test "a caller that waits 2 minutes for a turn is told that the server is busy" {
+  with_slow_plans(3, 3m, () => {
+    request = each("start 5", "resume 5 {deck_id} 0")
+    expect write_bytes("a", "{request}\n", 118s).bytes().is_empty()
+    reply = write_bytes("a", "", 4s)
+    expect reply.bytes() == "error busy\n" and reply.is_closed()
+
+    // What needs no plan is still answered, and a later try works.
+    expect send("b", "info") == "mesh 9 4 4\n"
+    expect send("b", "start 3") == "error limit-too-small 4\n"
+    wait(1m)
+    expect send("c", request) == deck_heading
+  })
+}
+
+test "a caller that waits behind another with the same limit is answered in 2 minutes too" {
+  with_slow_plans(3, 1h, () => {
+    _ = write_bytes("first", "start 5\n", 10s)
+    expect write_bytes("second", "start 5\n", 122s).bytes() == "error busy\n"
   })
 }

@@ -37,20 +37,23 @@ pub fn plan_for(atlas: Atlas, limit: Size) -> Frozen<Plan>? {
   proved require limit >= atlas.mesh.smallest_limit
   claim if result is some(plan) { plan.limit == limit }
 
+  // The two waits for a slot share one deadline.
+  deadline = Clock.monotonic() + max_wait
+
   // Callers with the same limit go one at a time, so all but the first find its plan on the shelf.
   try slots.run_when_free("limit {limit}", () => 1, max_wait, () => {
-    Plans.find(limit) else make_plan(atlas, limit)
+    Plans.find(limit) else make_plan(atlas, limit, deadline - Clock.monotonic())
   })
 }
 
-fn make_plan(atlas: Atlas, limit: Size) -> Frozen<Plan>? {
+fn make_plan(atlas: Atlas, limit: Size, timeout: Duration) -> Frozen<Plan>? {
   claim if result is some(plan) { plan.limit == limit }
 
   // One address can't take the last slot.
   plan = try try slots.run_when_free(
     "planning",
     () => max_at_once,
-    max_wait,
+    timeout,
     max_per_tenant: max_at_once - 1,
     () => cores.compute(() => Frozen.of(Plan(atlas, limit))),
   )

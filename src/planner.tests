@@ -1,4 +1,5 @@
 import tasks
+import server/slots
 import ./shapes { mesh_of, plate }
 
 with Plans = Shelf()
@@ -16,4 +17,22 @@ test "a plan that has left the shelf is made again, just as it was" {
   for limit in 5..5 + max_kept { _ = plan_for(atlas, limit) }
   expect Plans.find(4) is none
   expect plan_for(atlas, 4)?.id == first.id
+}
+
+test "the latest eight plans are kept" {
+  atlas = Atlas(mesh_of(plate(3, 3)))
+  for limit in 4..13 { _ = plan_for(atlas, limit) }
+  for limit in 4..13 { expect (Plans.find(limit) is not none) == (limit >= 5) }
+}
+
+test "one address can't make three plans at once, but can still have one from the shelf" {
+  atlas = Atlas(mesh_of(plate(3, 3)))
+  _ = plan_for(atlas, 4)
+  _ = slots.run_when_free("planning", () => 3, 1s, max_per_tenant: 2, () => {
+    expect plan_for(atlas, 5)?.limit == 5
+    slots.run_when_free("planning", () => 3, 1s, max_per_tenant: 2, () => {
+      expect plan_for(atlas, 6) is none
+      expect plan_for(atlas, 4)?.limit == 4
+    })
+  })
 }
