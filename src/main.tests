@@ -134,6 +134,18 @@ test "a limit that's too small for an element is refused at the start" {
   })
 }
 
+test "a huge limit or count is accepted, as a caller with no limit might send" {
+  huge = each("9223372036854775807", "18446744073709551615", "9".repeat(100))
+  with_server(deck, () => {
+    ["stream", id, "4", "0", ..] =
+      send("a", "start {huge}").words().list() else panic("it was refused")
+    expect send("a", "next 0 {huge}").starts_with("batch 0 4\n")
+    expect send("b", "resume {huge} {id} 4").starts_with("stream {id} ")
+    expect send("b", "next {huge} 1") == "error wrong-count 4\n"
+    expect send("c", "resume {huge} {id} {huge}") == "error past-end 4\n"
+  })
+}
+
 test "no more is sent unless the caller confirms exactly what it was sent" {
   with_server(deck, () => {
     expect send("a", "next 0 1") == "error no-stream\n"

@@ -29,7 +29,9 @@ pub fn parse(line: [u8]) -> Request? {
   }
 }
 
-fn parse_size(word: [u8]) -> Size? { Size.of(try word.parse_digits(10)) }
+// A caller may send a huge number to mean "no limit". It counts as the largest Size, which is
+// already more than any mesh has of anything.
+fn parse_size(word: [u8]) -> Size? { word.parse_size_clamped() }
 
 fn parse_id(word: [u8]) -> u64? {
   if word.size == 16 { codec.from_hex(word)?.be64(0) } else { none }
@@ -43,6 +45,7 @@ expect parse("start 0") == :start(0)
 expect parse("next 12 500") == :next(12, 500)
 expect parse("next 12 0") is none
 expect parse("start -4") is none
-expect parse("start 99999999999999999999") is none
+expect parse("start 99999999999999999999") == :start(1 << 56)
+expect parse("start 99999999999999999999x") is none
 expect parse("start 4 4") is none
 expect parse("") is none
