@@ -16,13 +16,14 @@
 
 ## Other rules
 - A resume needs the limit that the stream began with, since the order depends on it.
+- A number over 2^56 in a request counts as 2^56, so a caller with no limit can send any huge one.
 - A batch has at most 256 elements, and as few as one when memory is tight.
 - A point that no element uses is never sent. `info` still counts it.
 - An element that names a point twice needs room for it once.
 - An element's type isn't checked against its number of points. Its group is its first tag, or 0, and its other tags are dropped.
 - Coordinates are 64-bit floats, sent in a short form that reads back to the same number, and may have an exponent. -0 is sent as 0.
 - The file is read once, at startup. If it's damaged or cut short, uses an id twice or names a node that wasn't listed above, the server names the line and exits with 1. Sections other than nodes and elements are skipped.
-- A mesh may have 4 billion points and 4 billion corners, and a line of its file may have 1 MiB.
+- A mesh may have 4 billion points and 4 billion corners, and a line of its file may have 1 MiB, with its line ending.
 - A request may have 256 bytes, and take 30 s to arrive. A caller that's silent, or reads nothing, for 10 minutes is disconnected, and can resume.
-- Three plans are made at a time, and the latest eight are kept. A caller that waits 2 minutes for a turn gets `error busy`.
+- Three plans are made at a time, and the latest eight are kept. One address can have only two of the three. A caller that waits 2 minutes in all for a turn gets `error busy`, and so does a new one when the server has no room for more connections.
 - On SIGTERM, a reply that's under way has about 3 s to finish, and is then cut off.

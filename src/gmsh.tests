@@ -40,6 +40,10 @@ test "another version, or the binary format, is refused" {
   }
 }
 
+test "a line between sections is refused" {
+  expect parse("{header}1 0 0 0") fails BadMesh { line_number: 4, problem: :bad_section }
+}
+
 test "a bad element is refused, with its line" {
   (line, problem) = each(
     ("1 2 0 7 30 8", Problem.unknown_point),

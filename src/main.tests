@@ -125,6 +125,16 @@ test "a resume is refused if a point has moved since" {
   })
 }
 
+test "a changed file makes no difference until a restart, and then a resume is refused" {
+  with_server(deck, () => {
+    scenarios.write_file("bridge.msh", deck.replace("9 5 4 0", "9 5 4 1"))
+    expect send("a", "resume 5 {deck_id} 1\nnext 1 100") == held_after_first + other_batches
+    kill()
+    start([])
+    expect send("b", "resume 5 {deck_id} 1") == "error wrong-stream\n"
+  })
+}
+
 test "a limit that's too small for an element is refused at the start" {
   with_server(deck, () => {
     reply = write_bytes("a", "start {each(0, 3)}\nnext 0 1\n", 1s)
@@ -203,6 +213,54 @@ test "a caller can be interrupted after every element" {
   })
 }
 
+type Slack = Int where 0 <= it <= 3
+
+test "any mesh can be streamed with a resume after each reply" (
+  elements: List<SmallElement>,
+  slack: Slack,
+  count: Count,
+) {
+  shape = tangle(elements)
+  needed = shape.map(corners => Set.of(corners).size).max() else 0
+  with_server(file_of(shape), () => {
+    var caller = Caller("a", shape, needed + slack)
+    caller.advance(count)
+    for _ in 0..shape.size.ceil_div(count) {
+      caller.advance(count)
+      held_before = caller.held
+      caller.interrupt()
+      caller.advance(count)
+      expect caller.held == held_before
+    }
+
+    expect caller.is_finished()
+    caller.finish(count)
+  })
+}
+
+test "a resume that takes several sends has every point, under one check" {
+  points = List.filled_by(5000, i => i)
+  shape: shapes.Shape = [points, points]
+  with_server(file_of(shape), () => {
+    var caller = Caller("a", shape, 5000)
+    caller.advance(1)
+    caller.advance(1)
+    caller.interrupt()
+    caller.advance(1)
+    expect caller.held?.size == 5000
+    caller.finish(1)
+  })
+}
+
+test "a point that no element uses is counted, and never sent" {
+  with_server(file_of([[0, 2]]), () => {
+    expect send("a", "info") == "mesh 3 1 2\n"
+    points =
+      send("a", "start 9\nnext 0 1").lines().filter(line => line.starts_with("point ")).join(", ")
+    expect points == "point 1 0 0 0.5, point 3 0.2 -2 0.5"
+  })
+}
+
 test "a reply that takes several sends has every element, in checked batches" {
   shape = plate(30, 40)
   with_server(file_of(shape), () => {
@@ -260,6 +318,23 @@ test "the server doesn't start on a mesh that's cut short" {
     result = scenarios.run_command(settings.join(" "))
     expect result.exit_code == 1 and result.stdout == ""
     expect result.stderr.contains("the file ends too soon")
+  })
+}
+
+test "a line of the mesh may have 1 MiB, with its LF" {
+  row = "9 5 4 0"
+  with_server(deck.replace(row, row.pad_end((1 << 20) - 1)), () => {
+    expect send("a", "start 5") == deck_heading
+  })
+}
+
+test "the server doesn't start on a mesh with a longer line" {
+  row = "9 5 4 0"
+  file = deck.replace(row, row.pad_end(1 << 20))
+  scenarios.run(main, autostart: false, files: [("bridge.msh", file[..])], () => {
+    result = scenarios.run_command(settings.join(" "))
+    expect result.exit_code == 1 and result.stdout == ""
+    expect result.stderr.contains("line 14 is too long")
   })
 }
 
