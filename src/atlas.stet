@@ -31,10 +31,7 @@ pub fn Atlas.new(take mesh: Mesh) -> Atlas {
   incidence = Incidence(mesh)
   var starts = List<PointIndex>(), ends = Set<PointIndex>()
   var first_search = Reached(mesh), second_search = Reached(mesh)
-  for done, point in mesh.corners {
-    invariant first_search.is_sized_for(mesh) and second_search.is_sized_for(mesh)
-    invariant every start in starts { Int(start) < mesh.points.size }
-    invariant every earlier in mesh.corners[..done] { first_search.has(earlier) }
+  for point in mesh.corners {
     invariant every other: PointIndex {
       if first_search.has(other) { has_start(mesh, starts, other) }
     }
@@ -45,7 +42,6 @@ pub fn Atlas.new(take mesh: Mesh) -> Atlas {
     one_end = outermost(incidence, farthest_from(mesh, incidence, point, edit first_search))
     other_end = farthest_from(mesh, incidence, one_end, edit second_search)
     start = outermost(incidence, other_end)
-    proof pieces.links_join(mesh, point, one_end, start)
     prove every other: PointIndex {
       if are_linked(mesh, point, other) { are_linked(mesh, start, other) }
     } by {
@@ -84,10 +80,8 @@ fn farthest_from(
 
   var level: List<PointIndex> = [start]
   reached.points[start] = true
-  proof pieces.linked_to_itself(mesh, start)
   loop {
     invariant not level.is_empty() and are_in_piece(mesh, start, level)
-    invariant reached.grew_from(old reached, mesh, start)
     decreases reached.points_left()
 
     spec left = reached.points_left()
@@ -95,17 +89,12 @@ fn farthest_from(
     for point in level {
       invariant are_in_piece(mesh, start, next_level)
         and reached.grew_from(old reached, mesh, start)
-      invariant reached.points_left() + next_level.size == left
 
       for element in incidence.elements_at(point) {
-        invariant are_in_piece(mesh, start, next_level)
-          and reached.grew_from(old reached, mesh, start)
         invariant reached.points_left() + next_level.size == left
 
         if replace(edit reached.elements[element], true) { continue }
         for neighbor in mesh.points_of(element) {
-          invariant are_in_piece(mesh, start, next_level)
-            and reached.grew_from(old reached, mesh, start)
           invariant reached.points_left() + next_level.size == left
 
           proof pieces.an_element_links(mesh, Int(element), point, neighbor)

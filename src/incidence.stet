@@ -49,7 +49,6 @@ pub fn Incidence.new(mesh: Mesh) -> Incidence {
   var offsets = find_row_ends(mesh)
   var elements = List.filled(mesh.corners.size, ElementIndex(0))
   spec var slots = mesh.corners.map(_ => 0)
-  proof rows_are_in_order(mesh.corners)
   for i in reverse 0..mesh.elements.size {
     invariant is_filled_from(mesh, corners_before(mesh.elements, i), offsets, elements, slots)
 
@@ -64,7 +63,6 @@ pub fn Incidence.new(mesh: Mesh) -> Incidence {
     }
   }
 
-  proof all_filled(mesh, Incidence { offsets, elements }, slots)
   Incidence { offsets, elements }
 }
 
@@ -81,13 +79,11 @@ fn find_row_ends(mesh: Mesh) -> List<u32> {
     ends[Int(point)] += 1
   }
 
-  proof rows_touch(mesh.corners, 0)
   for i in 1..ends.size {
     invariant every point, end in ends {
       end == if point < i { row_start(mesh.corners, point + 1) } else { uses(mesh.corners, point) }
     }
 
-    proof rows_touch(mesh.corners, i)
     ends[i] += ends[i - 1]
   }
 

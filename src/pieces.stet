@@ -20,10 +20,6 @@ pub spec fn are_linked(mesh: Mesh, a: PointIndex, b: PointIndex) -> Bool {
   }
 }
 
-pub proof fn linked_to_itself(mesh: Mesh, point: PointIndex) {
-  claim are_linked(mesh, point, point)
-}
-
 pub proof fn links_join(mesh: Mesh, a: PointIndex, b: PointIndex, c: PointIndex) {
   claim if are_linked(mesh, a, b) and are_linked(mesh, b, c) { are_linked(mesh, a, c) }
   claim if are_linked(mesh, a, b) and are_linked(mesh, a, c) { are_linked(mesh, b, c) }
@@ -32,9 +28,4 @@ pub proof fn links_join(mesh: Mesh, a: PointIndex, b: PointIndex, c: PointIndex)
 pub proof fn an_element_links(mesh: Mesh, element: Int, a: PointIndex, b: PointIndex) {
   require mesh.has_corner(element, a), mesh.has_corner(element, b)
   claim are_linked(mesh, a, b)
-}
-
-pub proof fn marks_follow_links(mesh: Mesh, marks: List<Bool>, a: PointIndex, b: PointIndex) {
-  require marks.size == mesh.points.size, marks_whole_pieces(mesh, marks)
-  claim if are_linked(mesh, a, b) { is_marked(marks, a) == is_marked(marks, b) }
 }

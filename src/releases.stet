@@ -42,12 +42,12 @@ pub fn choose(mesh: Mesh, order: [ElementIndex], limit: Size) -> Releases {
   spec start = memory
   for step in 0..order.size {
     invariant memory.has_inputs_of(start) and memory.is_before(step)
-    invariant memory.drops_were_forced(step)
+    invariant memory.drops_were_forced(step)  // Each had a step with no room.
 
     memory.load_points(step)
     while memory.held_count > limit {
+      // The element's points are held now, along with those that were kept.
       invariant memory.has_inputs_of(start) and memory.is_during(step)
-      invariant memory.drops_were_forced(step)
       decreases memory.held_count
 
       memory.drop_farthest(proof_only(step))
@@ -85,7 +85,6 @@ fn Memory.load_points(edit self, step: Size) {
 
   points = @mesh.points_of(@order[step])
   for done, point in points {
-    invariant identical(self, Memory { ..old self, is_held: @is_held, held_count: @held_count })
     invariant @is_counted()
     invariant every i, is_held in @is_held.items {
       is_held == ((old @is_held).items[i] or points[..done].has(PointIndex(i)))
@@ -127,7 +126,6 @@ fn Memory.keep_or_release(edit self, step: Size) {
   proof corners_of_a_step(@mesh, @order, step)
   for corner in element.first_corner..element.end_corner {
     invariant @has_passed(old self, Int(element.first_corner), Int(corner))
-    invariant @full_at == old @full_at
 
     proof a_corner_is_untouched(old self, self, step, Int(corner))
     next_use = @next_uses[corner]
@@ -160,12 +158,9 @@ fn find_next_uses(mesh: Mesh, order: [ElementIndex]) -> List<u32> {
   var next_uses = List.filled(mesh.corners.size, no_step)
   var upcoming = SideTable<PointIndex, u32>.filled(mesh.points, no_step)
   for step, element in reverse order {
+    // `upcoming` has each point's first use in the steps that are done.
     invariant every point, use in upcoming.items { is_first_use(mesh, order, point, step, use) }
-    invariant every corner, use in next_uses {
-      if step_of(mesh, order, corner) >= step { is_next_use(mesh, order, corner, use) }
-    }
 
-    proof corners_of_a_step(mesh, order, step)
     spec end = Int(mesh.elements[element].end_corner)
     for corner in reverse mesh.elements[element].first_corner..mesh.elements[element].end_corner {
       invariant every point, use in upcoming.items {

@@ -101,10 +101,6 @@ pub fn Stream.next_batch(edit self, max_steps: Size) -> List<Step> {
 
   var batch = List<Step>(), room = @plan.limit - @held.size
   loop {
-    invariant identical(@plan, old @plan)
-      and @position == old @position + batch.size < @plan.order.size
-      and batch.size < max_steps
-    invariant every i, step in batch { step.is_planned(@plan.value, old @position + i) }
     invariant if batch.is_empty() {
       identical(@held, old @held)
     } else {
@@ -181,7 +177,6 @@ fn hold(edit held: Set<PointIndex>, points: [PointIndex]) -> List<PointIndex> {
   var added = List<PointIndex>()
   for done, new in points {
     invariant added.size <= count_missing(old held, points[..done])
-    invariant added.all_distinct(point => point) and held.size == (old held).size + added.size
     invariant every point: PointIndex {
       held.has(point) == (points[..done].has(point) or (old held).has(point))
         and added.has(point) == (points[..done].has(point) and not (old held).has(point))
@@ -228,10 +223,8 @@ proof fn points_fit(plan: Plan, position: Int, points: [PointIndex]) {
   spec in_memory =
     range_list(0, plan.mesh.points.size).filter(point => schedule.is_in_memory(position, point))
   prove every point in points { in_memory.has(Int(point)) } by {
-    prove Int(point) < plan.mesh.points.size
     prove range_list(0, plan.mesh.points.size)[Int(point)] == Int(point)
   }
 
   pigeonhole(points, point => Int(point), in_memory)
-  prove in_memory.size == schedule.room_used(position)
 }

@@ -155,9 +155,6 @@ fn Walk.finish_point(
   spec mesh = atlas.mesh.value
   elements = atlas.incidence.elements_at(point)
   for done, element in elements {
-    invariant @is_in_patch(mesh, front, point)
-      and unfinished == @unfinished()
-      and @follows(old self)
     invariant every earlier in elements[..done] { @route.is_visited[Int(earlier)] }
     invariant @elements_left() < (old self).elements_left() or not @is_finished(point)
 
@@ -197,8 +194,6 @@ fn Walk.visit(
   }
 
   for done, neighbor in neighbors {
-    invariant identical(self, Walk { ..visited, progress: @progress })
-      and unfinished == @unfinished()
     invariant @progress.items.size == mesh.points.size
     invariant every i, progress in @progress.items {
       progress.uses_left

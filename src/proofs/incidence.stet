@@ -48,14 +48,6 @@ proof fn row_comes_first(corners: [PointIndex], a: Int, b: Int) {
   claim if a <= b { row_start(corners, a) <= row_start(corners, b) }
 }
 
-proof fn rows_are_in_order(corners: [PointIndex]) {
-  claim every point in 0..=(1 << 32) {
-    row_start(corners, point + 1) == row_start(corners, point) + uses(corners, point)
-  } by {
-    rows_touch(corners, point)
-  }
-}
-
 proof fn fill_one(
   mesh: Mesh,
   corner: Int,
@@ -84,32 +76,11 @@ proof fn fill_one(
       == uses(mesh.corners[..corner], other) + Int(other == point)
   }
 
-  prove row_start(mesh.corners, point) <= slot < row_start(mesh.corners, point + 1)
   prove every other in 0..offsets.size {
     if other != point {
       slot < offsets[other] or slot >= row_start(mesh.corners, other + 1)
     }
   } by {
-    row_comes_first(mesh.corners, other + 1, point)
     row_comes_first(mesh.corners, point + 1, other)
-  }
-
-  prove mesh.has_corner(Int(element), mesh.corners[corner])
-}
-
-proof fn all_filled(mesh: Mesh, incidence: Incidence, slots: [Int]) {
-  require is_filled_from(mesh, 0, incidence.offsets, incidence.elements, slots)
-  claim incidence.describes(mesh)
-
-  rows_are_in_order(mesh.corners)
-  prove every point, offset in incidence.offsets { offset == row_start(mesh.corners, point) }
-  prove every point: PointIndex {
-    mesh.corners.count(other => other == point) == uses(mesh.corners, Int(point))
-  }
-
-  prove every point in 0..mesh.points.size { incidence.has_row(point) }
-  prove every corner, point in mesh.corners {
-    Int(incidence.listed_at(point)[slots[corner] - incidence.offsets[Int(point)]])
-      == mesh.owners[corner]
   }
 }

@@ -32,7 +32,6 @@ proof fn each_corner_has_a_step(mesh: Mesh, order: [ElementIndex]) {
     }
   } by {
     route.listed_at_one_step(order, mesh.elements.size, mesh.owners[corner])
-    unfold step_of(mesh, order, corner)
   }
 }
 

@@ -151,12 +151,6 @@ proof fn uses_come_in_turn(memory: Memory, a: Int, b: Int) {
       or memory.step_of(a) < memory.step_of(b) {
     memory.next_uses[a] <= memory.step_of(b)
   }
-
-  prove is_at_step(memory.mesh, memory.order, a, memory.step_of(a))
-  prove is_at_step(memory.mesh, memory.order, b, memory.step_of(b))
-  prove is_used(memory.mesh, memory.order, memory.step_of(b), point_at(memory.mesh, a))
-  prove is_next_use(memory.mesh, memory.order, a, memory.next_uses[a])
-  prove if memory.step_of(a) == memory.step_of(b) and a < b { is_repeated(memory.mesh, a) }
 }
 
 proof fn a_span_is_held(memory: Memory, now: Int, corner: Int, step: Int) {
@@ -166,25 +160,10 @@ proof fn a_span_is_held(memory: Memory, now: Int, corner: Int, step: Int) {
   spec point = point_at(memory.mesh, corner)
   claim memory.schedule().should_hold(step, point)
 
-  prove is_next_use(memory.mesh, memory.order, corner, memory.next_uses[corner])
-  prove is_at_step(memory.mesh, memory.order, corner, memory.step_of(corner))
   if memory.step_of(corner) < step - 1 {
     a_span_is_held(memory, now, corner, step - 1)
     prove not is_used(memory.mesh, memory.order, step - 1, point)
-  } else {
-    prove every other in 0..memory.next_uses.size {
-      if point_at(memory.mesh, other) == point and memory.step_of(other) == step - 1 {
-        not memory.releases.by_corner[other]
-      }
-    } by {
-      uses_come_in_turn(memory, corner, other)
-      uses_come_in_turn(memory, other, corner)
-    }
-
-    prove is_used(memory.mesh, memory.order, step - 1, point)
   }
-
-  prove not memory.schedule().is_released(step - 1, point)
 }
 
 proof fn a_held_point_has_a_span(memory: Memory, step: Int, point: Int) {
@@ -209,25 +188,8 @@ proof fn a_held_point_has_a_span(memory: Memory, step: Int, point: Int) {
     } by {
       a_use_has_a_last_corner(mesh, corner)
     }
-
-    prove every last in 0..mesh.corners.size {
-      if point_at(mesh, last) == point
-          and is_at_step(mesh, order, last, step - 1)
-          and not is_repeated(mesh, last) {
-        memory.spans(last, step)
-      }
-    } by {
-      prove is_next_use(mesh, order, last, memory.next_uses[last])
-    }
   } else {
     a_held_point_has_a_span(memory, step - 1, point)
-    prove every corner in 0..mesh.corners.size {
-      if point_at(mesh, corner) == point and memory.spans(corner, step - 1) {
-        memory.spans(corner, step)
-      }
-    } by {
-      prove is_next_use(mesh, order, corner, memory.next_uses[corner])
-    }
   }
 }
 
@@ -288,7 +250,6 @@ proof fn a_drop_keeps_the_state(before: Memory, after: Memory, step: Int, droppe
   spec (was, now) = (before.schedule(), after.schedule())
   spec since = before.step_of(dropped.corner)
   spec point = point_at(before.mesh, dropped.corner)
-  prove is_next_use(before.mesh, before.order, dropped.corner, dropped.next_use)
   prove is_at_step(before.mesh, before.order, dropped.corner, since)
   prove every at in since + 1..step + 1 { not is_used(before.mesh, before.order, at, point) }
   prove every at in 0..step + 1 {
@@ -308,10 +269,6 @@ proof fn a_drop_keeps_the_state(before: Memory, after: Memory, step: Int, droppe
 
   prove every at in 0..step { now.room_used(at) <= was.room_used(at) } by {
     fewer_points_use_less_room(now, was, at)
-  }
-
-  prove every at in 0..since + 1 { was.room_used(at) <= now.room_used(at) } by {
-    fewer_points_use_less_room(was, now, at)
   }
 
   prove after.has_good_releases(step)
@@ -434,7 +391,6 @@ proof fn the_rules_hold(memory: Memory) {
   claim memory.schedule().keeps_the_rules(memory.limit)
 
   spec schedule = memory.schedule()
-  prove every corner in 0..memory.next_uses.size { not memory.spans(corner, memory.order.size) }
   prove every point in 0..memory.mesh.points.size {
     not schedule.should_hold(memory.order.size, point)
   } by {
@@ -442,12 +398,4 @@ proof fn the_rules_hold(memory: Memory) {
       a_held_point_has_a_span(memory, memory.order.size, point)
     }
   }
-
-  prove every corner in 0..memory.next_uses.size {
-    if is_repeated(memory.mesh, corner) { not memory.releases.by_corner[corner] }
-  } by {
-    prove is_next_use(memory.mesh, memory.order, corner, memory.next_uses[corner])
-  }
-
-  prove schedule.releases_once()
 }

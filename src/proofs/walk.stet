@@ -91,21 +91,11 @@ spec fn Walk.follows(self, before: Walk) -> Bool {
 proof fn all_uses_are_left(mesh: Mesh, is_visited: [Bool], point: PointIndex) {
   require is_visited.size == mesh.elements.size, not is_visited.has(true)
   claim unvisited_uses(mesh, is_visited, Int(point)) == mesh.corners.count(other => other == point)
-
-  prove every end in 0..=mesh.corners.size {
-    uses_before(mesh, is_visited, Int(point), end)
-      == mesh.corners[..end].count(other => other == point)
-  }
 }
 
 proof fn uses_run_out(mesh: Mesh, is_visited: [Bool], point: Int) {
   claim (unvisited_uses(mesh, is_visited, point) == 0) == every corner in 0..mesh.corners.size {
     not is_unvisited_use(mesh, is_visited, corner, point)
-  }
-
-  prove every end in 0..=mesh.corners.size {
-    (uses_before(mesh, is_visited, point, end) == 0)
-      == every corner in 0..end { not is_unvisited_use(mesh, is_visited, corner, point) }
   }
 }
 
@@ -141,14 +131,11 @@ proof fn nothing_is_missed(atlas: Atlas, walk: Walk) {
     uses_run_out(mesh, walk.route.is_visited, Int(point))
   }
 
+  // So the finished points make up whole pieces.
   prove pieces.marks_whole_pieces(mesh, finished)
-  prove every point in mesh.corners { pieces.is_marked(finished, point) } by {
-    prove every start in atlas.starts {
-      if pieces.are_linked(mesh, start, point) { pieces.is_marked(finished, point) }
-    } by {
-      pieces.marks_follow_links(mesh, finished, start, point)
-    }
-  }
+
+  // Each piece has a start, and that is finished.
+  prove every point in mesh.corners { pieces.is_marked(finished, point) }
 
   prove every i, element in mesh.elements { walk.route.is_visited[i] } by {
     prove mesh.owners[element.first_corner] == i
