@@ -73,20 +73,36 @@ On four cores, a girder of 4 million bricks (a 400 MB file, with 441 points in a
 | Repeats, as a share of its points | 366% | 73% | 30% | none |
 
 ## What's proved, checked and tested
-**Proved,** of the batches before they're written as text:
-- The order never has an element twice, and each batch takes the next elements of that order, with none skipped.
-- A caller that follows the batches has all of an element's points when the element comes.
-- A resume rebuilds the same set of points that an unbroken stream has at that element.
+**Proved of every plan,** for any mesh that has been loaded and any limit that fits it:
+- The order has each element exactly once.
+- A point is sent only with an element that needs it, when the caller doesn't have it. It's released once each time, right after an element that uses it, and nothing is held after the last element.
+- A point comes again only if the caller's memory was full at some element while it was away.
+- Making a plan, rebuilding a stream and taking a batch always end, and never panic. They can still run out of memory.
 
-**Checked on every call,** with a proof that the check isn't skipped. A failure closes the connection before the bad part is sent.
-- The order leaves out no element.
-- The points held and a batch's new points fit the limit together, and so do a resume's.
+**Proved of every stream,** before its batches are written as text:
+- Each batch has the plan's next elements, from 1 to 256 of them, with none skipped.
+- A caller that follows the batches has all of an element's points when the element comes.
+- The points held and all of a batch's new points fit the caller's limit together, and so do a resume's.
+- A resume has the same set of points that an unbroken stream of that plan has at that element.
+
+**Proved of every request,** once it has been parsed:
+- `error limit-too-small` is given just when some element has more different points than the limit, and names the smallest limit that works. A `start` is otherwise refused only as busy.
+- A `resume` is otherwise refused only as busy, for an ID that isn't the plan's, or for a count that's past the end.
+- An accepted `start` or `resume` has a plan for the caller's own limit, even if it was kept from earlier. It begins at 0, or at just the confirmed count of a plan with that ID.
+- `next` is refused just when there's no stream, or it doesn't confirm exactly what was sent. If it runs to its end, its batches go from that count to COUNT elements later, or to the last element.
+
+The proofs stop where a batch or a point is handed over to be written. They don't say that the server ever has time for a caller.
+
+**Also checked at run time,** and proved never to fail: that the order leaves out no element, and that the limit holds.
 
 **Only tested:**
-- Reading the file, looking up an element's points, writing the lines and their checks, and handling requests, which includes refusing a small limit or a wrong resume.
-- That the same mesh and limit give the same stream after a restart, and that the run-time checks above never fail.
-- That the walk goes through neighbors, that points come and go right beside an element that uses them, and that the repeats are the fewest for the order, which is compared with an exhaustive search.
+- Reading the file, parsing requests, and writing and sending the lines and their checks. That includes the number of repeats in the `stream` line.
+- That the same mesh and limit give the same stream after a restart, and that any other gives another ID. An ID is a 64-bit hash, so two could match by chance.
+- That the walk goes through neighbors, and that the repeats are the fewest for the order, which is compared with an exhaustive search.
+- The timeouts, the shutdown, and when the server is busy. Tasks that sleep stand in for slow plans, and test/full.py fills the built server with callers.
 - Whole callers that meet cut and damaged replies, restarts and other callers. test/large.py streams a million elements from the built server, and kills it halfway.
 
 ## The code
-gmsh.stet reads the file into mesh.stet, and atlas.stet finds its neighbors and ends. For each limit, walk.stet orders the elements and releases.stet decides when points are dropped, which makes a plan. stream.stet follows a plan in batches, and talk.stet handles a connection.
+gmsh.stet reads the file into mesh.stet, incidence.stet lists each point's elements, and atlas.stet finds the mesh's ends. For each limit, walk.stet orders the elements and releases.stet decides when points are dropped, which makes a plan. stream.stet follows a plan in batches, and talk.stet handles a connection.
+
+schedule.stet states the rules that every plan keeps, and pieces.stet says what a connected piece is. The longer proofs are in src/proofs/.
