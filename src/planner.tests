@@ -1,3 +1,4 @@
+import runtime
 import tasks
 import server/slots
 import ./shapes { mesh_of, plate }
@@ -35,4 +36,29 @@ test "one address can't make three plans at once, but can still have one from th
       expect plan_for(atlas, 4)?.limit == 4
     })
   })
+}
+
+// Work takes no time in a test, so a sleep in one of the planner's slots stands in for a slow plan.
+fn make_slow_plan(address: Int) {
+  _ = runtime.with_source(address, () => {
+    slots.run_when_free("planning", () => 3, 1s, max_per_tenant: 2, () => tasks.sleep(1h))
+  })
+}
+
+// Asks for a plan after `delay`, and returns whether it came within a second.
+fn is_served_at_once(atlas: Atlas, address: Int, limit: Size, delay: Duration) -> Bool {
+  _ = tasks.sleep(delay)
+  began = Clock.monotonic()
+  plan = runtime.with_source(address, () => plan_for(atlas, limit))
+  plan is not none and Clock.monotonic() - began < 1s
+}
+
+test "a caller doesn't wait behind another address that wants the same limit and has no turn" {
+  atlas = Atlas(mesh_of(plate(3, 3)))
+  (_, crowded, other) = tasks.all(
+    () => tasks.map_index(2, _ => make_slow_plan(1)).size,
+    () => is_served_at_once(atlas, 1, 5, 1s),
+    () => is_served_at_once(atlas, 2, 5, 2s),
+  )
+  expect not crowded and other
 }
