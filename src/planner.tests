@@ -62,3 +62,37 @@ test "a caller doesn't wait behind another address that wants the same limit and
   )
   expect not crowded and other
 }
+
+type Address = Int where 1 <= it <= 3
+type SmallLimit = Int where 4 <= it <= 6
+
+data Ask { address: Address, limit: SmallLimit }
+
+// This is the rule in NOTES.md. `planning` has the address of each plan that's being made.
+fn has_turn(planning: [Int], address: Int) -> Bool {
+  planning.size < 3 and planning.count(other => other == address) < 2
+}
+
+test "a caller waits just when its plan isn't made yet, and it has no turn to make it" (
+  slow: [Address?; 3],
+  asks: [Ask; 6],
+) {
+  atlas = Atlas(mesh_of(plate(2, 2)))
+  var planning = List<Int>()
+  for slot in slow {
+    if slot is some(address) and has_turn(planning, address) { planning.push(address) }
+  }
+
+  (_, served) = tasks.all(
+    () => tasks.map(planning, address => make_slow_plan(address)).size,
+    () => tasks.map_index(asks.size, i => {
+      is_served_at_once(atlas, asks[i].address, asks[i].limit, 2s * (i + 1))
+    }),
+  )
+
+  var made = Set<Int>()
+  for i, ask in asks {
+    if has_turn(planning, ask.address) { made.add(ask.limit) }
+    expect served[i] == made.has(ask.limit)
+  }
+}
