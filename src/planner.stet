@@ -2,6 +2,7 @@
 // are made at a time, and the latest are kept for callers that resume or have the same limit.
 import cores
 import lru
+import runtime
 import server/slots
 import ./atlas { Atlas }
 import ./plan { Plan }
@@ -37,27 +38,47 @@ pub fn plan_for(atlas: Atlas, limit: Size) -> Frozen<Plan>? {
   proved require limit >= atlas.mesh.smallest_limit
   claim if result is some(plan) { plan.limit == limit }
 
-  // The two waits for a slot share one deadline.
+  if Plans.find(limit) is some(plan) { return plan }
+
+  // All of the waits share one deadline.
   deadline = Clock.monotonic() + max_wait
 
-  // Callers with the same limit go one at a time, so all but the first find its plan on the shelf.
-  try slots.run_when_free("limit {limit}", () => 1, max_wait, () => {
-    Plans.find(limit) else make_plan(atlas, limit, deadline - Clock.monotonic())
+  // An address's callers with the same limit go one at a time, so they use only one of its turns.
+  // Another address mustn't queue here, behind a caller that may have no turn for a long time.
+  address = runtime.tenant()  // The listener makes each address a tenant.
+  try slots.run_when_free("limit {limit} for {address}", () => 1, time_left(deadline), () => {
+    Plans.find(limit) else make_in_turn(atlas, limit, deadline)
   })
 }
 
-fn make_plan(atlas: Atlas, limit: Size, timeout: Duration) -> Frozen<Plan>? {
+fn make_in_turn(atlas: Atlas, limit: Size, deadline: MonotonicTime) -> Frozen<Plan>? {
   claim if result is some(plan) { plan.limit == limit }
 
   // One address can't take the last slot.
-  plan = try try slots.run_when_free(
+  try slots.run_when_free(
     "planning",
     () => max_at_once,
-    timeout,
+    time_left(deadline),
     max_per_tenant: max_at_once - 1,
-    () => cores.compute(() => Frozen.of(Plan(atlas, limit))),
+    () => make_once(atlas, limit, deadline),
   )
+}
 
+// If another address is making this plan now, waits for that one.
+fn make_once(atlas: Atlas, limit: Size, deadline: MonotonicTime) -> Frozen<Plan>? {
+  claim if result is some(plan) { plan.limit == limit }
+
+  try slots.run_when_free("limit {limit}", () => 1, time_left(deadline), () => {
+    Plans.find(limit) else make(atlas, limit)
+  })
+}
+
+fn make(atlas: Atlas, limit: Size) -> Frozen<Plan>? {
+  claim if result is some(plan) { plan.limit == limit }
+
+  plan = try cores.compute(() => Frozen.of(Plan(atlas, limit)))
   Plans.keep(plan)
   plan
 }
+
+fn time_left(deadline: MonotonicTime) -> Duration { deadline - Clock.monotonic() }

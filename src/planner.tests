@@ -1,4 +1,3 @@
-import runtime
 import tasks
 import server/slots
 import ./shapes { mesh_of, plate }
@@ -10,6 +9,17 @@ test "callers that ask at once for the same limit share one plan" {
   limits = simulate(only: [], () => tasks.map_index(8, i => plan_for(atlas, 4 + i % 4)?.limit))
   expect limits == [4, 5, 6, 7, 4, 5, 6, 7]
   expect Plans.keep.calls.size == 4
+}
+
+test "callers at several addresses share one plan too" {
+  atlas = Atlas(mesh_of(plate(3, 3)))
+  limits = simulate(only: [], () => tasks.map_index(6, i => {
+    runtime.set_tenant(1 + i % 3)
+    plan_for(atlas, 4 + i % 2)?.limit
+  }))
+
+  expect limits == [4, 5, 4, 5, 4, 5]
+  expect Plans.keep.calls.size == 2
 }
 
 test "a plan that has left the shelf is made again, just as it was" {
@@ -40,17 +50,16 @@ test "one address can't make three plans at once, but can still have one from th
 
 // Work takes no time in a test, so a sleep in one of the planner's slots stands in for a slow plan.
 fn make_slow_plan(address: Int) {
-  _ = runtime.with_source(address, () => {
-    slots.run_when_free("planning", () => 3, 1s, max_per_tenant: 2, () => tasks.sleep(1h))
-  })
+  runtime.set_tenant(address)
+  _ = slots.run_when_free("planning", () => 3, 1s, max_per_tenant: 2, () => tasks.sleep(1h))
 }
 
 // Asks for a plan after `delay`, and returns whether it came within a second.
 fn is_served_at_once(atlas: Atlas, address: Int, limit: Size, delay: Duration) -> Bool {
   _ = tasks.sleep(delay)
+  runtime.set_tenant(address)
   began = Clock.monotonic()
-  plan = runtime.with_source(address, () => plan_for(atlas, limit))
-  plan is not none and Clock.monotonic() - began < 1s
+  plan_for(atlas, limit) is not none and Clock.monotonic() - began < 1s
 }
 
 test "a caller doesn't wait behind another address that wants the same limit and has no turn" {

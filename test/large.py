@@ -6,6 +6,7 @@ PORT. The mesh is a girder of bricks, and an argument sets its length: 10000 giv
 """
 import os
 import random
+import select
 import socket
 import subprocess
 import sys
@@ -120,6 +121,22 @@ def sample(limit):
     return repeats
 
 
+def ask_from(address, limit):
+    connection = socket.create_connection(("127.0.0.1", PORT), 120, (address, 0))
+    connection.sendall(b"start %d\n" % limit)
+    time.sleep(0.02)  # So that the requests arrive in order.
+    return connection
+
+
+def check_addresses_take_turns():
+    """One address queues many plans. Another wants the last of them, and doesn't wait for them all."""
+    queued = [ask_from("127.0.0.1", limit) for limit in range(300, 310)]
+    assert ask_from("127.0.0.2", 309).recv(100).startswith(b"stream ")
+    answered, _, _ = select.select(queued[:-1], [], [], 0)
+    assert len(answered) <= 6, f"it waited for {len(answered)} of the other address's plans"
+    assert all(connection.recv(100).startswith(b"stream ") for connection in queued)
+
+
 write_mesh()
 server = start_server()
 try:
@@ -140,6 +157,8 @@ try:
     with ThreadPoolExecutor(6) as pool:
         repeats = list(pool.map(sample, [8, 64, 200, 200, LAYER + 2 * ROW + 1, 1 << 56]))
     assert repeats[0] > repeats[1] > repeats[2] == repeats[3] > repeats[4] == repeats[5] == 0
+
+    check_addresses_take_turns()
 
     server.terminate()
     assert server.wait(10) == 0, "the server didn't stop cleanly"
