@@ -1,0 +1,77 @@
+#!/usr/bin/env python3
+"""Runs the built server with little more memory than its mesh needs.
+
+STET_MEMORY stands in for a mesh that nearly fills the machine. The test runner sets PROGRAM and PORT.
+"""
+import contextlib
+import os
+import socket
+import subprocess
+
+PORT = int(os.environ["PORT"])
+SIDE, LENGTH = 20, 600
+ROW, LAYER = SIDE + 1, (SIDE + 1) ** 2
+POINTS, ELEMENTS = LAYER * (LENGTH + 1), SIDE * SIDE * LENGTH
+PLAN_MB = 3  # About what a plan of this mesh keeps.
+
+
+def write_mesh():
+    with open("girder.msh", "wb") as file:
+        file.write(b"$MeshFormat\n2.2 0 8\n$EndMeshFormat\n$Nodes\n%d\n" % POINTS)
+        file.writelines(b"%d 0 0 0\n" % point for point in range(POINTS))
+        file.write(b"$EndNodes\n$Elements\n%d\n" % ELEMENTS)
+        for element in range(ELEMENTS):
+            x, rest = divmod(element, SIDE * SIDE)
+            near = x * LAYER + rest // SIDE * ROW + rest % SIDE
+            face = [near, near + 1, near + ROW + 1, near + ROW]
+            corners = face + [point + LAYER for point in face]
+            file.write(b"%d 5 0 %d %d %d %d %d %d %d %d\n" % (element, *corners))
+        file.write(b"$EndElements\n")
+
+
+@contextlib.contextmanager
+def server_with(megabytes):
+    """Gives whether the server had the memory to start."""
+    server = subprocess.Popen(
+        [os.environ["PROGRAM"], "--listen", f"127.0.0.1:{PORT}", "--mesh", "girder.msh"],
+        stdout=subprocess.PIPE,
+        stderr=subprocess.DEVNULL,
+        env={**os.environ, "STET_MEMORY": f"{megabytes}M"},
+    )
+    try:
+        yield server.stdout.readline().startswith(b"listening")
+    finally:
+        server.kill()
+        server.wait()
+
+
+def ask(request):
+    """Returns the first line of the reply, on a connection of its own."""
+    with socket.create_connection(("127.0.0.1", PORT), timeout=120) as connection:
+        connection.sendall(request.encode() + b"\n")
+        try:
+            return connection.makefile("rb").readline().decode()
+        except ConnectionResetError:
+            return "the connection was reset"
+
+
+def find_least_memory():
+    """Returns about the fewest megabytes with which the first caller gets a stream."""
+    for megabytes in range(40, 400, PLAN_MB):
+        with server_with(megabytes) as has_started:
+            if has_started and ask("start 100").startswith("stream "):
+                return megabytes
+    raise AssertionError("no amount of memory was enough")
+
+
+def check_kept_plans_make_way(megabytes):
+    with server_with(megabytes):
+        for limit in range(100, 110):
+            reply = ask(f"start {limit}")
+            assert reply.startswith("stream "), f"{megabytes} MB, limit {limit}: {reply}"
+
+
+write_mesh()
+least = find_least_memory()
+print(f"one caller needs {least} MB")
+check_kept_plans_make_way(least + 3 * PLAN_MB)
