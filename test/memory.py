@@ -7,6 +7,7 @@ import contextlib
 import os
 import socket
 import subprocess
+from concurrent.futures import ThreadPoolExecutor
 
 PORT = int(os.environ["PORT"])
 SIDE, LENGTH = 20, 600
@@ -65,13 +66,42 @@ def find_least_memory():
 
 
 def check_kept_plans_make_way(megabytes):
+    """Callers that come one at a time are all served, whoever came before."""
     with server_with(megabytes):
-        for limit in range(100, 110):
-            reply = ask(f"start {limit}")
-            assert reply.startswith("stream "), f"{megabytes} MB, limit {limit}: {reply}"
+        headings = {limit: ask(f"start {limit}") for limit in range(100, 110)}
+        for limit, heading in headings.items():
+            assert heading.startswith("stream "), f"{megabytes} MB, limit {limit}: {heading}"
+
+        reply = ask(f"resume 100 {headings[100].split()[1]} {ELEMENTS // 2}")
+        assert reply == headings[100], f"{megabytes} MB, resume: {reply}"
+
+
+def check_a_crowd_is_answered(megabytes):
+    """Callers that come together each get a stream or `error busy`, and a later try works."""
+    with server_with(megabytes):
+        requests = [f"start {limit}" for limit in range(100, 106)]
+        with ThreadPoolExecutor(len(requests)) as pool:
+            replies = list(pool.map(ask, requests))
+
+        for request, reply in zip(requests, replies):
+            if reply == "error busy\n":
+                reply = ask(request)
+            assert reply.startswith("stream "), f"{megabytes} MB, a crowd's {request}: {reply}"
+
+
+def check_no_room_is_busy(megabytes):
+    with server_with(megabytes):
+        reply = ask("start 100")
+        assert reply == "error busy\n", f"{megabytes} MB, with no room for a plan: {reply}"
+        assert ask("info") == f"mesh {POINTS} {ELEMENTS} 8\n"
 
 
 write_mesh()
 least = find_least_memory()
 print(f"one caller needs {least} MB")
-check_kept_plans_make_way(least + 3 * PLAN_MB)
+check_no_room_is_busy(least - 2 * PLAN_MB)
+
+# From little more than one caller needs, to room for a full shelf and several plans in the making.
+for spare_plans in [2, 3, 5, 8, 12, 24]:
+    check_kept_plans_make_way(least + spare_plans * PLAN_MB)
+    check_a_crowd_is_answered(least + spare_plans * PLAN_MB)
