@@ -3,6 +3,7 @@
 import cores
 import lru
 import runtime
+import tasks
 import server/slots
 import ./atlas { Atlas }
 import ./plan { Plan }
@@ -23,6 +24,7 @@ pub port Plans {
     claim if result is some(plan) { plan.limit == limit }
 
   keep(take plan: Frozen<Plan>)
+  clear()
 }
 
 pub fn Shelf.new() -> Shelf { Shelf {} }
@@ -31,6 +33,8 @@ pub Shelf is Plans {
   fn find(edit self, limit: Size) -> Frozen<Plan>? { @plans.get(limit) }
 
   fn keep(edit self, take plan: Frozen<Plan>) { _ = @plans.put(plan.limit, plan, 1) }
+
+  fn clear(edit self) { @plans.clear() }
 }
 
 // Returns none if the server is too busy.
@@ -76,9 +80,26 @@ fn make_once(atlas: Atlas, limit: Size, deadline: MonotonicTime) -> Frozen<Plan>
 fn make(atlas: Atlas, limit: Size) -> Frozen<Plan>? {
   claim if result is some(plan) { plan.limit == limit }
 
-  plan = try cores.compute(() => Frozen.of(Plan(atlas, limit)))
+  plan = try compute(() => Frozen.of(Plan(atlas, limit)))
   Plans.keep(plan)
   plan
 }
 
 fn time_left(deadline: MonotonicTime) -> Duration { deadline - Clock.monotonic() }
+
+// Does long work on another core. Returns none if there's no memory for it, even without the plans
+// on the shelf, or if the server is shutting down.
+pub inline fn compute<R: Copy + Owned>(work: pure fn() -> R) -> R? {
+  if compute_if_room(work) is some(done) { return done }
+  Plans.clear()
+  compute_if_room(work)
+}
+
+inline fn compute_if_room<R: Copy + Owned>(work: pure fn() -> R) -> R? {
+  tasks.isolated(() => cores.compute(work)) catch report {
+    match report.reason {
+      :memory | :canceled | :shutdown => none
+      :panic | :cpu => panic("the work was stopped: {report}")
+    }
+  }
+}

@@ -1,4 +1,3 @@
-import tasks
 import server/slots
 import ./shapes { mesh_of, plate }
 

@@ -1,5 +1,4 @@
 // Handles one connection. The server keeps nothing about a caller once its connection has ended.
-import cores
 import net
 import tasks
 import server/listener { Connection }
@@ -191,7 +190,7 @@ fn rebuild(plan: Frozen<Plan>, position: Size) -> Stream? {
   proved require position <= plan.order.size
   claim if result is some(stream) { identical(stream.plan, plan) and stream.position == position }
 
-  cores.compute(() => Stream.at(plan, position))
+  planner.compute(() => Stream.at(plan, position))
 }
 
 // Sends the next `count` elements, or as many as are left, once all earlier ones are confirmed.
