@@ -5,7 +5,6 @@ The server is killed partway, and the caller resumes from a new one. The test ru
 PORT. The mesh is a girder of bricks, and an argument sets its length: 10000 gives 4 million.
 """
 import os
-import random
 import select
 import socket
 import subprocess
@@ -14,33 +13,11 @@ import time
 import zlib
 from concurrent.futures import ThreadPoolExecutor
 
+from girder import LAYER, ROW, coordinates, corners, count_elements, count_points, write_mesh
+
 PORT = int(os.environ["PORT"])
-SIDE = 20
 LENGTH = int(sys.argv[1]) if len(sys.argv) > 1 else 2500
-ROW, LAYER = SIDE + 1, (SIDE + 1) ** 2
-POINTS, ELEMENTS = LAYER * (LENGTH + 1), SIDE * SIDE * LENGTH
-
-
-def coordinates(point):
-    return b"%d.5 %d -%d.25" % (point // LAYER, point % LAYER // ROW, point % ROW)
-
-
-def corners(element):
-    x, rest = divmod(element, SIDE * SIDE)
-    near = x * LAYER + rest // SIDE * ROW + rest % SIDE
-    face = [near, near + 1, near + ROW + 1, near + ROW]
-    return face + [point + LAYER for point in face]
-
-
-def write_mesh():
-    order = list(range(ELEMENTS))
-    random.Random(1).shuffle(order)
-    with open("girder.msh", "wb") as file:
-        file.write(b"$MeshFormat\n2.2 0 8\n$EndMeshFormat\n$Nodes\n%d\n" % POINTS)
-        file.writelines(b"%d %s\n" % (point, coordinates(point)) for point in range(POINTS))
-        file.write(b"$EndNodes\n$Elements\n%d\n" % ELEMENTS)
-        file.writelines(b"%d 5 0 %d %d %d %d %d %d %d %d\n" % (e, *corners(e)) for e in order)
-        file.write(b"$EndElements\n")
+POINTS, ELEMENTS = count_points(LENGTH), count_elements(LENGTH)
 
 
 def start_server():
@@ -137,7 +114,7 @@ def check_addresses_take_turns():
     assert all(connection.recv(100).startswith(b"stream ") for connection in queued)
 
 
-write_mesh()
+write_mesh(LENGTH)
 server = start_server()
 try:
     caller = Caller(200)

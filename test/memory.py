@@ -9,25 +9,12 @@ import socket
 import subprocess
 from concurrent.futures import ThreadPoolExecutor
 
+from girder import count_elements, count_points, write_mesh
+
 PORT = int(os.environ["PORT"])
-SIDE, LENGTH = 20, 600
-ROW, LAYER = SIDE + 1, (SIDE + 1) ** 2
-POINTS, ELEMENTS = LAYER * (LENGTH + 1), SIDE * SIDE * LENGTH
+LENGTH = 600
+POINTS, ELEMENTS = count_points(LENGTH), count_elements(LENGTH)
 PLAN_MB = 3  # About what a plan of this mesh keeps.
-
-
-def write_mesh():
-    with open("girder.msh", "wb") as file:
-        file.write(b"$MeshFormat\n2.2 0 8\n$EndMeshFormat\n$Nodes\n%d\n" % POINTS)
-        file.writelines(b"%d 0 0 0\n" % point for point in range(POINTS))
-        file.write(b"$EndNodes\n$Elements\n%d\n" % ELEMENTS)
-        for element in range(ELEMENTS):
-            x, rest = divmod(element, SIDE * SIDE)
-            near = x * LAYER + rest // SIDE * ROW + rest % SIDE
-            face = [near, near + 1, near + ROW + 1, near + ROW]
-            corners = face + [point + LAYER for point in face]
-            file.write(b"%d 5 0 %d %d %d %d %d %d %d %d\n" % (element, *corners))
-        file.write(b"$EndElements\n")
 
 
 @contextlib.contextmanager
@@ -96,7 +83,7 @@ def check_no_room_is_busy(megabytes):
         assert ask("info") == f"mesh {POINTS} {ELEMENTS} 8\n"
 
 
-write_mesh()
+write_mesh(LENGTH)
 least = find_least_memory()
 print(f"one caller needs {least} MB")
 check_no_room_is_busy(least - 2 * PLAN_MB)
