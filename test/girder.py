@@ -24,10 +24,11 @@ def corners(element):
     return face + [point + LAYER for point in face]
 
 
-def write_mesh(length):
-    """Writes girder.msh, with its elements in no useful order."""
+def write_mesh(length, is_shuffled=True):
+    """Writes girder.msh. Its plans are slower to make if its elements are shuffled."""
     points, order = count_points(length), list(range(count_elements(length)))
-    random.Random(1).shuffle(order)
+    if is_shuffled:
+        random.Random(1).shuffle(order)
     with open("girder.msh", "wb") as file:
         file.write(b"$MeshFormat\n2.2 0 8\n$EndMeshFormat\n$Nodes\n%d\n" % points)
         file.writelines(b"%d %s\n" % (point, coordinates(point)) for point in range(points))

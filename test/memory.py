@@ -83,7 +83,7 @@ def check_no_room_is_busy(megabytes):
         assert ask("info") == f"mesh {POINTS} {ELEMENTS} 8\n"
 
 
-write_mesh(LENGTH)
+write_mesh(LENGTH, is_shuffled=False)
 least = find_least_memory()
 print(f"one caller needs {least} MB")
 check_no_room_is_busy(least - 2 * PLAN_MB)
