@@ -6,6 +6,7 @@ import cli
 import net
 import tasks
 import server/listener
+import server/slots
 import ./atlas { Atlas }
 import ./gmsh
 import ./planner { Plans, Shelf }
@@ -15,6 +16,9 @@ data Options is cli.Cli {
   listen: net.Address,  // where callers connect
   mesh: cli.File,       // the mesh, in Gmsh's MSH 2.2 text format
 }
+
+// The queue for a core has no time limit, so long work first waits for a turn, which has one.
+claim before planner.compute inside slots.run_when_free { true }
 
 // The exit code is 2 for a bad option, and 1 for any other failure.
 fn main() {
