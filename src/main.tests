@@ -1,7 +1,7 @@
 // These tests run the real main on a simulated network, disk and clock.
+import cores
 import tasks
 import server/scenarios { checkpoint, kill, send_sigterm, start, wait, write_bytes }
-import server/slots
 import ./caller { Caller, Mishap }
 import ./shapes { SmallElement, bar, file_of, plate, tangle }
 
@@ -419,27 +419,38 @@ test "a shutdown gives a reply about 3 s to finish" {
   })
 }
 
-// Work takes no time in a scene, so tasks that sleep in the planner's slots stand in for other
-// callers' slow plans. They can't reach main's slots, so this serves the deck itself.
+// Other callers' work, which holds `count` of the planner's slots for this key.
+data SlowWork { key: Text, count: Int, time: Duration }
+
 fn with_slow_plans(count: Int, time: Duration, scenario: fn()) {
+  with_slow_work([SlowWork { key: "planning", count, time }], scenario)
+}
+
+fn slow_rebuilds(time: Duration) -> SlowWork {
+  SlowWork { key: "rebuilding", count: cores.count(), time }
+}
+
+// Work takes no time in a scene, so tasks that sleep in the planner's slots stand in for it. They
+// can't reach main's slots, so this serves the deck itself.
+fn with_slow_work(slow: [SlowWork], scenario: fn()) {
   scenarios.run(
-    () => serve_beside_slow_plans(count, time),
+    () => serve_beside(slow),
     settings: settings,
     files: [("bridge.msh", deck)],
     scenario,
   )
 }
 
-fn serve_beside_slow_plans(count: Int, time: Duration) -> u8 {
+fn serve_beside(slow: [SlowWork]) -> u8 {
   address = cli.read<Options>("mesh-server").listen
   atlas = Atlas(gmsh.load("bridge.msh") catch _ { panic("the deck is a mesh") })
   tasks.cancel_when(
     () => serve(address, atlas),
     () => {
-      _ = tasks.map_index(
-        count,
-        _ => slots.run_when_free("planning", () => count, 1s, () => tasks.sleep(time)),
-      )
+      _ = tasks.map(slow, work => tasks.map_index(work.count, _ => {
+        slots.run_when_free(work.key, () => work.count, 1s, () => tasks.sleep(work.time))
+      }))
+
       _ = tasks.sleep(forever)
     },
   )
@@ -476,5 +487,26 @@ test "a caller that waits behind another with the same limit is answered in 2 mi
   with_slow_plans(3, 1h, () => {
     _ = write_bytes("first", "start 5\n", 10s)
     expect write_bytes("second", "start 5\n", 122s).bytes() == "error busy\n"
+  })
+}
+
+test "a resume waits for a turn to be rebuilt, and a start doesn't need one" {
+  with_slow_work([slow_rebuilds(110s)], () => {
+    expect send("a", "start 5") == deck_heading
+    expect write_bytes("b", "resume 5 {deck_id} 1\n", 105s).bytes().is_empty()
+    expect write_bytes("b", "", 10s).bytes() == held_after_first
+  })
+}
+
+test "a resume's waits for its plan and its rebuild come to 2 minutes in all" {
+  plans = SlowWork { key: "planning", count: 3, time: each(0s, 1m, 115s) }
+  with_slow_work([plans, slow_rebuilds(150s)], () => {
+    request = "resume 5 {deck_id} 1"
+    expect write_bytes("a", "{request}\n", 118s).bytes().is_empty()
+    reply = write_bytes("a", "", 4s)
+    expect reply.bytes() == "error busy\n" and reply.is_closed()
+
+    wait(1m)
+    expect send("b", request) == held_after_first
   })
 }

@@ -1,5 +1,6 @@
 // Makes plans for callers. One takes seconds and a lot of memory for a large mesh, so only a few
 // are made at a time, and the latest are kept for callers that resume or have the same limit.
+// Rebuilding a stream for a resume takes seconds too, so it also waits for a turn.
 import cores
 import lru
 import runtime
@@ -7,6 +8,7 @@ import tasks
 import server/slots
 import ./atlas { Atlas }
 import ./plan { Plan }
+import ./stream { Stream }
 
 const max_kept = 8
 const max_at_once = 3
@@ -37,15 +39,15 @@ pub Shelf is Plans {
   fn clear(edit self) { @plans.clear() }
 }
 
+// When a caller that asks now has waited long enough. All of a request's waits share one deadline.
+pub fn new_deadline() -> MonotonicTime { Clock.monotonic() + max_wait }
+
 // Returns none if the server is too busy.
-pub fn plan_for(atlas: Atlas, limit: Size) -> Frozen<Plan>? {
+pub fn plan_for(atlas: Atlas, limit: Size, deadline: MonotonicTime) -> Frozen<Plan>? {
   proved require limit >= atlas.mesh.smallest_limit
   claim if result is some(plan) { plan.limit == limit }
 
   if Plans.find(limit) is some(plan) { return plan }
-
-  // All of the waits share one deadline.
-  deadline = Clock.monotonic() + max_wait
 
   // An address's callers with the same limit go one at a time, so they use only one of its turns.
   // Another address mustn't queue here, behind a caller that may have no turn for a long time.
@@ -85,11 +87,23 @@ fn make(atlas: Atlas, limit: Size) -> Frozen<Plan>? {
   plan
 }
 
+// Returns none if the server is too busy.
+pub fn rebuild(plan: Frozen<Plan>, position: Size, deadline: MonotonicTime) -> Stream? {
+  proved require position <= plan.order.size
+  claim if result is some(stream) { identical(stream.plan, plan) and stream.position == position }
+  claim if position == 0 { result is not none }
+
+  if position == 0 { return Stream.at(plan, 0) }
+  try slots.run_when_free("rebuilding", () => cores.count(), time_left(deadline), () => {
+    compute(() => Stream.at(plan, position))
+  })
+}
+
 fn time_left(deadline: MonotonicTime) -> Duration { deadline - Clock.monotonic() }
 
 // Does long work on another core. Returns none if there's no memory for it, even without the plans
 // on the shelf, or if the server is shutting down.
-pub inline fn compute<R: Copy + Owned>(work: pure fn() -> R) -> R? {
+inline fn compute<R: Copy + Owned>(work: pure fn() -> R) -> R? {
   if compute_if_room(work) is some(done) { return done }
   Plans.clear()
   compute_if_room(work)

@@ -5,7 +5,10 @@ with Plans = Shelf()
 
 test "callers that ask at once for the same limit share one plan" {
   atlas = Atlas(mesh_of(plate(3, 3)))
-  limits = simulate(only: [], () => tasks.map_index(8, i => plan_for(atlas, 4 + i % 4)?.limit))
+  limits = simulate(
+    only: [],
+    () => tasks.map_index(8, i => plan_for(atlas, 4 + i % 4, new_deadline())?.limit),
+  )
   expect limits == [4, 5, 6, 7, 4, 5, 6, 7]
   expect Plans.keep.calls.size == 4
 }
@@ -14,7 +17,7 @@ test "callers at several addresses share one plan too" {
   atlas = Atlas(mesh_of(plate(3, 3)))
   limits = simulate(only: [], () => tasks.map_index(6, i => {
     runtime.set_tenant(1 + i % 3)
-    plan_for(atlas, 4 + i % 2)?.limit
+    plan_for(atlas, 4 + i % 2, new_deadline())?.limit
   }))
 
   expect limits == [4, 5, 4, 5, 4, 5]
@@ -23,26 +26,26 @@ test "callers at several addresses share one plan too" {
 
 test "a plan that has left the shelf is made again, just as it was" {
   atlas = Atlas(mesh_of(plate(3, 3)))
-  first = plan_for(atlas, 4) else panic("busy")
-  for limit in 5..5 + max_kept { _ = plan_for(atlas, limit) }
+  first = plan_for(atlas, 4, new_deadline()) else panic("busy")
+  for limit in 5..5 + max_kept { _ = plan_for(atlas, limit, new_deadline()) }
   expect Plans.find(4) is none
-  expect plan_for(atlas, 4)?.id == first.id
+  expect plan_for(atlas, 4, new_deadline())?.id == first.id
 }
 
 test "the latest eight plans are kept" {
   atlas = Atlas(mesh_of(plate(3, 3)))
-  for limit in 4..13 { _ = plan_for(atlas, limit) }
+  for limit in 4..13 { _ = plan_for(atlas, limit, new_deadline()) }
   for limit in 4..13 { expect (Plans.find(limit) is not none) == (limit >= 5) }
 }
 
 test "one address can't make three plans at once, but can still have one from the shelf" {
   atlas = Atlas(mesh_of(plate(3, 3)))
-  _ = plan_for(atlas, 4)
+  _ = plan_for(atlas, 4, new_deadline())
   _ = slots.run_when_free("planning", () => 3, 1s, max_per_tenant: 2, () => {
-    expect plan_for(atlas, 5)?.limit == 5
+    expect plan_for(atlas, 5, new_deadline())?.limit == 5
     slots.run_when_free("planning", () => 3, 1s, max_per_tenant: 2, () => {
-      expect plan_for(atlas, 6) is none
-      expect plan_for(atlas, 4)?.limit == 4
+      expect plan_for(atlas, 6, new_deadline()) is none
+      expect plan_for(atlas, 4, new_deadline())?.limit == 4
     })
   })
 }
@@ -58,7 +61,7 @@ fn is_served_at_once(atlas: Atlas, address: Int, limit: Size, delay: Duration) -
   _ = tasks.sleep(delay)
   runtime.set_tenant(address)
   began = Clock.monotonic()
-  plan_for(atlas, limit) is not none and Clock.monotonic() - began < 1s
+  plan_for(atlas, limit, new_deadline()) is not none and Clock.monotonic() - began < 1s
 }
 
 test "a caller doesn't wait behind another address that wants the same limit and has no turn" {
@@ -103,4 +106,11 @@ test "a caller waits just when its plan isn't made yet, and it has no turn to ma
     if has_turn(planning, ask.address) { made.add(ask.limit) }
     expect served[i] == made.has(ask.limit)
   }
+}
+
+test "a plan that took over 2 minutes to make is still rebuilt, if there's a turn" {
+  plan = Frozen.of(Plan(Atlas(mesh_of(plate(3, 3))), 4))
+  deadline = new_deadline()
+  _ = tasks.sleep(5m)
+  expect rebuild(plan, 2, deadline)?.position == 2
 }

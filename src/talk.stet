@@ -169,28 +169,21 @@ fn prepare(atlas: Atlas, limit: Size, bookmark: Bookmark?) -> Stream {
       :past_end(total) => bookmark is some(saved)
         and last planner.plan_for returned some(plan)
         and total == plan.order.size < saved.confirmed
-      :busy => planner.plan_for returned none or rebuild returned none
+      :busy => planner.plan_for returned none or planner.rebuild returned none
       :bad_request | :no_stream | :wrong_count(_) => false
     }
   }
 
   smallest = atlas.mesh.smallest_limit
   if limit < smallest { fail Refusal.limit_too_small(smallest) }
-  plan = planner.plan_for(atlas, limit) else fail Refusal.busy
+
+  deadline = planner.new_deadline()
+  plan = planner.plan_for(atlas, limit, deadline) else fail Refusal.busy
   if bookmark is some(saved) and saved.stream_id != plan.id { fail Refusal.wrong_stream }
 
   position = bookmark?.confirmed else 0
   if position > plan.order.size { fail Refusal.past_end(plan.order.size) }
-  rebuild(plan, position) else fail Refusal.busy
-}
-
-// This takes seconds on a large mesh, so it's done on another core. Returns none if the server is
-// too busy.
-fn rebuild(plan: Frozen<Plan>, position: Size) -> Stream? {
-  proved require position <= plan.order.size
-  claim if result is some(stream) { identical(stream.plan, plan) and stream.position == position }
-
-  planner.compute(() => Stream.at(plan, position))
+  planner.rebuild(plan, position, deadline) else fail Refusal.busy
 }
 
 // Sends the next `count` elements, or as many as are left, once all earlier ones are confirmed.
