@@ -510,3 +510,11 @@ test "a resume's waits for its plan and its rebuild come to 2 minutes in all" {
     expect send("b", request) == held_after_first
   })
 }
+
+test "a caller that's still waiting for a turn at a shutdown is told that the server is busy" {
+  with_slow_plans(3, 1h, () => {
+    expect write_bytes("a", "start 5\n", 1s).bytes().is_empty()
+    (_, reply) = tasks.all(send_sigterm, () => write_bytes("a", "", 5s))
+    expect reply.bytes() == "error busy\n"
+  })
+}

@@ -1,3 +1,4 @@
+import sim
 import server/slots
 import ./shapes { mesh_of, plate }
 
@@ -113,4 +114,19 @@ test "a plan that took over 2 minutes to make is still rebuilt, if there's a tur
   deadline = new_deadline()
   _ = tasks.sleep(5m)
   expect rebuild(plan, 2, deadline)?.position == 2
+}
+
+test "a panic in long work isn't passed off as a busy server" {
+  sim.allow_panics(2)  // The work's own, and the one that passes it on.
+  empty = List<Int>()
+  expect tasks.isolated(() => compute(() => empty[0])) fails tasks.StopReport { reason: :panic, .. }
+}
+
+test "an address's callers that wait for one plan leave it a turn for another" {
+  atlas = Atlas(mesh_of(plate(3, 3)))
+  (_, served) = tasks.all(
+    () => slots.run_when_free("limit 5", () => 1, 1s, () => tasks.sleep(1m)),
+    () => tasks.map_index(3, i => is_served_at_once(atlas, 1, [5, 5, 6][i], 2s * (i + 1))),
+  )
+  expect served == [false, false, true]
 }
