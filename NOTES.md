@@ -2,8 +2,10 @@
 
 ## Open questions about the spec
 - **Where does the mesh come from?** The spec doesn't say. The operator gives the server one file, in Gmsh's MSH 2.2 text format, and callers only read it.
-- **What does "only when memory forces it" compare with?** Finding the best of all possible orders is NP-hard. So the server picks a good order for the caller's limit, and repeats the fewest points that this order allows. Another order might repeat fewer.
+- **What does "only when memory forces it" compare with?** Finding the best of all possible orders is NP-hard. So the server picks a good order for the caller's limit, and repeats the fewest points that this order allows. Another order might repeat fewer, even the file's own. A 200 by 200 plate that's listed row by row needs room for 203 points, but the server's order needs 401, and repeats 2% of the points at 203. A slightly larger limit can also repeat slightly more. The alternative is to try several orders and keep the best, which would make plans slower and change the stream IDs.
 - **Who remembers what was confirmed?** The caller does, since only it knows which work outlived the interruption. It saves a count of elements with its results, and gives that count to resume. The server saves nothing.
+- **Should an element with the wrong number of points for its type be refused?** Its type isn't checked, so that any of Gmsh's types passes through. But then a quadrilateral that's listed with three nodes is sent with three, and a tag count that's too low turns a tag into a point. The alternative is a table of the types, and a server that won't start on such a file.
+- **Can all callers be trusted?** There's no sign-in, and each connection is allowed memory for a plan of its own, so about 250 fit on 4 million bricks with 24 GB. One address on a private network can take nearly all of them, and keep them with an `info` every few minutes. The alternative is a cap for each address, which would also limit a machine that runs many checkers.
 
 ## Rules that must always hold
 1. I get every element exactly once, however often I'm interrupted.
@@ -17,13 +19,16 @@
 ## Other rules
 - A resume needs the limit that the stream began with, since the order depends on it.
 - A number over 2^56 in a request counts as 2^56, so a caller with no limit can send any huge one.
+- `next` has to ask for at least one element.
 - A batch has at most 256 elements, and as few as one when memory is tight.
 - A point that no element uses is never sent. `info` still counts it.
 - An element that names a point twice needs room for it once.
-- An element's type isn't checked against its number of points. Its group is its first tag, or 0, and its other tags are dropped.
+- An element's group is its first tag, or 0, and its other tags are dropped.
 - Coordinates are 64-bit floats, sent in a short form that reads back to the same number, and may have an exponent. -0 is sent as 0.
-- The file is read once, at startup. If it's damaged or cut short, uses an id twice or names a node that wasn't listed above, the server names the line and exits with 1. Sections other than nodes and elements are skipped.
+- The file is read once, at startup. If it breaks the format, is cut short, uses an id twice or names a node that wasn't listed above, the server names the line and exits with 1. Sections other than nodes and elements are skipped.
 - A mesh may have 4 billion points and 4 billion corners, and a line of its file may have 1 MiB, with its line ending.
 - A request may have 256 bytes, and take 30 s to arrive. A caller that's silent, or reads nothing, for 10 minutes is disconnected, and can resume.
-- Three plans are made at a time, and the latest eight are kept. One address can have only two of the three. A caller that waits 2 minutes in all for a turn gets `error busy`, and so does a new one when the server has no room for more connections.
-- On SIGTERM, a reply that's under way has about 3 s to finish, and is then cut off.
+- Three plans are made at a time, and the latest eight are kept. One address can have only two of the three, and what it has queued doesn't keep another address from the third. Resumes are rebuilt one to a core.
+- A caller that waits 2 minutes in all for its turns gets `error busy`. So does a new one when the server has no room for more connections, or they're arriving too fast. A caller that hangs up keeps its place in line.
+- If memory runs out while a plan is made or a resume is rebuilt, the kept plans are dropped and it's tried once more. If that fails too, the caller gets `error busy`, and the log says why.
+- On SIGTERM, a reply that's under way has about 3 s to finish, and is then cut off. A caller that's still waiting for its stream then gets `error busy`.

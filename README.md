@@ -63,10 +63,10 @@ The server closes the connection after an error.
 | `error past-end ELEMENTS` | `resume` confirmed more elements than there are |
 | `error no-stream` | `next` came before `start` or `resume` |
 | `error bad-request` | The line isn't a request |
-| `error busy` | Try again later |
+| `error busy` | The server has no time or no memory for this now. Try again later |
 
 ## Size and speed
-On four cores, a girder of 4 million bricks (a 400 MB file, with 441 points in a cross-section) loads in 7 s and takes under 700 MB. The first `start` with a given limit takes 4 s and keeps 50 MB, a `resume` takes up to 2 s more, and the whole stream takes 3 to 6 s to send.
+On four cores, a girder of 4 million bricks (a 400 MB file, with 441 points in a cross-section) loads in 7 s and takes under 700 MB. The first `start` with a given limit takes 4 s and keeps 50 MB, a `resume` takes up to 2 s more, and the whole stream takes 3 to 6 s to send. With eight plans kept and three being made, the server takes 1.3 GB. Its memory limit is the machine's or the container's, unless STET_MEMORY sets one, as in `STET_MEMORY=2G`. Leave a quarter of that spare, or plans can't be made.
 
 | Limit | 8 | 64 | 200 | 484 |
 |-|-|-|-|-|
@@ -91,7 +91,7 @@ On four cores, a girder of 4 million bricks (a 400 MB file, with 441 points in a
 - An accepted `start` or `resume` has a plan for the caller's own limit, even if it was kept from earlier. It begins at 0, or at just the confirmed count of a plan with that ID.
 - `next` is refused just when there's no stream, or it doesn't confirm exactly what was sent. If it runs to its end, its batches go from that count to COUNT elements later, or to the last element.
 
-The proofs stop where a batch or a point is handed over to be written. They don't say that the server ever has time for a caller.
+The proofs stop where a batch or a point is handed over to be written. They don't say that the server ever has the time or the memory for a caller.
 
 **Also checked at run time,** and proved never to fail: that the order leaves out no element, and that the limit holds.
 
@@ -99,10 +99,11 @@ The proofs stop where a batch or a point is handed over to be written. They don'
 - Reading the file, parsing requests, and writing and sending the lines and their checks. That includes the number of repeats in the `stream` line.
 - That the same mesh and limit give the same stream after a restart, and that any other gives another ID. An ID is a 64-bit hash, so two could match by chance.
 - That the walk goes through neighbors, and that the repeats are the fewest for the order, which is compared with an exhaustive search.
-- The timeouts, the shutdown, and when the server is busy. Tasks that sleep stand in for slow plans, and test/full.py fills the built server with callers.
+- The timeouts, the shutdown, whose turn it is, and when the server is busy. Tasks that sleep stand in for slow plans and rebuilds. test/full.py fills the built server with callers, and slow/resumes.py, which is run by hand, sends it more resumes than it has time for.
+- What happens when there's no memory to make a plan. test/memory.py runs the built server under several limits.
 - Whole callers that meet cut and damaged replies, restarts and other callers. test/large.py streams a million elements from the built server, and kills it halfway.
 
 ## The code
-gmsh.stet reads the file into mesh.stet, incidence.stet lists each point's elements, and atlas.stet finds the mesh's ends. For each limit, walk.stet orders the elements and releases.stet decides when points are dropped, which makes a plan. stream.stet follows a plan in batches, and talk.stet handles a connection.
+gmsh.stet reads the file into mesh.stet, incidence.stet lists each point's elements, and atlas.stet finds the mesh's ends. For each limit, walk.stet orders the elements and releases.stet decides when points are dropped, which makes a plan. stream.stet follows a plan in batches, planner.stet shares out the cores and keeps the latest plans, and talk.stet handles a connection.
 
 schedule.stet states the rules that every plan keeps, and pieces.stet says what a connected piece is. The longer proofs are in src/proofs/.
