@@ -518,3 +518,72 @@ test "a caller that's still waiting for a turn at a shutdown is told that the se
     expect reply.bytes() == "error busy\n"
   })
 }
+
+// Unit squares from the origin. Nodes and elements are numbered from 1, and listed row by row.
+fn square_plate(side: Int) -> Text {
+  row = side + 1
+  var file = "$MeshFormat\n2.2 0 8\n$EndMeshFormat\n$Nodes\n{row * row}\n"
+  for i in 0..row * row { file.add("{i + 1} {i % row} {i / row} 0\n") }
+  file.add("$EndNodes\n$Elements\n{side * side}\n")
+  for i in 0..side * side {
+    lowest = i / side * row + i % side + 1
+    file.add("{i + 1} 3 2 1 1 {lowest} {lowest + 1} {lowest + row + 1} {lowest + row}\n")
+  }
+
+  file + "$EndElements\n"
+}
+
+// The ids on the reply's lines of this kind, such as "point".
+fn ids_in(reply: Str, kind: Str) -> List<Int> {
+  reply.lines().filter_map(line => (try line.strip_prefix("{kind} ")).cut(' ').0.to_int())
+}
+
+fn ids_from(first: Int, last: Int) -> List<Int> { List.filled_by(last - first + 1, i => first + i) }
+
+test "the stream is in the file's order if that needs fewer repeats" {
+  (limit, repeats) = each((7, 0), (6, 4))
+  with_server(square_plate(4), () => {
+    expect send("a", "start {limit}").contains(" 16 {repeats}\n")
+    reply = send("a", "next 0 100")
+    expect ids_in(reply, "element") == ids_from(1, 16)
+    expect ids_in(reply, "point").size == 25 + repeats
+  })
+}
+
+// Callers have saved these ids.
+test "the stream is the walk's if the file's order needs as many repeats, or more" {
+  with_server(square_plate(4), () => {
+    expect send("a", "start 5").starts_with("stream 6ee66fa3678d53ab 16 6\n")
+    expect send("a", "start 9").starts_with("stream d9ed47ace4d75c23 16 0\n")
+    expect ids_in(send("a", "next 0 4"), "element") == [1, 5, 9, 13]
+  })
+}
+
+test "the deck's streams keep their ids" {
+  with_server(deck, () => {
+    expect send("a", "start 4").starts_with("stream 0802bdfafed5d5ae 4 1\n")
+    expect send("a", "start 5").starts_with("stream cd0eb120fe1bbca1 4 0\n")
+  })
+}
+
+test "a stream in the file's order is resumed after a restart, but not with the walk's id" {
+  with_server(square_plate(4), () => {
+    id = Text(send("a", "start 7").words().list()[1])
+    _ = send("a", "next 0 5")
+    kill()
+    start([])
+    expect ids_in(send("b", "resume 7 {id} 5"), "point").sorted() == ids_from(7, 12)
+    rest = send("b", "next 5 100")
+    expect ids_in(rest, "element") == ids_from(6, 16)
+    expect ids_in(rest, "point").sorted() == ids_from(13, 25)
+    expect send("c", "resume 7 f56ccd33ea78abc4 5") == "error wrong-stream\n"
+  })
+}
+
+test "a large plate gets the better order for each limit" {
+  with_server(square_plate(200), () => {
+    expect send("a", "start 203").contains(" 40000 0\n")
+    expect send("a", "start 202").contains(" 40000 200\n")
+    expect send("a", "start 100").starts_with("stream 4b17136f8aef8fd4 40000 1400\n")
+  })
+}
