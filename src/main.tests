@@ -3,7 +3,7 @@ import cores
 import tasks
 import server/scenarios { checkpoint, kill, send_sigterm, start, wait, write_bytes }
 import ./caller { Caller, Mishap }
-import ./shapes { SmallElement, bar, file_of, plate, tangle }
+import ./shapes { SmallElement, bar, file_of, plate, plate_in_rows, tangle }
 
 with scenarios
 
@@ -199,7 +199,7 @@ test "each element is confirmed once, whatever is cut off or damaged" (
 }
 
 test "a caller can be interrupted after every element" {
-  shape = bar(2, 3)
+  shape = each(bar(2, 3), plate_in_rows(6, 6))
   with_server(file_of(shape), () => {
     var caller = Caller("a", shape, each(8, 11, 100))
     for _ in shape {
@@ -585,5 +585,17 @@ test "a large plate gets the better order for each limit" {
     expect send("a", "start 203").contains(" 40000 0\n")
     expect send("a", "start 202").contains(" 40000 200\n")
     expect send("a", "start 100").starts_with("stream 4b17136f8aef8fd4 40000 1400\n")
+  })
+}
+
+test "the file's order is that of its lines, whatever their ids, even where they don't touch" {
+  // Element 99 comes first, and element 0 is a lone point among the others.
+  file = square_plate(4)
+    .replace("$Nodes\n25\n", "$Nodes\n26\n26 9 9 0\n")
+    .replace("$Elements\n16\n1 3 ", "$Elements\n17\n99 3 ")
+    .replace("\n5 3 2 ", "\n0 15 0 26\n5 3 2 ")
+  with_server(file, () => {
+    expect send("a", "start 7").contains(" 17 0\n")
+    expect ids_in(send("a", "next 0 100"), "element") == [99, 2, 3, 4, 0] + ids_from(5, 16)
   })
 }

@@ -3,7 +3,7 @@ import xxh
 import ./atlas { Atlas }
 import ./mesh { ElementIndex, Mesh }
 import ./releases { Releases }
-import ./route { has_each_once }
+import ./route { file_order, has_each_once }
 import ./schedule { Schedule }
 import ./walk
 
@@ -25,6 +25,13 @@ pub spec fn Plan.schedule(self) -> Schedule {
 pub fn Plan.new(atlas: Atlas, limit: Size) -> Plan {
   require limit >= atlas.mesh.smallest_limit
   claim identical(result.mesh, atlas.mesh) and result.limit == limit
+
+  // A caller never does worse than by reading the file from the top.
+  spec element_count = atlas.mesh.elements.size
+  claim if releases.choose(atlas.mesh.value, file_order(element_count), limit) returns for_file {
+    result.releases.repeats <= for_file.repeats
+  }
+
   claim never panics
   claim terminates
 

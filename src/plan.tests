@@ -1,4 +1,6 @@
+import ./exhaustive { fewest_sends }
 import ./mesh { Label, Point, PointIndex }
+import ./shapes { Shape, SmallElement, mesh_of, plate_in_rows, tangle }
 
 const origin = Point { id: 1, x: 0.0, y: 0.0, z: 0.0 }
 const label = Label { id: 1, kind: 1, group: 1 }
@@ -34,4 +36,46 @@ test "the id changes if the same mesh is ordered or released differently" {
   late = Releases { by_corner: [false, true], repeats: 0 }
   expect identify(Mesh(), 1, [a, b], early) != identify(Mesh(), 1, [b, a], early)
   expect identify(Mesh(), 1, [a, b], early) != identify(Mesh(), 1, [a, b], late)
+}
+
+fn fewest_repeats(shape: Shape, limit: Int) -> Int {
+  fewest_sends(shape, limit) - Set.of(shape.flatten()).size
+}
+
+// The plan has the file's order just when that needs fewer repeats than the walk's.
+fn check_order(shape: Shape, slack: Int) {
+  atlas = Atlas(mesh_of(shape))
+  limit = atlas.mesh.smallest_limit + slack
+  walked = walk.order_elements(atlas, limit).map(element => Int(element))
+  for_walk = fewest_repeats(walked.map(i => shape[i]), limit)
+  for_file = fewest_repeats(shape, limit)
+
+  plan = Plan(atlas, limit)
+  expect plan.releases.repeats == min(for_walk, for_file)
+  expect plan.order.map(element => Int(element))
+    == if for_file < for_walk { List.filled_by(shape.size, i => i) } else { walked }
+}
+
+type Slack = Int where 0 <= it <= 3
+
+test "any mesh gets the better of the two orders" (elements: List<SmallElement>, slack: Slack) {
+  check_order(tangle(elements), slack)
+}
+
+type Side = Int where 1 <= it <= 4
+type Place = Int where 0 <= it < 16
+
+// The file's order seldom wins in a tangle. Here it wins, ties and loses, often by one repeat.
+test "a plate that's listed nearly in rows gets the better of the two orders" (
+  width: Side,
+  length: Side,
+  swaps: [(Place, Place)?; 2],
+  slack: Slack,
+) {
+  var shape = plate_in_rows(width, length)
+  for pair in swaps {
+    if pair is some((a, b)) { shape.swap(a % shape.size, b % shape.size) }
+  }
+
+  check_order(shape, slack)
 }

@@ -1,3 +1,4 @@
+import ./exhaustive { fewest_sends }
 import ./shapes { Shape, SmallElement, mesh_of, tangle }
 
 // Takes the elements in the order that they're listed.
@@ -19,34 +20,6 @@ fn count_sends(shape: Shape, releases: Releases, limit: Int) -> Int {
 
   expect held.is_empty()
   sends
-}
-
-// Tries every way of keeping and dropping points. A set of points is a number's bits.
-fn fewest_sends(shape: Shape, limit: Int) -> Int {
-  var cost_by_held = Map.of_pairs([(u32(0), 0)])
-  for corners in shape {
-    var needed: u32 = 0, next = Map<u32, Int>()
-    for point in corners { needed |= u32(1) << point }
-    for held, cost in cost_by_held {
-      new_cost = cost + Int((needed & ~held).count_ones())
-      spare = held & ~needed
-      var subset = spare
-      loop {
-        after = subset | needed
-        if after.count_ones() <= limit {
-          edit best = next.get_or_insert(after, new_cost)
-          best = min(best, new_cost)
-        }
-
-        if subset == 0 { break }
-        subset = (subset - 1) & spare
-      }
-    }
-
-    cost_by_held = next
-  }
-
-  cost_by_held.values().min() else panic("every element fits")
 }
 
 type Slack = Int where 0 <= it <= 3

@@ -21,7 +21,9 @@ pub fn point_count(shape: Shape) -> Int { (shape.flatten().max() else -1) + 1 }
 pub fn point_at(i: Int) -> Point { Point { id: i + 1, x: F64(i) / 10.0, y: -F64(i), z: 0.5 } }
 
 // A flat plate of quadrilaterals, listed in no useful order.
-pub fn plate(width: Int, length: Int) -> Shape {
+pub fn plate(width: Int, length: Int) -> Shape { shuffled(plate_in_rows(width, length)) }
+
+pub fn plate_in_rows(width: Int, length: Int) -> Shape {
   var shape = Shape()
   for x in 0..length {
     for y in 0..width {
@@ -31,7 +33,7 @@ pub fn plate(width: Int, length: Int) -> Shape {
     }
   }
 
-  shuffled(shape)
+  shape
 }
 
 // A solid bar of bricks with a square section, listed in no useful order.

@@ -1,5 +1,5 @@
 import ./atlas { Atlas }
-import ./shapes { Shape, SmallElement, bar, mesh_of, plate, tangle }
+import ./shapes { Shape, SmallElement, bar, mesh_of, plate, plate_in_rows, tangle }
 
 type Slack = Int where 0 <= it <= 6
 type BatchSize = Int where 1 <= it <= 5
@@ -52,7 +52,7 @@ test "any mesh keeps the rules" (elements: List<SmallElement>, slack: Slack, max
 }
 
 test "plates and bars keep the rules, from the smallest limit to a roomy one" {
-  check_stream(each(plate(12, 20), bar(4, 8)), each(0, 1, 7, 20, 1000), 64)
+  check_stream(each(plate(12, 20), plate_in_rows(9, 9), bar(4, 8)), each(0, 1, 7, 20, 1000), 64)
 }
 
 test "a point that every element shares is sent once, if there's room for it" {
