@@ -2,7 +2,6 @@
 
 ## Open questions about the spec
 - **Where does the mesh come from?** The spec doesn't say. The operator gives the server one file, in Gmsh's MSH 2.2 text format, and callers only read it.
-- **What does "only when memory forces it" compare with?** Finding the best of all possible orders is NP-hard. So the server picks a good order for the caller's limit, and repeats the fewest points that this order allows. Another order might repeat fewer, even the file's own. A 200 by 200 plate that's listed row by row needs room for 203 points, but the server's order needs 401, and repeats 2% of the points at 203. A slightly larger limit can also repeat slightly more. The alternative is to try several orders and keep the best, which would make plans slower and change the stream IDs.
 - **Who remembers what was confirmed?** The caller does, since only it knows which work outlived the interruption. It saves a count of elements with its results, and gives that count to resume. The server saves nothing.
 - **Should an element with the wrong number of points for its type be refused?** Its type isn't checked, so that any of Gmsh's types passes through. But then a quadrilateral that's listed with three nodes is sent with three, and a tag count that's too low turns a tag into a point. The alternative is a table of the types, and a server that won't start on such a file.
 - **Can all callers be trusted?** There's no sign-in, and each connection is allowed memory for a plan of its own, so about 250 fit on 4 million bricks with 24 GB. One address on a private network can take nearly all of them, and keep them with an `info` every few minutes. The alternative is a cap for each address, which would also limit a machine that runs many checkers.
@@ -15,9 +14,11 @@
 5. A point comes just before I need it, and I'm told to forget it right after I've used it. It comes again only if I had no room to keep it.
 6. When I resume, I get back exactly the points that I was holding. If the mesh has changed, I'm refused.
 7. I can tell a damaged or unfinished batch from a good one before I use it.
+8. At any limit, I never get more repeats than my file's own order would need.
 
 ## Other rules
 - A resume needs the limit that the stream began with, since the order depends on it.
+- A slightly larger limit can repeat slightly more, since the walk changes with it.
 - A number over 2^56 in a request counts as 2^56, so a caller with no limit can send any huge one.
 - `next` has to ask for at least one element.
 - A batch has at most 256 elements, and as few as one when memory is tight.

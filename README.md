@@ -65,6 +65,9 @@ The server closes the connection after an error.
 | `error bad-request` | The line isn't a request |
 | `error busy` | The server has no time or no memory for this now. Try again later |
 
+## The order
+For each limit, the server compares two orders: its own walk through neighboring elements, and the order of the element lines in the file, whatever their ids are. It works out the fewest repeats that each allows. The stream is in the file's order if that needs fewer, even where one element doesn't touch the next. Otherwise, and on a tie, it follows the walk. Some third order might repeat fewer still.
+
 ## Size and speed
 On four cores, a girder of 4 million bricks (a 400 MB file, with 441 points in a cross-section) loads in 7 s and takes under 700 MB. The first `start` with a given limit takes 4 s and keeps 50 MB, a `resume` takes up to 2 s more, and the whole stream takes 3 to 6 s to send. With eight plans kept and three being made, the server takes 1.3 GB. Its memory limit is the machine's or the container's, unless STET_MEMORY sets one, as in `STET_MEMORY=2G`. Leave a quarter of that spare, or plans can't be made.
 
@@ -77,6 +80,7 @@ On four cores, a girder of 4 million bricks (a 400 MB file, with 441 points in a
 - The order has each element exactly once.
 - A point is sent only with an element that needs it, when the caller doesn't have it. It's released once each time, right after an element that uses it, and nothing is held after the last element.
 - A point comes again only if the caller's memory was full at some element while it was away.
+- A plan never has more repeats than the server's rule for releasing points gives in the file's order. It's in the file's order if that gives fewer than the walk, and otherwise it's the walk's. That this rule gives the fewest repeats for an order is only tested.
 - Making a plan, rebuilding a stream and taking a batch always end, and never panic. They can still run out of memory.
 
 **Proved of every stream,** before its batches are written as text:
@@ -98,12 +102,12 @@ The proofs stop where a batch or a point is handed over to be written. They don'
 **Only tested:**
 - Reading the file, parsing requests, and writing and sending the lines and their checks. That includes the number of repeats in the `stream` line.
 - That the same mesh and limit give the same stream after a restart, and that any other gives another ID. An ID is a 64-bit hash, so two could match by chance.
-- That the walk goes through neighbors, and that the repeats are the fewest for the order, which is compared with an exhaustive search.
+- That the walk goes through neighbors, and that no other way of releasing points repeats fewer in either order, which is compared with an exhaustive search.
 - The timeouts, the shutdown, whose turn it is, and when the server is busy. Tasks that sleep stand in for slow plans and rebuilds. test/full.py fills the built server with callers, and slow/resumes.py, which is run by hand, sends it more resumes than it has time for.
 - What happens when there's no memory to make a plan. test/memory.py runs the built server under several limits.
 - Whole callers that meet cut and damaged replies, restarts and other callers. test/large.py streams a million elements from the built server, and kills it halfway.
 
 ## The code
-gmsh.stet reads the file into mesh.stet, incidence.stet lists each point's elements, and atlas.stet finds the mesh's ends. For each limit, walk.stet orders the elements and releases.stet decides when points are dropped, which makes a plan. stream.stet follows a plan in batches, planner.stet shares out the cores and keeps the latest plans, and talk.stet handles a connection.
+gmsh.stet reads the file into mesh.stet, incidence.stet lists each point's elements, and atlas.stet finds the mesh's ends. For each limit, walk.stet orders the elements, releases.stet decides when points are dropped, and plan.stet takes that order or the file's. stream.stet follows a plan in batches, planner.stet shares out the cores and keeps the latest plans, and talk.stet handles a connection.
 
 schedule.stet states the rules that every plan keeps, and pieces.stet says what a connected piece is. The longer proofs are in src/proofs/.

@@ -32,12 +32,33 @@ pub fn Plan.new(atlas: Atlas, limit: Size) -> Plan {
     result.releases.repeats <= for_file.repeats
   }
 
+  // The stream is the walk's, unless the file's order needs fewer repeats.
+  claim if file_order(element_count) returns in_file
+      and walk.order_elements(atlas, limit) returns in_walk
+      and releases.choose(atlas.mesh.value, in_file, limit) returns for_file
+      and releases.choose(atlas.mesh.value, in_walk, limit) returns for_walk {
+    if for_file.repeats < for_walk.repeats {
+      result.order == in_file and result.releases == for_file
+    } else {
+      result.order == in_walk and result.releases == for_walk
+    }
+  }
+
   claim never panics
   claim terminates
 
   mesh = atlas.mesh
-  order = walk.order_elements(atlas, limit)
-  chosen = releases.choose(mesh.value, order, limit)
+  var order = walk.order_elements(atlas, limit)
+  var chosen = releases.choose(mesh.value, order, limit)
+  if chosen.repeats > 0 {
+    listed = file_order(mesh.elements.size)
+    other = releases.choose(mesh.value, listed, limit)
+    if other.repeats < chosen.repeats {
+      order = listed
+      chosen = other
+    }
+  }
+
   Plan { mesh, id: identify(mesh.value, limit, order, chosen), limit, order, releases: chosen }
 }
 
