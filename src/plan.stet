@@ -52,10 +52,9 @@ pub fn Plan.new(atlas: Atlas, limit: Size) -> Plan {
   var chosen = releases.choose(mesh.value, order, limit)
   if chosen.repeats > 0 {
     listed = file_order(mesh.elements.size)
-    other = releases.choose(mesh.value, listed, limit)
-    if other.repeats < chosen.repeats {
+    if releases.choose_if_fewer(mesh.value, listed, limit, chosen.repeats) is some(better) {
       order = listed
-      chosen = other
+      chosen = better
     }
   }
 

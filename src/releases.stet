@@ -3,7 +3,7 @@
 // This is Belady's rule, which sends the fewest points possible: when there's no room, drop the
 // point whose next use is farthest away. Since it's all worked out in advance, the caller is told
 // to drop that point right after its latest use, and doesn't keep it until the room is needed.
-part proofs/next_uses, proofs/releases, proofs/repeats
+part proofs/next_uses, proofs/releases, proofs/repeats, proofs/giving_up
 
 import ./kept { Kept, KeptPoints }
 import ./mesh { ElementIndex, Mesh, PointIndex, different }
@@ -25,40 +25,49 @@ pub fn choose(mesh: Mesh, order: [ElementIndex], limit: Size) -> Releases {
   proved require has_each_once(order, mesh.elements.size)
 
   claim Schedule { mesh, order, by_corner: result.by_corner }.keeps_the_rules(limit)
+  claim memory_before(mesh, order, limit, order.size) is some(end) and result == end.releases
   claim never panics
   claim terminates
 
-  proof each_corner_has_a_step(mesh, order)
-  var memory = Memory {
-    mesh,
-    order,
-    limit,
-    next_uses: find_next_uses(mesh, order),
-    releases: Releases { by_corner: List.filled(mesh.corners.size, false), repeats: 0 },
-    is_held: SideTable.filled(mesh.points, false),
-    full_at: proof_only(mesh.corners.map(_ => 0)),
-  }
-
-  spec start = memory
+  var memory = Memory(mesh, order, limit)
   for step in 0..order.size {
-    invariant memory.has_inputs_of(start) and memory.is_before(step)
-    invariant memory.drops_were_forced(step)  // Each had a step with no room.
+    invariant memory_before(mesh, order, limit, step) is some(same) and identical(memory, same)
 
-    memory.load_points(step)
-    while memory.held_count > limit {
-      // The element's points are held now, along with those that were kept.
-      invariant memory.has_inputs_of(start) and memory.is_during(step)
-      decreases memory.held_count
-
-      memory.drop_farthest(proof_only(step))
-    }
-
-    memory.keep_or_release(step)
+    memory.use_element(step)
   }
 
-  proof repeats_were_forced(memory)
-  proof the_rules_hold(memory)
-  take memory.releases
+  memory.finish()
+}
+
+// Returns none as soon as there are `to_beat` repeats. A poor order, such as a shuffled one, drops
+// a point at nearly every corner, and going through all of it would take longer than the walk.
+pub fn choose_if_fewer(mesh: Mesh, order: [ElementIndex], limit: Size, to_beat: Size) -> Releases? {
+  require limit >= mesh.smallest_limit
+  proved require has_each_once(order, mesh.elements.size) and to_beat > 0
+
+  claim if result is some(chosen) {
+    Schedule { mesh, order, by_corner: chosen.by_corner }.keeps_the_rules(limit)
+  }
+
+  // Giving up never passes over a better order.
+  claim if choose(mesh, order, limit) returns whole {
+    result == if whole.repeats < to_beat { some(whole) } else { none }
+  }
+
+  claim never panics
+  claim terminates
+
+  var memory = Memory(mesh, order, limit)
+  for step in 0..order.size {
+    invariant memory_before(mesh, order, limit, step) is some(same) and identical(memory, same)
+    invariant memory.releases.repeats < to_beat
+
+    memory.use_element(step)
+    proof repeats_only_grow(mesh, order, limit, step + 1, order.size)
+    if memory.releases.repeats >= to_beat { return none }
+  }
+
+  memory.finish()
 }
 
 // The caller's memory, as it goes through the order.
@@ -75,6 +84,54 @@ type Memory {
   kept: KeptPoints = KeptPoints(),
   // For each corner whose point was dropped, a step at which there was no room for it.
   full_at: ProofOnly<List<Int>>,
+}
+
+fn Memory.new(mesh: Mesh, order: [ElementIndex], limit: Size) -> Memory {
+  proved require limit >= mesh.smallest_limit and has_each_once(order, mesh.elements.size)
+  claim result.is_for(mesh, order, limit) and result.is_before(0) and result.drops_were_forced(0)
+  claim result.releases.repeats == 0
+  claim never panics
+  claim terminates
+
+  proof each_corner_has_a_step(mesh, order)
+  Memory {
+    mesh,
+    order,
+    limit,
+    next_uses: find_next_uses(mesh, order),
+    releases: Releases { by_corner: List.filled(mesh.corners.size, false), repeats: 0 },
+    is_held: SideTable.filled(mesh.points, false),
+    full_at: proof_only(mesh.corners.map(_ => 0)),
+  }
+}
+
+fn Memory.use_element(edit self, step: Size) {
+  proved require step < @order.size and @is_before(step) and @drops_were_forced(step)
+  claim @has_inputs_of(old self) and @is_before(step + 1) and @drops_were_forced(step + 1)
+  claim @releases.repeats >= old @releases.repeats
+  claim never panics
+  claim terminates
+
+  @load_points(step)
+  while @held_count > @limit {
+    // The element's points are held now, along with those that were kept.
+    invariant @has_inputs_of(old self) and @is_during(step) and @drops_were_forced(step)
+    invariant @releases.repeats >= old @releases.repeats
+    decreases @held_count
+
+    @drop_farthest(proof_only(step))
+  }
+
+  @keep_or_release(step)
+}
+
+fn Memory.finish(take self) -> Releases {
+  proved require @is_before(@order.size) and @drops_were_forced(@order.size)
+  claim result == (old self).releases and (old self).schedule().keeps_the_rules((old self).limit)
+
+  proof repeats_were_forced(self)
+  proof the_rules_hold(self)
+  take @releases
 }
 
 fn Memory.load_points(edit self, step: Size) {

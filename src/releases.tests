@@ -38,6 +38,14 @@ test "the point that's needed last is dropped, right after its latest use" {
   expect releases == Releases { by_corner: [true, false, true, true, true], repeats: 1 }
 }
 
+test "an order is given up just when it has as many repeats as the one to beat" {
+  mesh = mesh_of([[0], [1], [0], [1]])
+  order = route.file_order(4)
+  expect choose_if_fewer(mesh, order, 1, each(1, 2)) is none
+  expect choose_if_fewer(mesh, order, 1, 3)
+    == Releases { by_corner: [true, true, true, true], repeats: 2 }
+}
+
 test "a collapsed element releases a point once" {
   expect choose_in_order([[0, 1, 0]], 2).by_corner == [false, true, true]
 }
