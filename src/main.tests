@@ -599,3 +599,25 @@ test "the file's order is that of its lines, whatever their ids, even where they
     expect ids_in(send("a", "next 0 100"), "element") == [99, 2, 3, 4, 0] + ids_from(5, 16)
   })
 }
+
+const second_element = "102 3 2 1 1 2 3 6 5"  // line 19 of the deck
+
+test "the server doesn't start on an element with the wrong number of nodes" {
+  (line, listed) = each(("102 3 2 1 1 2 3 6", 3), ("102 3 1 1 1 2 3 6 5", 5))
+  file = deck.replace(second_element, line)
+  scenarios.run(main, autostart: false, files: [("bridge.msh", file[..])], () => {
+    result = scenarios.run_command(settings.join(" "))
+    expect result.exit_code == 1 and result.stdout == ""
+    expect result.stderr.contains(
+      "line 19 of the mesh: type 3 needs 4 nodes and {listed} are listed"
+    )
+  })
+}
+
+test "a collapsed element, or one of a type that isn't checked, is sent as it's listed" {
+  (kind, nodes) = each((3, "2 3 6 6"), (99, "2 3 6"))
+  with_server(deck.replace(second_element, "102 {kind} 2 1 1 {nodes}"), () => {
+    expect send("a", "info") == "mesh 9 4 4\n"
+    expect send("a", "start 9\nnext 0 4").contains("\nelement 102 {kind} 1 {nodes}\n")
+  })
+}
