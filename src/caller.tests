@@ -83,7 +83,8 @@ fn Caller.use_block(edit self, lines: [Str]) {
       ["element", id, ..] => {
         position = number(id) - 1001
         point_ids = @shape[position].map(point => point + 1)
-        expect line == "element {id} 3 {position % 2} {point_ids.map(it => "{it}").join(" ")}"
+        listed = point_ids.map(it => "{it}").join(" ")
+        expect line == "element {id} {shapes.kind} {position % 2} {listed}"
         expect point_ids.all(it => held.has(it))
         @delivered.push(position)
       }

@@ -57,6 +57,24 @@ test "a bad element is refused, with its line" {
     and bad == BadMesh { line_number: 12, problem }
 }
 
+// The nodes of Gmsh's types 1 to 19.
+const node_counts: List<Int> = [2, 3, 4, 4, 8, 6, 5, 3, 6, 9, 10, 27, 18, 14, 1, 8, 20, 15, 13]
+
+test "an element is refused just when its type needs another number of nodes" {
+  for kind in -1..=21 {
+    for listed in 1..=28 {
+      for tags in ["0", "2 7 7"] {
+        file = with_element("1 {kind} {tags}{" 9".repeat(listed)}")
+        if node_counts.get(kind - 1) is some(needed) and needed != listed {
+          expect parse(file) fails BadMesh { line_number: 12, .. }
+        } else {
+          expect parse(file).corners.size == listed
+        }
+      }
+    }
+  }
+}
+
 test "a bad node is refused" {
   expect parse(
     "{header}$Nodes\n1\n{each("1 0 0", "1 0 0 nan", "1 0 0 1e999", "$EndNodes")}"

@@ -11,8 +11,36 @@ pub const max_count = 4_000_000_000
 
 pub data Point { id: Int, x: F64, y: F64, z: F64 }
 
-// `kind` is Gmsh's element type, and `group` is its physical group. The server only passes them on.
+// `kind` is Gmsh's element type, and `group` is its physical group.
 pub data Label { id: Int, kind: Int, group: Int }
+
+// How many nodes an element of this type lists, or none if the type isn't checked.
+pub table nodes_needed(kind: Int) -> Int? {
+  1    => 2   // line
+  2    => 3   // triangle
+  3    => 4   // quadrilateral
+  4    => 4   // tetrahedron
+  5    => 8   // brick
+  6    => 6   // prism
+  7    => 5   // pyramid
+  8    => 3   // second-order line
+  9    => 6   // second-order triangle
+  10   => 9   // second-order quadrilateral
+  11   => 10  // second-order tetrahedron
+  12   => 27  // second-order brick
+  13   => 18  // second-order prism
+  14   => 14  // second-order pyramid
+  15   => 1   // point
+  16   => 8   // second-order quadrilateral, with nodes only on its edges
+  17   => 20  // second-order brick, with nodes only on its edges
+  18   => 15  // second-order prism, with nodes only on its edges
+  19   => 13  // second-order pyramid, with nodes only on its edges
+  else => none
+}
+
+pub spec fn suits_kind(kind: Int, corner_count: Int) -> Bool {
+  nodes_needed(kind) is none or nodes_needed(kind) == corner_count
+}
 
 // The element's corners are `Mesh.corners[first_corner..end_corner]`.
 pub data Element { label: Label, first_corner: u32, end_corner: u32 }
@@ -42,6 +70,11 @@ pub type Mesh {
   }
   claim every i, element in @elements {
     every corner in element.first_corner..element.end_corner { @owners[corner] == i }
+  }
+
+  // No element has the wrong number of corners for its type.
+  claim every element in @elements {
+    suits_kind(element.label.kind, Int(element.end_corner) - Int(element.first_corner))
   }
 
   // Every element fits the smallest limit, and some element needs all of it.
@@ -98,6 +131,7 @@ pub fn Mesh.add_point(edit self, point: Point) -> PointIndex {
 pub fn Mesh.add_element(edit self, label: Label, corners: [PointIndex]) {
   require not corners.is_empty(), @corners.size + corners.size <= max_count
   require corners.all(point => Int(point) < @points.size)
+  proved require suits_kind(label.kind, corners.size)
 
   hash_numbers(edit @hash, [
     u64.wrap(label.id),

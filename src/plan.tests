@@ -23,7 +23,7 @@ test "the id changes with the limit, and with anything that a caller is sent" {
     id_of(Point { ..origin, y: 1.0 }, label, [0, 1], 2),
     id_of(Point { ..origin, z: 1.0 }, label, [0, 1], 2),
     id_of(origin, Label { ..label, id: 2 }, [0, 1], 2),
-    id_of(origin, Label { ..label, kind: 2 }, [0, 1], 2),
+    id_of(origin, Label { ..label, kind: 99 }, [0, 1], 2),
     id_of(origin, Label { ..label, group: 2 }, [0, 1], 2),
   ]
   expect Set.of(ids).size == ids.size

@@ -6,11 +6,14 @@ import ./mesh { Label, Mesh, Point, PointIndex }
 // Each element is a list of its points' positions.
 pub type Shape = List<List<Int>>
 
+// The server doesn't check this type, so a shape's elements may have any number of points.
+pub const kind = 99
+
 pub fn mesh_of(shape: Shape) -> Mesh {
   var mesh = Mesh()
   for i in 0..point_count(shape) { _ = mesh.add_point(point_at(i)) }
   for i, corners in shape {
-    mesh.add_element(Label { id: i + 1001, kind: 3, group: i % 2 }, corners.map(p => PointIndex(p)))
+    mesh.add_element(Label { id: i + 1001, kind, group: i % 2 }, corners.map(p => PointIndex(p)))
   }
 
   mesh
@@ -87,7 +90,7 @@ pub fn file_of(shape: Shape) -> Text {
 
   file.add("$EndNodes\n$Elements\n{shape.size}\n")
   for i, corners in shape {
-    file.add("{i + 1001} 3 1 {i % 2} {corners.map(point => "{point + 1}").join(" ")}\n")
+    file.add("{i + 1001} {kind} 1 {i % 2} {corners.map(point => "{point + 1}").join(" ")}\n")
   }
 
   file + "$EndElements\n"
