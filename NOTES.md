@@ -3,7 +3,6 @@
 ## Open questions about the spec
 - **Where does the mesh come from?** The spec doesn't say. The operator gives the server one file, in Gmsh's MSH 2.2 text format, and callers only read it.
 - **Who remembers what was confirmed?** The caller does, since only it knows which work outlived the interruption. It saves a count of elements with its results, and gives that count to resume. The server saves nothing.
-- **Should an element with the wrong number of points for its type be refused?** Its type isn't checked, so that any of Gmsh's types passes through. But then a quadrilateral that's listed with three nodes is sent with three, and a tag count that's too low turns a tag into a point. The alternative is a table of the types, and a server that won't start on such a file.
 - **Can all callers be trusted?** There's no sign-in, and each connection is allowed memory for a plan of its own, so about 250 fit on 4 million bricks with 24 GB. One address on a private network can take nearly all of them, and keep them with an `info` every few minutes. The alternative is a cap for each address, which would also limit a machine that runs many checkers.
 
 ## Rules that must always hold
@@ -15,6 +14,7 @@
 6. When I resume, I get back exactly the points that I was holding. If the mesh has changed, I'm refused.
 7. I can tell a damaged or unfinished batch from a good one before I use it.
 8. At any limit, I never get more repeats than my file's own order would need.
+9. I never get an element of types 1 to 19 with the wrong number of points.
 
 ## Other rules
 - A resume needs the limit that the stream began with, since the order depends on it.
@@ -24,6 +24,7 @@
 - A batch has at most 256 elements, and as few as one when memory is tight.
 - A point that no element uses is never sent. `info` still counts it.
 - An element that names a point twice needs room for it once.
+- An element needs at least one node, even if its type isn't checked.
 - An element's group is its first tag, or 0, and its other tags are dropped.
 - Coordinates are 64-bit floats, sent in a short form that reads back to the same number, and may have an exponent. -0 is sent as 0.
 - The file is read once, at startup. If it breaks the format, is cut short, uses an id twice or names a node that wasn't listed above, the server names the line and exits with 1. Sections other than nodes and elements are skipped.

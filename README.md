@@ -7,6 +7,8 @@ A TCP server that streams a huge engineering mesh to callers that can hold only 
 
 The mesh is a file in Gmsh's MSH 2.2 text format, which `gmsh -format msh22` writes. There's no sign-in or encryption, so anyone who can reach the port can read the mesh.
 
+The server won't start if an element of Gmsh's types 1 to 19 has the wrong number of nodes. It names the first bad line, the type, the number needed and the number listed, and exits with 1. Nodes are counted as they're listed, so a collapsed element may name one twice. Any other type passes through unchecked.
+
 To try it, run this in bash. It asks for the deck's first element, with room for five points.
 
     exec 3<> /dev/tcp/127.0.0.1/7400
@@ -76,6 +78,8 @@ On four cores, a girder of 4 million bricks (a 400 MB file, with 441 points in a
 | Repeats, as a share of its points | 366% | 73% | 30% | none |
 
 ## What's proved, checked and tested
+**Proved of every mesh that's loaded:** each element of types 1 to 19 has as many points as the server's table of types says. The table's numbers are only tested, and so is that a good file isn't refused.
+
 **Proved of every plan,** for any mesh that has been loaded and any limit that fits it:
 - The order has each element exactly once.
 - A point is sent only with an element that needs it, when the caller doesn't have it. It's released once each time, right after an element that uses it, and nothing is held after the last element.

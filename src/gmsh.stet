@@ -1,27 +1,48 @@
 // Reads a mesh in Gmsh's MSH 2.2 text format, a line at a time, so that the file is never held
 // whole.
 import io
-import ./mesh { Label, Mesh, Point, PointIndex, max_count }
+import ./mesh { Label, Mesh, Point, PointIndex, max_count, nodes_needed }
 
 const max_line_size = 1 << 20
 
-pub table Problem | message: Str {
-  wrong_format    | "this isn't an MSH 2.2 text file"
-  bad_section     | "expected the start of a section"
-  bad_count       | "expected a count of at most 4,000,000,000"
-  bad_point       | "expected a node, as: id x y z"
-  bad_element     | "expected an element, as: id type tag-count tags nodes"
-  repeated_id     | "this id was used before"
-  unknown_point   | "the element names a node that wasn't listed"
-  too_large       | "the elements have more than 4,000,000,000 corners"
-  missing_end     | "expected the end of the section"
-  cut_short       | "the file ends too soon"
+pub type Problem =
+  | wrong_format
+  | bad_section
+  | bad_count
+  | bad_point
+  | bad_element
+  | wrong_size(WrongSize)
+  | repeated_id
+  | unknown_point
+  | too_large
+  | missing_end
+  | cut_short
+
+table message(problem: Problem) -> Text {
+  :wrong_format      => "this isn't an MSH 2.2 text file"
+  :bad_section       => "expected the start of a section"
+  :bad_count         => "expected a count of at most 4,000,000,000"
+  :bad_point         => "expected a node, as: id x y z"
+  :bad_element       => "expected an element, as: id type tag-count tags nodes"
+  :wrong_size(wrong) => wrong.message()
+  :repeated_id       => "this id was used before"
+  :unknown_point     => "the element names a node that wasn't listed"
+  :too_large         => "the elements have more than 4,000,000,000 corners"
+  :missing_end       => "expected the end of the section"
+  :cut_short         => "the file ends too soon"
+}
+
+pub data WrongSize { kind: Int, needed: Int, listed: Int }
+
+fn WrongSize.message(self) -> Text {
+  verb = if @listed == 1 { "is" } else { "are" }
+  "type {@kind} needs {@needed.with_noun("node")} and {@listed} {verb} listed"
 }
 
 pub data BadMesh { line_number: Int, problem: Problem }
 
 pub BadMesh is Shown {
-  fn text(self) -> LogLine { "line {@line_number} of the mesh: {@problem.message}" }
+  fn text(self) -> LogLine { "line {@line_number} of the mesh: {message(@problem)}" }
 }
 
 type Section = nodes | elements
@@ -123,14 +144,18 @@ fn parse_point(line: [u8]) -> Point? {
 fn Reader.add_element(edit self, line: [u8]) {
   numbers = line.words().map(word => word.to_int() else fail Problem.bad_element)
   [id, kind, tag_count, ..] = numbers else fail Problem.bad_element
+  if not 0 <= tag_count <= numbers.size - 3 { fail Problem.bad_element }
 
-  // At least one node has to follow the tags.
-  if not 0 <= tag_count < numbers.size - 3 { fail Problem.bad_element }
+  // The count is checked first, since a tag that's taken for a node may not name one.
+  nodes = numbers[3 + tag_count..]
+  if nodes_needed(kind) is some(needed) and nodes.size != needed {
+    fail Problem.wrong_size(WrongSize { kind, needed, listed: nodes.size })
+  }
+
+  if nodes.is_empty() { fail Problem.bad_element }
   if not @element_ids.add(id) { fail Problem.repeated_id }
 
-  corners = numbers[3 + tag_count..].map(point_id => {
-    @point_indexes.get(point_id) else fail Problem.unknown_point
-  })
+  corners = nodes.map(point_id => @point_indexes.get(point_id) else fail Problem.unknown_point)
 
   if @mesh.corners.size + corners.size > max_count { fail Problem.too_large }
   @mesh.add_element(Label { id, kind, group: if tag_count > 0 { numbers[3] } else { 0 } }, corners)

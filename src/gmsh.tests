@@ -47,8 +47,12 @@ test "a line between sections is refused" {
 test "a bad element is refused, with its line" {
   (line, problem) = each(
     ("1 2 0 7 30 8", Problem.unknown_point),
-    ("1 2 0", Problem.bad_element),
-    ("1 2 2 7 30", Problem.bad_element),
+    ("1 2 0", Problem.wrong_size(WrongSize { kind: 2, needed: 3, listed: 0 })),
+    ("1 2 2 7 30", Problem.wrong_size(WrongSize { kind: 2, needed: 3, listed: 0 })),
+    ("1 2 1 5 6 7 30 9", Problem.wrong_size(WrongSize { kind: 2, needed: 3, listed: 4 })),
+    ("1 99 0", Problem.bad_element),
+    ("1 99 2 7 30", Problem.bad_element),
+    ("1 2 3 7 30", Problem.bad_element),
     ("1 2 -1 7 30", Problem.bad_element),
     ("1 2 9223372036854775807 7", Problem.bad_element),
     ("1 2 0 7 x", Problem.bad_element),
@@ -66,13 +70,23 @@ test "an element is refused just when its type needs another number of nodes" {
       for tags in ["0", "2 7 7"] {
         file = with_element("1 {kind} {tags}{" 9".repeat(listed)}")
         if node_counts.get(kind - 1) is some(needed) and needed != listed {
-          expect parse(file) fails BadMesh { line_number: 12, .. }
+          expect parse(file) fails BadMesh { line_number: 12, problem: :wrong_size(wrong) }
+            and wrong == WrongSize { kind, needed, listed }
         } else {
           expect parse(file).corners.size == listed
         }
       }
     }
   }
+}
+
+test "the first bad line is named, with its type and both counts" {
+  (line, expected) = each(
+    ("2 15 0 7 9", "type 15 needs 1 node and 2 are listed"),
+    ("2 1 0 7", "type 1 needs 2 nodes and 1 is listed"),
+  )
+  file = "{header}{three_nodes}$Elements\n3\n1 15 0 7\n{line}\n3 3 0 8\n$EndElements\n"
+  expect parse(file) fails BadMesh { line_number: 13, problem } and message(problem) == expected
 }
 
 test "a bad node is refused" {

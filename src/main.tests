@@ -609,7 +609,7 @@ test "the server doesn't start on an element with the wrong number of nodes" {
     result = scenarios.run_command(settings.join(" "))
     expect result.exit_code == 1 and result.stdout == ""
     expect result.stderr.contains(
-      "line 19 of the mesh: type 3 needs 4 nodes and {listed} are listed"
+      "line 19 of the mesh: \"type 3 needs 4 nodes and {listed} are listed\""
     )
   })
 }
