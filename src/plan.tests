@@ -1,6 +1,6 @@
 import ./exhaustive { fewest_sends }
 import ./mesh { Label, Point, PointIndex }
-import ./shapes { Shape, SmallElement, mesh_of, plate_in_rows, tangle }
+import ./shapes { Shape, SmallElement, bar_in_rows, mesh_of, plate_in_rows, tangle }
 
 const origin = Point { id: 1, x: 0.0, y: 0.0, z: 0.0 }
 const label = Label { id: 1, kind: 1, group: 1 }
@@ -78,4 +78,11 @@ test "a plate that's listed nearly in rows gets the better of the two orders" (
   }
 
   check_order(shape, slack)
+}
+
+test "a girder that's listed by cross-sections needs no repeats, if the file's front fits" {
+  atlas = Atlas(mesh_of(bar_in_rows(20, 200)))
+  expect Plan(atlas, 470).releases.repeats == 0
+  expect Plan(atlas, 464).releases.repeats == 0
+  expect Plan(atlas, 463).releases.repeats > 0
 }

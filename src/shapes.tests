@@ -40,8 +40,14 @@ pub fn plate_in_rows(width: Int, length: Int) -> Shape {
 }
 
 // A solid bar of bricks with a square section, listed in no useful order.
-pub fn bar(side: Int, length: Int) -> Shape {
-  section = plate(side, side)
+pub fn bar(side: Int, length: Int) -> Shape { shuffled(extruded(plate(side, side), side, length)) }
+
+// The same bar, listed one cross-section after another.
+pub fn bar_in_rows(side: Int, length: Int) -> Shape {
+  extruded(plate_in_rows(side, side), side, length)
+}
+
+fn extruded(section: Shape, side: Int, length: Int) -> Shape {
   layer = (side + 1) * (side + 1)
   var shape = Shape()
   for x in 0..length {
@@ -50,7 +56,7 @@ pub fn bar(side: Int, length: Int) -> Shape {
     }
   }
 
-  shuffled(shape)
+  shape
 }
 
 fn shuffled(take shape: Shape) -> Shape {
