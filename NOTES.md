@@ -1,9 +1,7 @@
 # Notes
 
 ## Open questions about the spec
-- **Where does the mesh come from?** The spec doesn't say. The operator gives the server one file, in Gmsh's MSH 2.2 text format, and callers only read it.
-- **Who remembers what was confirmed?** The caller does, since only it knows which work outlived the interruption. It saves a count of elements with its results, and gives that count to resume. The server saves nothing.
-- **Can all callers be trusted?** There's no sign-in, and each connection is allowed memory for a plan of its own, so about 250 fit on 4 million bricks with 24 GB. One address on a private network can take nearly all of them, and keep them with an `info` every few minutes. The alternative is a cap for each address, which would also limit a machine that runs many checkers.
+None.
 
 ## Rules that must always hold
 1. I get every element exactly once, however often I'm interrupted.

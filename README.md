@@ -1,13 +1,13 @@
 # A mesh through small memory
 
-A TCP server that streams a huge engineering mesh to callers that can hold only some of its points. A caller says how many it can keep. The server walks through neighboring elements, sends each point just before it's needed, and says when to forget it. After an interruption, it sends the points that were in memory and goes on.
+A TCP server that streams a huge engineering mesh to callers that can hold only some of its points. A caller says how many it can keep. The server walks through neighboring elements, or follows the file if that repeats fewer points. It sends each point just before it's needed, and says when to forget it. After an interruption, it sends the points that were in memory and goes on.
 
     stet build
     tmp/main --listen 127.0.0.1:7400 --mesh examples/deck.msh
 
-The mesh is a file in Gmsh's MSH 2.2 text format, which `gmsh -format msh22` writes. There's no sign-in or encryption, so anyone who can reach the port can read the mesh.
+The server belongs on a trusted network. There's no sign-in or encryption, so anyone who can reach the port can read the mesh. There's no cap for each address either, so one can take nearly all of the connections.
 
-The server won't start if an element of Gmsh's types 1 to 19 has the wrong number of nodes. It names the first bad line, the type, the number needed and the number listed, and exits with 1. Nodes are counted as they're listed, so a collapsed element may name one twice. Any other type passes through unchecked.
+The operator gives it one file, in Gmsh's MSH 2.2 text format, which `gmsh -format msh22` writes. The server won't start if an element of Gmsh's types 1 to 19 has the wrong number of nodes. It names the first bad line, the type, the number needed and the number listed, and exits with 1. Nodes are counted as they're listed, so a collapsed element may name one twice. Any other type passes through unchecked.
 
 To try it, run this in bash. It asks for the deck's first element, with room for five points.
 
@@ -40,7 +40,7 @@ Requests and replies are lines of words, each ended by LF.
 | `next CONFIRMED COUNT` | Batches with the next COUNT elements, or all that are left. If none are left, `done ELEMENTS` |
 | `resume LIMIT ID CONFIRMED` | Forget all points first. The reply is the `stream` line, a `point` for each one to hold, then `check` |
 
-CONFIRMED is how many elements the caller has checked and used. In `next`, it has to be all that were sent. In `resume`, it can be any number up to ELEMENTS.
+CONFIRMED is how many elements the caller has checked and used. In `next`, it has to be all that were sent. In `resume`, it can be any number up to ELEMENTS. The caller has to remember it, since the server saves nothing.
 
 | A line of a batch | Meaning |
 |-|-|
@@ -71,11 +71,13 @@ The server closes the connection after an error.
 For each limit, the server compares two orders: its own walk through neighboring elements, and the order of the element lines in the file, whatever their ids are. It works out the fewest repeats that each allows. The stream is in the file's order if that needs fewer, even where one element doesn't touch the next. Otherwise, and on a tie, it follows the walk. Some third order might repeat fewer still.
 
 ## Size and speed
-On four cores, a girder of 4 million bricks (a 400 MB file, with 441 points in a cross-section) loads in 7 s and takes under 700 MB. The first `start` with a given limit takes 4 s and keeps 50 MB, a `resume` takes up to 2 s more, and the whole stream takes 3 to 6 s to send. With eight plans kept and three being made, the server takes 1.3 GB. Its memory limit is the machine's or the container's, unless STET_MEMORY sets one, as in `STET_MEMORY=2G`. Leave a quarter of that spare, or plans can't be made.
+On four cores, a girder of 4 million bricks (a shuffled 400 MB file, with 441 points in a cross-section) loads in 7 s and takes under 700 MB. The first `start` with a given limit takes 4 to 6 s and keeps 50 MB, a `resume` takes up to 2 s more, and the whole stream takes 3 to 6 s to send. With eight plans kept and three being made, the server takes up to 1.6 GB. Its memory limit is the machine's or the container's, unless STET_MEMORY sets one, as in `STET_MEMORY=2G`. Leave a quarter of that spare, or plans can't be made.
 
 | Limit | 8 | 64 | 200 | 484 |
 |-|-|-|-|-|
 | Repeats, as a share of its points | 366% | 73% | 30% | none |
+
+If the file lists one cross-section after another, a plan takes about 2 s at most, and there are no repeats from a limit of 464.
 
 ## What's proved, checked and tested
 **Proved of every mesh that's loaded:** each element of types 1 to 19 has as many points as the server's table of types says. The table's numbers are only tested, and so is that a good file isn't refused.
