@@ -77,7 +77,7 @@ On four cores, a girder of 4 million bricks (a shuffled 400 MB file, with 441 po
 |-|-|-|-|-|
 | Repeats, as a share of its points | 366% | 73% | 30% | none |
 
-If the file lists one cross-section after another, a plan takes about 2 s at most, and there are no repeats from a limit of 464.
+If the file lists one cross-section after another, a plan takes about 2 s at most, and there are no repeats from a limit of 464. A limit that only just fits the file's order leaves room for about one element in each batch. The extra `batch` and `check` lines can then make the stream up to 40% larger and 20% slower to send, and a few points more of room avoids that.
 
 ## What's proved, checked and tested
 **Proved of every mesh that's loaded:** each element of types 1 to 19 has as many points as the server's table of types says. The table's numbers are only tested, and so is that a good file isn't refused.
