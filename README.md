@@ -71,7 +71,7 @@ The server closes the connection after an error.
 For each limit, the server compares two orders: its own walk through neighboring elements, and the order of the element lines in the file, whatever their ids are. It works out the fewest repeats that each allows. The stream is in the file's order if that needs fewer, even where one element doesn't touch the next. Otherwise, and on a tie, it follows the walk. Some third order might repeat fewer still.
 
 ## Size and speed
-On four cores, a girder of 4 million bricks (a shuffled 400 MB file, with 441 points in a cross-section) loads in 7 s and takes under 700 MB. The first `start` with a given limit takes 4 to 6 s and keeps 50 MB, a `resume` takes up to 2 s more, and the whole stream takes 3 to 6 s to send. With eight plans kept and three being made, the server takes up to 1.6 GB. Its memory limit is the machine's or the container's, unless STET_MEMORY sets one, as in `STET_MEMORY=2G`. Leave a quarter of that spare, or plans can't be made.
+On four cores, a girder of 4 million bricks (a shuffled 400 MB file, with 441 points in a cross-section) loads in 7 s and takes under 700 MB. The first `start` with a given limit takes 4 to 6 s and keeps 50 MB, a `resume` takes up to 2 s more, and the whole stream takes 3 to 6 s to send. With eight plans kept and three being made, the server takes up to 1.6 GB. Its memory limit is the machine's or the container's, unless STET_MEMORY sets one, as in `STET_MEMORY=2G`. Leave a third of that spare, or plans can't be made.
 
 | Limit | 8 | 64 | 200 | 484 |
 |-|-|-|-|-|
@@ -86,7 +86,7 @@ If the file lists one cross-section after another, a plan takes about 2 s at mos
 - The order has each element exactly once.
 - A point is sent only with an element that needs it, when the caller doesn't have it. It's released once each time, right after an element that uses it, and nothing is held after the last element.
 - A point comes again only if the caller's memory was full at some element while it was away.
-- A plan never has more repeats than the server's rule for releasing points gives in the file's order. It's in the file's order if that gives fewer than the walk, and otherwise it's the walk's. That this rule gives the fewest repeats for an order is only tested.
+- A plan never has more repeats than the server's rule for releasing points gives in the file's order. It's in the file's order if that gives fewer than the walk, and otherwise it's the walk's. That the repeats are counted right, and that this rule gives the fewest for an order, is only tested.
 - Making a plan, rebuilding a stream and taking a batch always end, and never panic. They can still run out of memory.
 
 **Proved of every stream,** before its batches are written as text:
