@@ -13,22 +13,27 @@ None.
 7. I can tell a damaged or unfinished batch from a good one before I use it.
 8. At any limit, I never get more repeats than my file's own order would need.
 9. I never get an element of types 1 to 19 with the wrong number of points.
+10. I get each element of my part exactly once, and no other, however often I'm interrupted and whatever other callers choose. Rules 2 to 9 hold within a part, as if the file had only its element lines.
+11. Boxes that divide the mesh without overlapping give each element to exactly one of them.
 
 ## Other rules
 - A resume needs the limit that the stream began with, since the order depends on it.
 - A slightly larger limit can repeat slightly more, since the walk changes with it.
-- A number over 2^56 in a request counts as 2^56, so a caller with no limit can send any huge one.
+- A limit or a count over 2^56 counts as 2^56, so a caller with no limit can send any huge one.
+- A group's number in a request is digits, after an optional `-`, and may be any that a file can have. One that doesn't fit 64 bits counts as 2^64 or -2^64, so it matches nothing by itself, but can end a range.
+- Only a range in LIST can run backward. A box with a lower bound above its upper one is just empty.
 - `next` has to ask for at least one element.
 - A batch has at most 256 elements, and as few as one when memory is tight.
-- A point that no element uses is never sent. `info` still counts it.
+- A point that no element uses is never sent. `info` still counts it, and `part all` doesn't.
 - An element that names a point twice needs room for it once.
 - An element needs at least one node, even if its type isn't checked.
 - An element's group is its first tag, or 0, and its other tags are dropped.
 - Coordinates are 64-bit floats, sent in a short form that reads back to the same number, and may have an exponent. -0 is sent as 0.
-- The file is read once, at startup. If it breaks the format, is cut short, uses an id twice or names a node that wasn't listed above, the server names the line and exits with 1. Sections other than nodes and elements are skipped.
+- The file is read once, at startup. If it breaks the format, is cut short, uses an id twice or names a node that wasn't listed above, the server names the line and exits with 1. Sections other than nodes, elements and names are skipped.
+- A line of `$PhysicalNames` gives a name if it has two whole numbers, and the rest begins and ends with a quote. All that's between those two quotes is the name, even if it's empty, isn't UTF-8 or has more quotes. A name that's given twice is listed twice.
 - A mesh may have 4 billion points and 4 billion corners, and a line of its file may have 1 MiB, with its line ending.
 - A request may have 256 bytes, and take 30 s to arrive. A caller that's silent, or reads nothing, for 10 minutes is disconnected, and can resume.
-- Three plans are made at a time, and the latest eight are kept. One address can have only two of the three, and what it has queued doesn't keep another address from the third. Resumes are rebuilt one to a core.
-- A caller that waits 2 minutes in all for its turns gets `error busy`. So does a new one when the server has no room for more connections, or they're arriving too fast. A caller that hangs up keeps its place in line.
-- If memory runs out while a plan is made or a resume is rebuilt, the kept plans are dropped and it's tried once more. If that fails too, the caller gets `error busy`, and the log says why.
-- On SIGTERM, a reply that's under way has about 3 s to finish, and is then cut off. A caller that's still waiting for its stream then gets `error busy`.
+- Three plans are made or parts chosen at a time, and the latest eight plans are kept, whichever parts they're of. `part all` needs no turn, and nor does finding a `no-group` error. One address can have only two of the three, and what it has queued doesn't keep another address from the third. Resumes are rebuilt one to a core.
+- A caller that waits 2 minutes in all for one request's turns gets `error busy`. So does a new one when the server has no room for more connections, or they're arriving too fast. A caller that hangs up keeps its place in line.
+- If memory runs out while a part is chosen, a plan is made or a resume is rebuilt, the kept plans are dropped and it's tried once more. If that fails too, the caller gets `error busy`, and the log says why.
+- On SIGTERM, a reply that's under way has about 3 s to finish, and is then cut off. A caller that's still waiting for its part or its stream then gets `error busy`.
