@@ -36,6 +36,7 @@ Requests and replies are lines of words, each ended by LF.
 | Request | Reply |
 |-|-|
 | `info` | `mesh POINTS ELEMENTS SMALLEST-LIMIT` |
+| `groups` | A line `group NUMBER ELEMENTS "NAME"…` for each group that has elements, lowest first, then `check`. The names are those in the file's `$PhysicalNames`, byte for byte |
 | `start LIMIT` | `stream ID ELEMENTS REPEATS`, then `check`. REPEATS is how many extra times points will be sent, in all |
 | `next CONFIRMED COUNT` | Batches with the next COUNT elements, or all that are left. If none are left, `done ELEMENTS` |
 | `resume LIMIT ID CONFIRMED` | Forget all points first. The reply is the `stream` line, a `point` for each one to hold, then `check` |

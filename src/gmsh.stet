@@ -55,6 +55,7 @@ type Expected =
   | count(Section)
   | rows(Section, left: Int)
   | end(line: Text)
+  | name_or_end
   | anything_until(line: Text)
 
 type Reader {
@@ -111,6 +112,11 @@ fn Reader.read(edit self, line: [u8]) -> Expected {
       expect_rows(section, left - 1)
     }
     :end(end) => if line == end { :section } else { fail Problem.missing_end }
+    :name_or_end => {
+      if line == "$EndPhysicalNames" { return :section }
+      if parse_name(line) is some((group, name)) { @mesh.add_name(group, name) }
+      :name_or_end
+    }
     :anything_until(end) => if line == end { :section } else { :anything_until(end) }
   }
 }
@@ -119,6 +125,7 @@ fn start_section(line: [u8]) -> Expected {
   match line.utf8()?.strip_prefix("$") else fail Problem.bad_section {
     "Nodes" => :count(:nodes)
     "Elements" => :count(:elements)
+    "PhysicalNames" => :name_or_end
     name => :anything_until("$End{name}")
   }
 }
@@ -127,6 +134,14 @@ table expect_rows(section: Section, left: Int) -> Expected {
   :nodes    | 0 => :end("$EndNodes")
   :elements | 0 => :end("$EndElements")
   _         | _ => :rows(section, left)
+}
+
+// Reads a line such as `2 1 "south deck"`, and returns the group's number and the name.
+fn parse_name(line: [u8]) -> (Int, [u8])? {
+  (numbers, rest) = line.cut('"')
+  [dimension, group] = numbers.words().list() else return none
+  if dimension.to_int() is none { return none }
+  (try group.to_int(), try rest?.strip_suffix("\""))
 }
 
 fn Reader.add_point(edit self, line: [u8]) {

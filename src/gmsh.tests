@@ -27,7 +27,8 @@ test "a collapsed element needs room for each of its points just once" {
 }
 
 test "other sections, blank lines and extra spaces are skipped" {
-  names = "$PhysicalNames\r\n1\r\n2 5 \"deck\"\r\n$EndPhysicalNames\r\n\r\n"
+  section = each("PhysicalNames", "Comments")
+  names = "${section}\r\n1\r\n2 5 \"deck\"\r\n$End{section}\r\n\r\n"
   read = parse("{header}{names}{three_nodes}$Elements\n1\n 1  1\t0 7 9 \n$EndElements")
   expect read.elements.size == 1 and read.smallest_limit == 2
 }
@@ -114,4 +115,42 @@ test "a count has to match its rows" {
 test "a file that's cut off anywhere is refused" {
   whole = with_element("41 2 2 5 6 9 7 30").trim_end()
   for size in 0..whole.size { expect parse(whole[..size]) fails BadMesh { .. } }
+}
+
+fn names_section(lines: Str) -> Text { "$PhysicalNames\n{lines}\n$EndPhysicalNames\n" }
+
+fn names_in(file: Str, group: Int) -> List<Text> {
+  parse(file).names_of(group).map(name => name.utf8_lossy())
+}
+
+test "a name is all that's between its outer quotes" {
+  name = each("south deck", " a  b\t", "", "6\" pipe", "$EndPhysicalNames", "brønn")
+  file = with_element("1 15 0 7") + names_section(" 2\t-5  \"{name}\" \r")
+  expect names_in(file, -5) == [name]
+}
+
+test "other lines among the names are skipped" {
+  line = each(
+    "5",
+    "5 \"a\"",
+    "2 5",
+    "2 5 a",
+    "2 5 \"",
+    "2 5 \"a",
+    "2 5 \"a\" b",
+    "x 5 \"a\"",
+    "2 5.0 \"a\"",
+    "2 5 5 \"a\"",
+    "$Nodes",
+  )
+  file = with_element("1 15 0 7") + names_section("{line}\n2 5 \"deck\"")
+  expect names_in(file, 5) == ["deck"]
+}
+
+test "names keep the file's order, through all of its sections, and don't change the digest" {
+  plain = with_element("1 15 1 5 7")
+  named = plain.replace("$Nodes", names_section("3 5 \"b\"\n1 5 \"a\"") + "$Nodes")
+    + names_section("2 5 \"b\"")
+  expect names_in(named, 5) == ["b", "a", "b"] and names_in(named, 3).is_empty()
+  expect parse(named).digest() == parse(plain).digest()
 }

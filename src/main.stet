@@ -8,6 +8,7 @@ import tasks
 import server/listener
 import server/slots
 import ./atlas { Atlas }
+import ./catalog { Catalog }
 import ./gmsh
 import ./planner { Plans, Shelf }
 import ./talk
@@ -26,17 +27,17 @@ fn main() {
   claim Atlas.new.calls.size <= 1
 
   Options { listen: address, mesh: file } = cli.read<Options>("mesh-server")
-  serve(address, Atlas(gmsh.load(file.path())))
+  serve(address, Catalog(gmsh.load(file.path())))
 }
 
-fn serve(address: net.Address, atlas: Atlas) {
+fn serve(address: net.Address, catalog: Catalog) {
   with Plans = Shelf() {
     has_listened = listener.serve(
       address.host,
       address.port,
-      talk.options(atlas.mesh.value),
+      talk.options(catalog.mesh()),
       port => Console.line("listening on {address.line_with_port(port)}"),
-      connection => talk.handle_connection(edit connection, atlas),
+      connection => talk.handle_connection(edit connection, catalog),
       talk.send_goodbye,
     )
     if not has_listened { tasks.quit(1) }

@@ -1,5 +1,6 @@
 // These tests run the real main on a simulated network, disk and clock.
 import cores
+import crc
 import tasks
 import server/scenarios { checkpoint, kill, send_sigterm, start, wait, write_bytes }
 import ./caller { Caller, Mishap }
@@ -443,9 +444,9 @@ fn with_slow_work(slow: [SlowWork], scenario: fn()) {
 
 fn serve_beside(slow: [SlowWork]) -> u8 {
   address = cli.read<Options>("mesh-server").listen
-  atlas = Atlas(gmsh.load("bridge.msh") catch _ { panic("the deck is a mesh") })
+  catalog = Catalog(gmsh.load("bridge.msh") catch _ { panic("the deck is a mesh") })
   tasks.cancel_when(
-    () => serve(address, atlas),
+    () => serve(address, catalog),
     () => {
       _ = tasks.map(slow, work => tasks.map_index(work.count, _ => {
         slots.run_when_free(work.key, () => work.count, 1s, () => tasks.sleep(work.time))
@@ -619,5 +620,67 @@ test "a collapsed element, or one of a type that isn't checked, is sent as it's 
   with_server(deck.replace(second_element, "102 {kind} 2 1 1 {nodes}"), () => {
     expect send("a", "info") == "mesh 9 4 4\n"
     expect send("a", "start 9\nnext 0 4").contains("\nelement 102 {kind} 1 {nodes}\n")
+  })
+}
+
+const pontoon_names = """
+  $PhysicalNames
+  4
+  2 1 "south deck"
+  1 7 "mooring"
+  2 7 "fender"
+  2 9 "spare"
+  $EndPhysicalNames
+
+  """
+
+// A square plate of 4 by 4. Elements 1 to 8 are in group 1, and 9 to 16 in group 2. Two lines in
+// group 7 run along its east edge.
+fn pontoon() -> Text {
+  var file = square_plate(4)
+    .replace("$Nodes\n", "{pontoon_names}$Nodes\n")
+    .replace("$Elements\n16\n", "$Elements\n18\n")
+    .replace("$EndElements", "17 1 2 7 1 5 10\n18 1 2 7 1 10 15\n$EndElements")
+  for id in 9..=16 { file = file.replace("\n{id} 3 2 1 1 ", "\n{id} 3 2 2 1 ") }
+  file
+}
+
+fn with_check(lines: [u8]) -> List<u8> { concat([lines, "check {crc.crc32(0, lines).hex(8)}\n"]) }
+
+test "groups lists those that have elements, with their names, and leaves the stream alone" {
+  with_server(pontoon(), () => {
+    _ = send("a", "start 6\nnext 0 2")
+    expect send("a", "groups").bytes
+      == with_check("group 1 8 \"south deck\"\ngroup 2 8\ngroup 7 2 \"mooring\" \"fender\"\n")
+    expect send("a", "next 2 1").starts_with("batch 2 3\n")
+    expect send("a", "groups 1") == "error bad-request\n"
+  })
+}
+
+test "a name is sent byte for byte, even if it isn't UTF-8" {
+  name = concat(["bl", [0xE5], "  \t\\"])
+  with_server(pontoon().bytes.replace("south deck", name), () => {
+    reply = write_bytes("a", "groups\n", 1s)
+    expect reply.bytes() == with_check(concat([
+      "group 1 8 \"",
+      name,
+      "\"\ngroup 2 8\ngroup 7 2 \"mooring\" \"fender\"\n",
+    ]))
+  })
+}
+
+// Each of these groups has one element, whose id is its position in the list.
+fn file_with_groups(numbers: [Int]) -> Text {
+  var file = "$MeshFormat\n2.2 0 8\n$EndMeshFormat\n$Nodes\n1\n1 0 0 0\n$EndNodes\n"
+  file.add("$Elements\n{numbers.size}\n")
+  for i, number in numbers { file.add("{i} 15 1 {number} 1\n") }
+  file + "$EndElements\n"
+}
+
+test "groups come lowest first, under one check, however many there are" {
+  count = each(0, 10_000)
+  with_server(file_with_groups(List.filled_by(count, i => 5000 - i)), () => {
+    lines = ids_from(5001 - count, 5000).map(number => "group {number} 1\n").join("")
+    expect send("a", "groups").bytes == with_check(lines)
   })
 }

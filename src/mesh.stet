@@ -52,6 +52,8 @@ pub type Mesh {
   pub readonly corners: List<PointIndex> = [],
   // The most different points that any element has.
   pub readonly smallest_limit: Size = 0,
+  // Each group's names, in the file's order. They're bytes, since they needn't be UTF-8.
+  names: Map<Int, List<List<u8>>> = Map(),
   hash: xxh.Xxh64 = xxh.Xxh64.new(),
   // For each corner, the position of its element.
   pub readonly owners: ProofOnly<List<Int>> = proof_only([]),
@@ -165,7 +167,15 @@ fn hash_numbers(edit hash: xxh.Xxh64, numbers: [u64]) {
   for number in numbers { hash.add(number.le_bytes()) }
 }
 
-// A hash of everything that a caller can learn about the mesh.
+pub fn Mesh.add_name(edit self, group: Int, name: [u8]) {
+  @names.get_or_insert(group, []).push(copy name)
+}
+
+pub fn Mesh.names_of(self, group: Int) -> [List<u8>] {
+  if @names.get(group) is some(names) { names } else { [] }
+}
+
+// A hash of everything that a caller can learn about the mesh, apart from its groups' names.
 pub fn Mesh.digest(self) -> u64 { @hash.digest() }
 
 pub fn Mesh.points_of(self, element: ElementIndex) -> [PointIndex] {

@@ -1,5 +1,6 @@
 // Writes the lines that callers receive.
 import crc
+import ./groups { Group }
 import ./mesh { ElementIndex, Mesh, PointIndex }
 import ./plan { Plan }
 import ./stream { Step }
@@ -30,9 +31,18 @@ fn Output.update_checksum(edit self) {
 
 pub fn Output.add_check(edit self) {
   @update_checksum()
-  @text.add("check {@checksum.hex(8)}\n")
+  @text.add(check_line(@checksum))
   @checksum = 0
   @summed = @text.size
+}
+
+pub fn check_line(checksum: u32) -> Text { "check {checksum.hex(8)}\n" }
+
+// A name may not be UTF-8, so this line can't go in an Output.
+pub fn group_line(mesh: Mesh, group: Group) -> List<u8> {
+  var line = "group {group.number} {group.element_count}".into_bytes()
+  for name in mesh.names_of(group.number) { line.extend(concat([" \"", name, "\""])) }
+  line + ['\n']
 }
 
 pub fn Output.add_heading(edit self, plan: Plan) {

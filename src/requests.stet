@@ -10,6 +10,7 @@ pub data Bookmark { stream_id: u64, confirmed: Size }
 
 pub type Request =
   | info
+  | groups
   | start(limit: Size)
   | resume(limit: Size, bookmark: Bookmark)
   | next(confirmed: Size, count: PositiveSize)
@@ -17,6 +18,7 @@ pub type Request =
 pub fn parse(line: [u8]) -> Request? {
   match line.words().list() {
     ["info"] => :info
+    ["groups"] => :groups
     ["start", limit] => :start(try parse_size(limit))
     ["resume", limit, id, confirmed] => {
       bookmark = Bookmark { stream_id: try parse_id(id), confirmed: try parse_size(confirmed) }

@@ -1,8 +1,10 @@
 // Handles one connection. The server keeps nothing about a caller once its connection has ended.
+import crc
 import net
 import tasks
 import server/listener { Connection }
 import ./atlas { Atlas }
+import ./catalog { Catalog }
 import ./mesh { Mesh }
 import ./plan { Plan }
 import ./planner
@@ -48,12 +50,12 @@ table error_line(refusal: Refusal) -> Text {
   :busy                      => "error busy\n"
 }
 
-pub fn handle_connection(edit connection: Connection, atlas: Atlas) {
+pub fn handle_connection(edit connection: Connection, catalog: Catalog) {
   var session: Stream? = none
   loop {
     connection.mark_idle()  // A shutdown doesn't wait for a connection that is between requests.
     line = connection.read_line(max_line_size)
-    respond(edit connection, edit session, atlas, line) catch Refusal(refusal) {
+    respond(edit connection, edit session, catalog, line) catch Refusal(refusal) {
       return connection.send(error_line(refusal))
     }
   }
@@ -67,11 +69,11 @@ pub fn send_goodbye(socket: net.Conn, reason: listener.EndReason) {
   }
 }
 
-fn respond(edit connection: Connection, edit session: Stream?, atlas: Atlas, line: [u8]) {
+fn respond(edit connection: Connection, edit session: Stream?, catalog: Catalog, line: [u8]) {
   // Each request that's answered leaves the session just where its words say.
   claim if succeeds {
     requests.parse(line) is some(request) and match request {
-      :info => identical(session, old session)
+      :info | :groups => identical(session, old session)
       :start(limit) => session is some(stream) and is_opened_at(stream, limit, none)
       :resume(limit, bookmark) => session is some(stream) and is_opened_at(stream, limit, bookmark)
       :next(confirmed, count) => (old session) is some(was)
@@ -85,24 +87,38 @@ fn respond(edit connection: Connection, edit session: Stream?, atlas: Atlas, lin
   // A request that's in order isn't refused, unless the server is busy.
   claim if fails Refusal(refusal) and requests.parse(line) is some(request) {
     match request {
-      :info => false
-      :start(limit) => refusal is :busy or not atlas.mesh.fits(limit)
+      :info | :groups => false
+      :start(limit) => refusal is :busy or not catalog.atlas.mesh.fits(limit)
       :resume(limit, _) =>
-        refusal is :busy | :wrong_stream | :past_end(_) or not atlas.mesh.fits(limit)
+        refusal is :busy | :wrong_stream | :past_end(_) or not catalog.atlas.mesh.fits(limit)
       :next(confirmed, _) => (old session)?.position != confirmed
     }
   }
 
-  mesh = atlas.mesh.value
+  mesh = catalog.mesh()
   match requests.parse(line) else fail Refusal.bad_request {
     :info => connection.send("mesh {mesh.points.size} {mesh.elements.size} {mesh.smallest_limit}\n")
-    :start(limit) => open(edit connection, edit session, atlas, limit, none)
-    :resume(limit, bookmark) => open(edit connection, edit session, atlas, limit, bookmark)
+    :groups => send_groups(edit connection, catalog)
+    :start(limit) => open(edit connection, edit session, catalog.atlas, limit, none)
+    :resume(limit, bookmark) => open(edit connection, edit session, catalog.atlas, limit, bookmark)
     :next(confirmed, count) => {
       edit current = session else fail Refusal.no_stream
       send_next(edit connection, edit current, confirmed, count)
     }
   }
+}
+
+fn send_groups(edit connection: Connection, catalog: Catalog) {
+  var lines = List<u8>(), checksum: u32 = 0
+  for group in catalog.groups {
+    line = replies.group_line(catalog.mesh(), group)
+    checksum = crc.crc32(checksum, line)
+    lines.extend(line)
+    if lines.size >= send_size { send_piece(edit connection, replace(edit lines, [])) }
+  }
+
+  lines.extend(replies.check_line(checksum))
+  connection.send(lines)
 }
 
 // Begins a stream, or goes back to a bookmark in one, and sends the points that are held there.
@@ -239,8 +255,11 @@ spec fn is_written_up_to(start: Int, position: Int) -> Bool {
 }
 
 fn send_if_large(edit connection: Connection, edit output: Output) {
-  if output.size() < send_size { return }
-  connection.send(output.take_lines())
+  if output.size() >= send_size { send_piece(edit connection, output.take_lines()) }
+}
+
+fn send_piece(edit connection: Connection, lines: [u8]) {
+  connection.send(lines)
 
   // A send to a fast reader never waits, so this gives the other callers their turns.
   if not tasks.yield_now() { fail listener.EndReason.aborted }
