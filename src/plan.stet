@@ -1,4 +1,5 @@
 // The whole stream for one limit, worked out before any of it is sent.
+import bitset { BitSet }
 import xxh
 import ./atlas { Atlas }
 import ./mesh { ElementIndex, Mesh }
@@ -13,8 +14,14 @@ pub type Plan {
   pub readonly id: u64,
   pub readonly limit: Size,
   pub readonly order: List<ElementIndex>,
-  pub readonly releases: Releases,
+  pub readonly repeats: Size,
+  // The corners whose points are released after their elements. A plan is kept for a long time, so
+  // it has a bit for each corner where `releases` has a byte.
+  pub readonly released: BitSet,
+  pub readonly releases: ProofOnly<Releases>,
 }
+  claim @repeats == @releases.repeats
+  claim every corner, is_released in @releases.by_corner { @released.has(corner) == is_released }
   claim has_each_once(@order, @mesh.elements.size)
   claim @schedule().keeps_the_rules(@limit)
 
@@ -29,7 +36,7 @@ pub fn Plan.new(atlas: Atlas, limit: Size) -> Plan {
   // A caller never does worse than by reading the file from the top.
   spec element_count = atlas.mesh.elements.size
   claim if releases.choose(atlas.mesh.value, file_order(element_count), limit) returns for_file {
-    result.releases.repeats <= for_file.repeats
+    result.repeats <= for_file.repeats
   }
 
   // The stream is the walk's, unless the file's order needs fewer repeats.
@@ -58,7 +65,30 @@ pub fn Plan.new(atlas: Atlas, limit: Size) -> Plan {
     }
   }
 
-  Plan { mesh, id: identify(mesh.value, limit, order, chosen), limit, order, releases: chosen }
+  Plan {
+    mesh,
+    id: identify(mesh.value, limit, order, chosen),
+    limit,
+    order,
+    repeats: chosen.repeats,
+    released: pack(chosen.by_corner),
+    releases: proof_only(chosen),
+  }
+}
+
+fn pack(flags: [Bool]) -> BitSet {
+  claim every i: Int { result.has(i) == (flags.get(i) == true) }
+  claim never panics
+  claim terminates
+
+  var bits = BitSet()
+  for done, is_set in flags {
+    invariant every i: Int { bits.has(i) == (i < done and flags.get(i) == true) }
+
+    if is_set { bits.add(done) }
+  }
+
+  bits
 }
 
 // The id covers the order and the releases too, since another version of the server may choose

@@ -51,7 +51,7 @@ fn check_order(shape: Shape, slack: Int) {
   for_file = fewest_repeats(shape, limit)
 
   plan = Plan(atlas, limit)
-  expect plan.releases.repeats == min(for_walk, for_file)
+  expect plan.repeats == min(for_walk, for_file)
   expect plan.order.map(element => Int(element))
     == if for_file < for_walk { List.filled_by(shape.size, i => i) } else { walked }
 }
@@ -82,7 +82,7 @@ test "a plate that's listed nearly in rows gets the better of the two orders" (
 
 test "a girder that's listed by cross-sections needs no repeats, if the file's front fits" {
   atlas = Atlas(mesh_of(bar_in_rows(20, 200)))
-  expect Plan(atlas, 470).releases.repeats == 0
-  expect Plan(atlas, 464).releases.repeats == 0
-  expect Plan(atlas, 463).releases.repeats > 0
+  expect Plan(atlas, 470).repeats == 0
+  expect Plan(atlas, 464).repeats == 0
+  expect Plan(atlas, 463).repeats > 0
 }

@@ -46,7 +46,7 @@ pub fn group_line(mesh: Mesh, group: Group) -> List<u8> {
 }
 
 pub fn Output.add_heading(edit self, plan: Plan) {
-  @text.add("stream {plan.id.hex(16)} {plan.order.size} {plan.releases.repeats}\n")
+  @text.add("stream {plan.id.hex(16)} {plan.order.size} {plan.repeats}\n")
 }
 
 // `first` is how many elements came before this batch.

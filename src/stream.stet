@@ -208,7 +208,7 @@ fn released_at(plan: Plan, position: Size) -> List<PointIndex> {
       }
     }
 
-    if plan.releases.by_corner[corner] { points.push(plan.mesh.corners[corner]) }
+    if plan.released.has(corner) { points.push(plan.mesh.corners[corner]) }
   }
 
   points

@@ -44,7 +44,7 @@ fn check_stream(shape: Shape, slack: Int, max_steps: Size) {
 
   expect held.is_empty()
   expect delivered.sorted() == List.filled_by(shape.size, i => i)
-  expect repeats == plan.releases.repeats
+  expect repeats == plan.repeats
 }
 
 test "any mesh keeps the rules" (elements: List<SmallElement>, slack: Slack, max_steps: BatchSize) {
@@ -60,7 +60,7 @@ test "a point that every element shares is sent once, if there's room for it" {
   for i in 1..=500 { spokes.push([0, i]) }
   check_stream(spokes, 0, 64)
   mesh = mesh_of(spokes)
-  expect Plan(Atlas(mesh), 2).releases.repeats == 0
+  expect Plan(Atlas(mesh), 2).repeats == 0
 }
 
 test "a batch is as long as asked, if there's room" {
