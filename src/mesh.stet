@@ -154,7 +154,7 @@ pub fn Mesh.add_element(edit self, label: Label, corners: [PointIndex]) {
   }
 }
 
-fn count_different(points: [PointIndex]) -> Size {
+pub fn count_different(points: [PointIndex]) -> Size {
   claim result == different(points).size
 
   set = Set.of(points)

@@ -1,0 +1,66 @@
+// The elements that a caller has chosen. A part takes a bit for each of the mesh's elements, and
+// shares the mesh itself, so that every connection can hold a different one.
+import bitset { BitSet }
+import xxh
+import ./atlas { Atlas }
+import ./choice { Choice }
+import ./mesh { ElementIndex, Mesh, count_different }
+
+pub type Part {
+  // This is the whole mesh's, and a part's elements and points keep their positions in it.
+  pub readonly atlas: Frozen<Atlas>,
+  pub readonly chosen: BitSet,
+  pub readonly element_count: Size,
+  // These two count just the points that the chosen elements use.
+  pub readonly point_count: Size,
+  pub readonly smallest_limit: Size,
+  // A hash of `chosen`. Two different parts could share one.
+  pub readonly fingerprint: u64,
+}
+
+pub fn Part.whole(take atlas: Atlas) -> Part { gather(Frozen.of(atlas), _ => true) }
+
+// Returns the part with those of this one's elements that the choice takes.
+pub fn Part.narrow(self, choice: Choice) -> Part {
+  mesh = @mesh()
+  gather(@atlas, element => @chosen.has(Int(element)) and choice.takes(mesh, element))
+}
+
+inline fn gather(atlas: Frozen<Atlas>, is_chosen: fn(ElementIndex) -> Bool) -> Part {
+  mesh = atlas.mesh.value
+  var chosen = BitSet(), used = BitSet(), element_count = 0, smallest_limit = 0
+  for i in 0..mesh.elements.size {
+    if not is_chosen(ElementIndex(i)) { continue }
+    chosen.add(i)
+    element_count += 1
+    points = mesh.points_of(ElementIndex(i))
+    for point in points { used.add(Int(point)) }
+
+    // Counting is skipped where it can't matter, which is for nearly every element.
+    if points.size > smallest_limit {
+      smallest_limit = max(smallest_limit, count_different(points))
+    }
+  }
+
+  fingerprint = fingerprint_of(chosen)
+  Part { atlas, chosen, element_count, point_count: used.count(), smallest_limit, fingerprint }
+}
+
+fn fingerprint_of(chosen: BitSet) -> u64 {
+  var hash = xxh.Xxh64.new()
+  for word in chosen.key() { hash.add(word.le_bytes()) }
+  hash.digest()
+}
+
+pub fn Part.mesh(self) -> read Mesh { @atlas.mesh.value }
+
+// The chosen elements, in the order of their lines in the mesh's file.
+pub fn Part.file_order(self) -> List<ElementIndex> {
+  var order = List<ElementIndex>()
+  order.reserve(@element_count)
+  for i in 0..@mesh().elements.size {
+    if @chosen.has(i) { order.push(ElementIndex(i)) }
+  }
+
+  order
+}
