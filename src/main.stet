@@ -7,9 +7,9 @@ import net
 import tasks
 import server/listener
 import server/slots
-import ./atlas { Atlas }
 import ./catalog { Catalog }
 import ./gmsh
+import ./parts { Part }
 import ./planner { Plans, Shelf }
 import ./talk
 
@@ -23,8 +23,8 @@ claim before planner.compute inside slots.run_when_free { true }
 
 // The exit code is 2 for a bad option, and 1 for any other failure.
 fn main() {
-  // A plan can only come from an atlas, so all of those on the shelf are of this one mesh.
-  claim Atlas.new.calls.size <= 1
+  // Every part is narrowed from a whole, so all of the plans on the shelf are of this one mesh.
+  claim Part.whole.calls.size <= 1
 
   Options { listen: address, mesh: file } = cli.read<Options>("mesh-server")
   serve(address, Catalog(gmsh.load(file.path())))

@@ -4,7 +4,7 @@ import bitset { BitSet }
 import xxh
 import ./atlas { Atlas }
 import ./choice { Choice }
-import ./mesh { ElementIndex, Mesh, count_different }
+import ./mesh { ElementIndex, Mesh, count_different, room_for }
 
 pub type Part {
   // This is the whole mesh's, and a part's elements and points keep their positions in it.
@@ -53,6 +53,27 @@ fn fingerprint_of(chosen: BitSet) -> u64 {
 }
 
 pub fn Part.mesh(self) -> read Mesh { @atlas.mesh.value }
+
+pub fn Part.is_whole(self) -> Bool { @element_count == @mesh().elements.size }
+
+pub fn Part.has_same_elements(self, other: Part) -> Bool {
+  @chosen.has_all(other.chosen) and other.chosen.has_all(@chosen)
+}
+
+// Whether a caller with this limit has room for each of the part's elements by itself.
+pub spec fn Part.fits(self, limit: Int) -> Bool {
+  mesh = @atlas.mesh.value
+  every i, element in mesh.elements {
+    if @chosen.has(i) { room_for(mesh.corners, element) <= limit }
+  }
+}
+
+// The order has each of the part's elements exactly once, and no other.
+pub spec fn Part.is_listed_by(self, order: [ElementIndex]) -> Bool {
+  order.size == @element_count
+    and order.all_distinct(element => element)
+    and every element: ElementIndex { order.has(element) == @chosen.has(Int(element)) }
+}
 
 // The chosen elements, in the order of their lines in the mesh's file.
 pub fn Part.file_order(self) -> List<ElementIndex> {

@@ -1,12 +1,12 @@
 // Makes plans for callers. One takes seconds and a lot of memory for a large mesh, so only a few
-// are made at a time, and the latest are kept for callers that resume or have the same limit.
+// are made at a time, and the latest are kept for callers that resume or ask for the same.
 // Rebuilding a stream for a resume takes seconds too, so it also waits for a turn.
 import cores
 import lru
 import runtime
 import tasks
 import server/slots
-import ./atlas { Atlas }
+import ./parts { Part }
 import ./plan { Plan }
 import ./stream { Stream }
 
@@ -14,16 +14,18 @@ const max_kept = 8
 const max_at_once = 3
 const max_wait = 2m
 
-// The limit is enough for a key, since the mesh never changes while the server runs.
-pub shared type Shelf { plans: lru.Lru<Int, Frozen<Plan>> = lru.Lru.new(max_kept, max_kept) }
+// A part's fingerprint, and a limit. The mesh never changes while the server runs.
+type PlanKey = (u64, Int)
+
+pub shared type Shelf { plans: lru.Lru<PlanKey, Frozen<Plan>> = lru.Lru.new(max_kept, max_kept) }
   claim lru.is_well_formed(@plans)
-  claim every limit: Int {
-    if lru.value_of(@plans, limit) is some(plan) { plan.limit == limit }
+  claim every key: PlanKey {
+    if lru.value_of(@plans, key) is some(plan) { plan.limit == key.1 }
   }
 
 pub port Plans {
-  find(limit: Size) -> Frozen<Plan>?
-    claim if result is some(plan) { plan.limit == limit }
+  find(part: Frozen<Part>, limit: Size) -> Frozen<Plan>?
+    claim if result is some(plan) { plan.is_for(part.value, limit) }
 
   keep(take plan: Frozen<Plan>)
   clear()
@@ -32,9 +34,14 @@ pub port Plans {
 pub fn Shelf.new() -> Shelf { Shelf {} }
 
 pub Shelf is Plans {
-  fn find(edit self, limit: Size) -> Frozen<Plan>? { @plans.get(limit) }
+  fn find(edit self, part: Frozen<Part>, limit: Size) -> Frozen<Plan>? {
+    plan = try @plans.get((part.fingerprint, limit))
+    if plan.part.has_same_elements(part.value) { plan } else { none }
+  }
 
-  fn keep(edit self, take plan: Frozen<Plan>) { _ = @plans.put(plan.limit, plan, 1) }
+  fn keep(edit self, take plan: Frozen<Plan>) {
+    _ = @plans.put((plan.part.fingerprint, plan.limit), plan, 1)
+  }
 
   fn clear(edit self) { @plans.clear() }
 }
@@ -43,22 +50,25 @@ pub Shelf is Plans {
 pub fn new_deadline() -> MonotonicTime { Clock.monotonic() + max_wait }
 
 // Returns none if the server is too busy.
-pub fn plan_for(atlas: Atlas, limit: Size, deadline: MonotonicTime) -> Frozen<Plan>? {
-  proved require limit >= atlas.mesh.smallest_limit
-  claim if result is some(plan) { plan.limit == limit }
+pub fn plan_for(part: Frozen<Part>, limit: Size, deadline: MonotonicTime) -> Frozen<Plan>? {
+  proved require limit >= part.smallest_limit
+  claim if result is some(plan) { plan.is_for(part.value, limit) }
 
-  if Plans.find(limit) is some(plan) { return plan }
+  if Plans.find(part, limit) is some(plan) { return plan }
 
-  // An address's callers with the same limit go one at a time, so they use only one of its turns.
+  // An address's callers for the same plan go one at a time, so they use only one of its turns.
   // Another address mustn't queue here, behind a caller that may have no turn for a long time.
   address = runtime.tenant()  // The listener makes each address a tenant.
-  try slots.run_when_free("limit {limit} for {address}", () => 1, time_left(deadline), () => {
-    Plans.find(limit) else make_in_turn(atlas, limit, deadline)
+  key = "{slot_key(part.value, limit)} for {address}"
+  try slots.run_when_free(key, () => 1, time_left(deadline), () => {
+    Plans.find(part, limit) else make_in_turn(part, limit, deadline)
   })
 }
 
-fn make_in_turn(atlas: Atlas, limit: Size, deadline: MonotonicTime) -> Frozen<Plan>? {
-  claim if result is some(plan) { plan.limit == limit }
+fn slot_key(part: Part, limit: Size) -> Text { "part {part.fingerprint} limit {limit}" }
+
+fn make_in_turn(part: Frozen<Part>, limit: Size, deadline: MonotonicTime) -> Frozen<Plan>? {
+  claim if result is some(plan) { plan.is_for(part.value, limit) }
 
   // One address can't take the last slot.
   try slots.run_when_free(
@@ -66,23 +76,23 @@ fn make_in_turn(atlas: Atlas, limit: Size, deadline: MonotonicTime) -> Frozen<Pl
     () => max_at_once,
     time_left(deadline),
     max_per_tenant: max_at_once - 1,
-    () => make_once(atlas, limit, deadline),
+    () => make_once(part, limit, deadline),
   )
 }
 
 // If another address is making this plan now, waits for that one.
-fn make_once(atlas: Atlas, limit: Size, deadline: MonotonicTime) -> Frozen<Plan>? {
-  claim if result is some(plan) { plan.limit == limit }
+fn make_once(part: Frozen<Part>, limit: Size, deadline: MonotonicTime) -> Frozen<Plan>? {
+  claim if result is some(plan) { plan.is_for(part.value, limit) }
 
-  try slots.run_when_free("limit {limit}", () => 1, time_left(deadline), () => {
-    Plans.find(limit) else make(atlas, limit)
+  try slots.run_when_free(slot_key(part.value, limit), () => 1, time_left(deadline), () => {
+    Plans.find(part, limit) else make(part, limit)
   })
 }
 
-fn make(atlas: Atlas, limit: Size) -> Frozen<Plan>? {
-  claim if result is some(plan) { plan.limit == limit }
+fn make(part: Frozen<Part>, limit: Size) -> Frozen<Plan>? {
+  claim if result is some(plan) { plan.is_for(part.value, limit) }
 
-  plan = try compute(() => Frozen.of(Plan(atlas, limit)))
+  plan = try compute(() => Frozen.of(Plan(part, limit)))
   Plans.keep(plan)
   plan
 }

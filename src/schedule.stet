@@ -6,6 +6,11 @@ import ./mesh { ElementIndex, Mesh, PointIndex }
 // element.
 pub spec data Schedule { mesh: Mesh, order: List<ElementIndex>, by_corner: List<Bool> }
 
+// The order has some of the mesh's elements, none of them twice, and each fits the limit.
+pub spec fn can_follow(mesh: Mesh, order: [ElementIndex], limit: Int) -> Bool {
+  order.all_distinct(element => element) and mesh.fits_each(order, limit)
+}
+
 // Whether the corner belongs to the element of this step.
 pub spec fn is_at_step(mesh: Mesh, order: [ElementIndex], corner: Int, step: Int) -> Bool {
   0 <= corner < mesh.corners.size

@@ -1,7 +1,10 @@
 // Meshes for the tests. A point's id is its position plus 1, and an element's is its position plus
 // 1,001, so that a mix-up shows.
 import random
+import ./atlas { Atlas }
+import ./choice { Choice, Range }
 import ./mesh { Label, Mesh, Point, PointIndex }
+import ./parts { Part }
 
 // Each element is a list of its points' positions.
 pub type Shape = List<List<Int>>
@@ -17,6 +20,12 @@ pub fn mesh_of(shape: Shape) -> Mesh {
   }
 
   mesh
+}
+
+pub fn whole_of(take mesh: Mesh) -> Frozen<Part> { Frozen.of(Part.whole(Atlas(mesh))) }
+
+pub fn group_of(whole: Frozen<Part>, number: Int) -> Frozen<Part> {
+  Frozen.of(whole.narrow(Choice { groups: [Range { low: number, high: number, written: "" }] }))
 }
 
 pub fn point_count(shape: Shape) -> Int { (shape.flatten().max() else -1) + 1 }

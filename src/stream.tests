@@ -1,5 +1,4 @@
-import ./atlas { Atlas }
-import ./shapes { Shape, SmallElement, bar, mesh_of, plate, plate_in_rows, tangle }
+import ./shapes { Shape, SmallElement, bar, mesh_of, plate, plate_in_rows, tangle, whole_of }
 
 type Slack = Int where 0 <= it <= 6
 type BatchSize = Int where 1 <= it <= 5
@@ -8,7 +7,7 @@ type BatchSize = Int where 1 <= it <= 5
 fn check_stream(shape: Shape, slack: Int, max_steps: Size) {
   mesh = mesh_of(shape)
   limit = mesh.smallest_limit + slack
-  plan = Frozen.of(Plan(Atlas(mesh), limit))
+  plan = Frozen.of(Plan(whole_of(mesh), limit))
   var stream = Stream.at(plan, 0), held = Set<Int>(), delivered = List<Int>(), repeats = 0
   var released_at = Map<Int, Int>(), latest_full_step = -1
   while stream.position < shape.size {
@@ -60,12 +59,12 @@ test "a point that every element shares is sent once, if there's room for it" {
   for i in 1..=500 { spokes.push([0, i]) }
   check_stream(spokes, 0, 64)
   mesh = mesh_of(spokes)
-  expect Plan(Atlas(mesh), 2).repeats == 0
+  expect Plan(whole_of(mesh), 2).repeats == 0
 }
 
 test "a batch is as long as asked, if there's room" {
   mesh = mesh_of(plate(4, 10))
-  plan = Frozen.of(Plan(Atlas(mesh), 55))
+  plan = Frozen.of(Plan(whole_of(mesh), 55))
   var stream = Stream.at(plan, 0)
   expect stream.next_batch(40).size == 40
 }

@@ -3,9 +3,9 @@ import crc
 import net
 import tasks
 import server/listener { Connection }
-import ./atlas { Atlas }
 import ./catalog { Catalog }
 import ./mesh { Mesh }
+import ./parts { Part }
 import ./plan { Plan }
 import ./planner
 import ./replies { Output }
@@ -88,9 +88,9 @@ fn respond(edit connection: Connection, edit session: Stream?, catalog: Catalog,
   claim if fails Refusal(refusal) and requests.parse(line) is some(request) {
     match request {
       :info | :groups => false
-      :start(limit) => refusal is :busy or not catalog.atlas.mesh.fits(limit)
+      :start(limit) => refusal is :busy or not catalog.whole.fits(limit)
       :resume(limit, _) =>
-        refusal is :busy | :wrong_stream | :past_end(_) or not catalog.atlas.mesh.fits(limit)
+        refusal is :busy | :wrong_stream | :past_end(_) or not catalog.whole.fits(limit)
       :next(confirmed, _) => (old session)?.position != confirmed
     }
   }
@@ -99,8 +99,8 @@ fn respond(edit connection: Connection, edit session: Stream?, catalog: Catalog,
   match requests.parse(line) else fail Refusal.bad_request {
     :info => connection.send("mesh {mesh.points.size} {mesh.elements.size} {mesh.smallest_limit}\n")
     :groups => send_groups(edit connection, catalog)
-    :start(limit) => open(edit connection, edit session, catalog.atlas, limit, none)
-    :resume(limit, bookmark) => open(edit connection, edit session, catalog.atlas, limit, bookmark)
+    :start(limit) => open(edit connection, edit session, catalog.whole, limit, none)
+    :resume(limit, bookmark) => open(edit connection, edit session, catalog.whole, limit, bookmark)
     :next(confirmed, count) => {
       edit current = session else fail Refusal.no_stream
       send_next(edit connection, edit current, confirmed, count)
@@ -125,7 +125,7 @@ fn send_groups(edit connection: Connection, catalog: Catalog) {
 fn open(
   edit connection: Connection,
   edit session: Stream?,
-  atlas: Atlas,
+  part: Frozen<Part>,
   limit: Size,
   bookmark: Bookmark?,
 ) {
@@ -133,7 +133,7 @@ fn open(
     session is some(stream) and is_opened_at(stream, limit, bookmark)
   }
 
-  claim if succeeds { atlas.mesh.fits(limit) }
+  claim if succeeds { part.fits(limit) }
   claim if fails Refusal(_) { prepare(limit: limit, bookmark: bookmark) failed _ }
 
   // The points that are written are just those that the stream holds.
@@ -144,7 +144,7 @@ fn open(
 
   session = none  // Free the old plan before making another.
   connection.flush()
-  opened = prepare(atlas, limit, bookmark)
+  opened = prepare(part, limit, bookmark)
 
   var output = Output()
   output.add_heading(opened.plan.value)
@@ -166,12 +166,10 @@ spec fn is_opened_at(stream: Stream, limit: Int, bookmark: Bookmark?) -> Bool {
   }
 }
 
-fn prepare(atlas: Atlas, limit: Size, bookmark: Bookmark?) -> Stream {
+fn prepare(part: Frozen<Part>, limit: Size, bookmark: Bookmark?) -> Stream {
   // A limit is refused just when some element doesn't fit.
-  claim (fails :limit_too_small(_)) == not atlas.mesh.fits(limit)
-  claim if fails :limit_too_small(smallest) {
-    atlas.mesh.fits(smallest) and not atlas.mesh.fits(smallest - 1)
-  }
+  claim (fails :limit_too_small(_)) == not part.fits(limit)
+  claim if fails :limit_too_small(smallest) { part.fits(smallest) and not part.fits(smallest - 1) }
 
   claim if succeeds { is_opened_at(result, limit, bookmark) }
 
@@ -190,11 +188,11 @@ fn prepare(atlas: Atlas, limit: Size, bookmark: Bookmark?) -> Stream {
     }
   }
 
-  smallest = atlas.mesh.smallest_limit
+  smallest = part.smallest_limit
   if limit < smallest { fail Refusal.limit_too_small(smallest) }
 
   deadline = planner.new_deadline()
-  plan = planner.plan_for(atlas, limit, deadline) else fail Refusal.busy
+  plan = planner.plan_for(part, limit, deadline) else fail Refusal.busy
   if bookmark is some(saved) and saved.stream_id != plan.id { fail Refusal.wrong_stream }
 
   position = bookmark?.confirmed else 0
