@@ -37,6 +37,7 @@ Requests and replies are lines of words, each ended by LF.
 |-|-|
 | `info` | `mesh POINTS ELEMENTS SMALLEST-LIMIT` |
 | `groups` | A line `group NUMBER ELEMENTS "NAME"…` for each group that has elements, lowest first, then `check`. The names are those in the file's `$PhysicalNames`, byte for byte |
+| `part …` | `part POINTS ELEMENTS SMALLEST-LIMIT`, for the chosen elements and the points that they use. See Parts |
 | `start LIMIT` | `stream ID ELEMENTS REPEATS`, then `check`. REPEATS is how many extra times points will be sent, in all |
 | `next CONFIRMED COUNT` | Batches with the next COUNT elements, or all that are left. If none are left, `done ELEMENTS` |
 | `resume LIMIT ID CONFIRMED` | Forget all points first. The reply is the `stream` line, a `point` for each one to hold, then `check` |
@@ -60,13 +61,31 @@ The server closes the connection after an error.
 
 | Error | Meaning |
 |-|-|
-| `error limit-too-small SMALLEST` | Some element has more points than the limit |
-| `error wrong-stream` | The mesh, the limit or the server's way of ordering has changed. Start over |
+| `error no-group ITEM` | This item of a `part`'s LIST is the first that matches no element in the whole mesh |
+| `error empty-part` | The groups and the box choose nothing |
+| `error limit-too-small SMALLEST` | Some element of the part has more points than the limit |
+| `error wrong-stream` | The mesh, the part, the limit or the server's way of ordering has changed. Start over |
 | `error wrong-count SENT` | `next` didn't confirm just what was sent. Resume |
 | `error past-end ELEMENTS` | `resume` confirmed more elements than there are |
-| `error no-stream` | `next` came before `start` or `resume` |
+| `error no-stream` | `next` came with no `start` or `resume` since connecting, or since the latest `part` |
 | `error bad-request` | The line isn't a request |
 | `error busy` | The server has no time or no memory for this now. Try again later |
+
+## Parts
+`part` chooses the elements that later `start` and `resume` requests on the connection cover. It replaces any earlier choice, and ends any stream. A connection begins with the whole mesh, and `info` and `groups` always describe that.
+
+| Request | Elements |
+|-|-|
+| `part all` | The whole mesh, even an empty one |
+| `part groups LIST` | Those in any listed group |
+| `part box X0 Y0 Z0 X1 Y1 Z1` | Those whose anchor is in the box |
+| `part groups LIST box X0 Y0 Z0 X1 Y1 Z1` | Those that meet both |
+
+LIST has numbers and inclusive ranges, joined by commas, as in `3,100..129`. They may be negative, overlap or come in any order, but a range can't run backward.
+
+An element's anchor is the least x, the least y and the least z of its points, each taken separately. It's in the box if X0 ≤ x < X1, and likewise for y and z. So boxes that touch share no element, and the last one has to reach past the mesh. A chosen element comes whole, even with points outside the box.
+
+A part's stream is the one that a file with only its element lines would give, apart from the ID. That depends on which elements are chosen, and not on the wording or on any names. To resume, choose the part again, and then send `resume`. It's refused if the mesh has changed, even outside the part.
 
 ## The order
 For each limit, the server compares two orders: its own walk through neighboring elements, and the order of the element lines in the file, whatever their ids are. It works out the fewest repeats that each allows. The stream is in the file's order if that needs fewer, even where one element doesn't touch the next. Otherwise, and on a tie, it follows the walk. Some third order might repeat fewer still.

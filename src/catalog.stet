@@ -1,5 +1,6 @@
 // What the server has to offer. All connections share it, and it never changes.
 import ./atlas { Atlas }
+import ./choice { Range }
 import ./groups { Group, are_groups_of, count_groups }
 import ./mesh { Mesh }
 import ./parts { Part }
@@ -14,3 +15,10 @@ pub fn Catalog.new(take mesh: Mesh) -> Catalog {
 }
 
 pub fn Catalog.mesh(self) -> read Mesh { @whole.mesh() }
+
+pub fn Catalog.has_group_in(self, range: Range) -> Bool {
+  claim result == any element in @mesh().elements { range.has(element.label.group) }
+
+  at = @groups.partition_point(group => group.number < range.low)
+  @groups.get(at) is some(group) and range.has(group.number)
+}

@@ -26,6 +26,12 @@ pub fn Part.narrow(self, choice: Choice) -> Part {
   gather(@atlas, element => @chosen.has(Int(element)) and choice.takes(mesh, element))
 }
 
+pub spec fn Part.is_narrowed(self, from: Part, choice: Choice) -> Bool {
+  identical(@atlas, from.atlas) and every i in 0..@mesh().elements.size {
+    @chosen.has(i) == (from.chosen.has(i) and choice.takes(@mesh(), ElementIndex(i)))
+  }
+}
+
 inline fn gather(atlas: Frozen<Atlas>, is_chosen: fn(ElementIndex) -> Bool) -> Part {
   mesh = atlas.mesh.value
   var chosen = BitSet(), used = BitSet(), element_count = 0, smallest_limit = 0

@@ -1,11 +1,13 @@
 // Makes plans for callers. One takes seconds and a lot of memory for a large mesh, so only a few
 // are made at a time, and the latest are kept for callers that resume or ask for the same.
-// Rebuilding a stream for a resume takes seconds too, so it also waits for a turn.
+// Choosing a part goes through the whole mesh, and rebuilding a stream for a resume takes seconds
+// too, so they also wait for turns.
 import cores
 import lru
 import runtime
 import tasks
 import server/slots
+import ./choice { Choice }
 import ./parts { Part }
 import ./plan { Plan }
 import ./stream { Stream }
@@ -50,6 +52,11 @@ pub Shelf is Plans {
 pub fn new_deadline() -> MonotonicTime { Clock.monotonic() + max_wait }
 
 // Returns none if the server is too busy.
+pub fn part_for(whole: Frozen<Part>, choice: Choice, deadline: MonotonicTime) -> Frozen<Part>? {
+  try in_turn(deadline, () => compute(() => Frozen.of(whole.narrow(choice))))
+}
+
+// Returns none if the server is too busy.
 pub fn plan_for(part: Frozen<Part>, limit: Size, deadline: MonotonicTime) -> Frozen<Plan>? {
   proved require limit >= part.smallest_limit
   claim if result is some(plan) { plan.is_for(part.value, limit) }
@@ -61,22 +68,20 @@ pub fn plan_for(part: Frozen<Part>, limit: Size, deadline: MonotonicTime) -> Fro
   address = runtime.tenant()  // The listener makes each address a tenant.
   key = "{slot_key(part.value, limit)} for {address}"
   try slots.run_when_free(key, () => 1, time_left(deadline), () => {
-    Plans.find(part, limit) else make_in_turn(part, limit, deadline)
+    Plans.find(part, limit) else try in_turn(deadline, () => make_once(part, limit, deadline))
   })
 }
 
 fn slot_key(part: Part, limit: Size) -> Text { "part {part.fingerprint} limit {limit}" }
 
-fn make_in_turn(part: Frozen<Part>, limit: Size, deadline: MonotonicTime) -> Frozen<Plan>? {
-  claim if result is some(plan) { plan.is_for(part.value, limit) }
-
-  // One address can't take the last slot.
-  try slots.run_when_free(
+// Waits for one of the turns that plans and parts share. One address can't take the last of them.
+inline fn in_turn<R>(deadline: MonotonicTime, work: fn() -> R) -> R? {
+  slots.run_when_free(
     "planning",
     () => max_at_once,
     time_left(deadline),
     max_per_tenant: max_at_once - 1,
-    () => make_once(part, limit, deadline),
+    work,
   )
 }
 

@@ -4,7 +4,8 @@ import net
 import tasks
 import server/listener { Connection }
 import ./catalog { Catalog }
-import ./mesh { Mesh }
+import ./choice { Choice }
+import ./mesh { ElementIndex, Mesh }
 import ./parts { Part }
 import ./plan { Plan }
 import ./planner
@@ -24,7 +25,8 @@ pub fn options(mesh: Mesh) -> listener.Options {
     request_read_timeout: 30s,
     shutdown_timeout: 4s,
     files_per_connection: 0,
-    // Each caller may have a plan of its own. The megabyte is for its output and its held points.
+    // Each caller may have a plan and a part of its own, which take less than this. The megabyte is
+    // for its output and its held points.
     memory_per_connection: 4 * mesh.elements.size + mesh.corners.size + (1 << 20),
   }
 }
@@ -33,6 +35,8 @@ pub fn options(mesh: Mesh) -> listener.Options {
 // already sent can't run on a stream that it didn't mean, or as some other protocol's data.
 type Refusal =
   | bad_request
+  | no_group(item: Text)
+  | empty_part
   | limit_too_small(smallest: Size)
   | no_stream
   | wrong_count(sent: Size)
@@ -42,6 +46,8 @@ type Refusal =
 
 table error_line(refusal: Refusal) -> Text {
   :bad_request               => "error bad-request\n"
+  :no_group(item)            => "error no-group {item}\n"
+  :empty_part                => "error empty-part\n"
   :limit_too_small(smallest) => "error limit-too-small {smallest}\n"
   :no_stream                 => "error no-stream\n"
   :wrong_count(sent)         => "error wrong-count {sent}\n"
@@ -50,8 +56,11 @@ table error_line(refusal: Refusal) -> Text {
   :busy                      => "error busy\n"
 }
 
+// What the caller has chosen, and how far it has got in that.
+type Session { part: Frozen<Part>, stream: Stream? = none }
+
 pub fn handle_connection(edit connection: Connection, catalog: Catalog) {
-  var session: Stream? = none
+  var session = Session { part: catalog.whole }
   loop {
     connection.mark_idle()  // A shutdown doesn't wait for a connection that is between requests.
     line = connection.read_line(max_line_size)
@@ -69,15 +78,18 @@ pub fn send_goodbye(socket: net.Conn, reason: listener.EndReason) {
   }
 }
 
-fn respond(edit connection: Connection, edit session: Stream?, catalog: Catalog, line: [u8]) {
+fn respond(edit connection: Connection, edit session: Session, catalog: Catalog, line: [u8]) {
   // Each request that's answered leaves the session just where its words say.
   claim if succeeds {
     requests.parse(line) is some(request) and match request {
       :info | :groups => identical(session, old session)
-      :start(limit) => session is some(stream) and is_opened_at(stream, limit, none)
-      :resume(limit, bookmark) => session is some(stream) and is_opened_at(stream, limit, bookmark)
-      :next(confirmed, count) => (old session) is some(was)
-        and session is some(stream)
+      :part(choice) =>
+        session.part.is_narrowed(catalog.whole.value, choice) and session.stream is none
+      :start(limit) => session.has_opened(old session, limit, none)
+      :resume(limit, bookmark) => session.has_opened(old session, limit, bookmark)
+      :next(confirmed, count) => identical(session.part, old session.part)
+        and (old session.stream) is some(was)
+        and session.stream is some(stream)
         and was.position == confirmed
         and identical(stream.plan, was.plan)
         and stream.position == min(confirmed + count, was.plan.order.size)
@@ -88,10 +100,11 @@ fn respond(edit connection: Connection, edit session: Stream?, catalog: Catalog,
   claim if fails Refusal(refusal) and requests.parse(line) is some(request) {
     match request {
       :info | :groups => false
-      :start(limit) => refusal is :busy or not catalog.whole.fits(limit)
+      :part(choice) => is_fair_refusal(catalog, choice, refusal)
+      :start(limit) => refusal is :busy or not (old session).part.fits(limit)
       :resume(limit, _) =>
-        refusal is :busy | :wrong_stream | :past_end(_) or not catalog.whole.fits(limit)
-      :next(confirmed, _) => (old session)?.position != confirmed
+        refusal is :busy | :wrong_stream | :past_end(_) or not (old session).part.fits(limit)
+      :next(confirmed, _) => (old session).stream?.position != confirmed
     }
   }
 
@@ -99,10 +112,11 @@ fn respond(edit connection: Connection, edit session: Stream?, catalog: Catalog,
   match requests.parse(line) else fail Refusal.bad_request {
     :info => connection.send("mesh {mesh.points.size} {mesh.elements.size} {mesh.smallest_limit}\n")
     :groups => send_groups(edit connection, catalog)
-    :start(limit) => open(edit connection, edit session, catalog.whole, limit, none)
-    :resume(limit, bookmark) => open(edit connection, edit session, catalog.whole, limit, bookmark)
+    :part(choice) => change_part(edit connection, edit session, catalog, choice)
+    :start(limit) => open(edit connection, edit session, limit, none)
+    :resume(limit, bookmark) => open(edit connection, edit session, limit, bookmark)
     :next(confirmed, count) => {
-      edit current = session else fail Refusal.no_stream
+      edit current = session.stream else fail Refusal.no_stream
       send_next(edit connection, edit current, confirmed, count)
     }
   }
@@ -121,30 +135,64 @@ fn send_groups(edit connection: Connection, catalog: Catalog) {
   connection.send(lines)
 }
 
-// Begins a stream, or goes back to a bookmark in one, and sends the points that are held there.
-fn open(
+fn change_part(
   edit connection: Connection,
-  edit session: Stream?,
-  part: Frozen<Part>,
-  limit: Size,
-  bookmark: Bookmark?,
+  edit session: Session,
+  catalog: Catalog,
+  choice: Choice,
 ) {
-  claim if succeeds {
-    session is some(stream) and is_opened_at(stream, limit, bookmark)
+  session.stream = none  // Free the old plan before waiting for a turn.
+  connection.flush()
+  part = choose_part(catalog, choice)
+  connection.send("part {part.point_count} {part.element_count} {part.smallest_limit}\n")
+  session.part = part
+}
+
+fn choose_part(catalog: Catalog, choice: Choice) -> Frozen<Part> {
+  if choice.is_all() { return catalog.whole }
+  if choice.groups?.first_where(range => not catalog.has_group_in(range)) is some(range) {
+    fail Refusal.no_group(range.written)
   }
 
-  claim if succeeds { part.fits(limit) }
-  claim if fails Refusal(_) { prepare(limit: limit, bookmark: bookmark) failed _ }
+  part = planner.part_for(catalog.whole, choice, planner.new_deadline()) else fail Refusal.busy
+  if part.element_count == 0 { fail Refusal.empty_part }
+  part
+}
+
+spec fn is_fair_refusal(catalog: Catalog, choice: Choice, refusal: Refusal) -> Bool {
+  match refusal {
+    :no_group(item) =>
+      choice.groups?.first_where(range => not catalog.has_group_in(range))?.written == item
+    :empty_part => not choice.is_all() and every i in 0..catalog.mesh().elements.size {
+      not choice.takes(catalog.mesh(), ElementIndex(i))
+    }
+    :busy => not choice.is_all()
+    :bad_request
+      | :limit_too_small(_)
+      | :no_stream
+      | :wrong_count(_)
+      | :wrong_stream
+      | :past_end(_) => false
+  }
+}
+
+// Begins a stream, or goes back to a bookmark in one, and sends the points that are held there.
+fn open(edit connection: Connection, edit session: Session, limit: Size, bookmark: Bookmark?) {
+  claim if succeeds { session.has_opened(old session, limit, bookmark) }
+  claim if succeeds { session.part.fits(limit) }
+  claim if fails Refusal(_) {
+    prepare(part: old session.part, limit: limit, bookmark: bookmark) failed _
+  }
 
   // The points that are written are just those that the stream holds.
-  claim if succeeds and session is some(stream) {
+  claim if succeeds and session.stream is some(stream) {
     Output.add_point.calls.size == stream.held.size
       and every point in stream.held { Output.add_point(index: point) called }
   }
 
-  session = none  // Free the old plan before making another.
+  session.stream = none  // Free the old plan before making another.
   connection.flush()
-  opened = prepare(part, limit, bookmark)
+  opened = prepare(session.part, limit, bookmark)
 
   var output = Output()
   output.add_heading(opened.plan.value)
@@ -155,23 +203,30 @@ fn open(
 
   output.add_check()
   connection.send(output.take_lines())
-  session = opened
+  session.stream = opened
 }
 
-// The stream is for the caller's limit, and is at the start, or else just where the bookmark says.
-spec fn is_opened_at(stream: Stream, limit: Int, bookmark: Bookmark?) -> Bool {
-  stream.plan.limit == limit and match bookmark {
+spec fn Session.has_opened(self, before: Session, limit: Int, bookmark: Bookmark?) -> Bool {
+  identical(@part, before.part)
+    and @stream is some(stream)
+    and is_opened_at(stream, @part.value, limit, bookmark)
+}
+
+// The stream is for the caller's part and limit, and is at the start, or else just where the
+// bookmark says.
+spec fn is_opened_at(stream: Stream, part: Part, limit: Int, bookmark: Bookmark?) -> Bool {
+  stream.plan.is_for(part, limit) and match bookmark {
     none => stream.position == 0
     some(saved) => stream.position == saved.confirmed and stream.plan.id == saved.stream_id
   }
 }
 
 fn prepare(part: Frozen<Part>, limit: Size, bookmark: Bookmark?) -> Stream {
-  // A limit is refused just when some element doesn't fit.
+  // A limit is refused just when some element of the part doesn't fit.
   claim (fails :limit_too_small(_)) == not part.fits(limit)
   claim if fails :limit_too_small(smallest) { part.fits(smallest) and not part.fits(smallest - 1) }
 
-  claim if succeeds { is_opened_at(result, limit, bookmark) }
+  claim if succeeds { is_opened_at(result, part.value, limit, bookmark) }
 
   // Any other refusal is of a wrong bookmark, or is because the server had no time.
   claim if fails refusal {
@@ -184,7 +239,7 @@ fn prepare(part: Frozen<Part>, limit: Size, bookmark: Bookmark?) -> Stream {
         and last planner.plan_for returned some(plan)
         and total == plan.order.size < saved.confirmed
       :busy => planner.plan_for returned none or planner.rebuild returned none
-      :bad_request | :no_stream | :wrong_count(_) => false
+      :bad_request | :no_group(_) | :empty_part | :no_stream | :wrong_count(_) => false
     }
   }
 
