@@ -115,13 +115,6 @@ pub spec fn Mesh.fits(self, limit: Int) -> Bool {
   every element in @elements { room_for(@corners, element) <= limit }
 }
 
-// The same, for just these elements.
-pub spec fn Mesh.fits_each(self, elements: [ElementIndex], limit: Int) -> Bool {
-  every element in elements {
-    Int(element) < @elements.size and room_for(@corners, @elements[element]) <= limit
-  }
-}
-
 pub proof fn smallest_limit_is_exact(mesh: Mesh, limit: Size) {
   claim mesh.fits(limit) == (limit >= mesh.smallest_limit)
 }
@@ -159,24 +152,6 @@ pub fn Mesh.add_element(edit self, label: Label, corners: [PointIndex]) {
   if corners.size > @smallest_limit {
     @smallest_limit = max(@smallest_limit, count_different(corners))
   }
-}
-
-// Returns a mesh of just these elements, and the points that they use.
-pub fn Mesh.extract(self, elements: [ElementIndex]) -> Mesh {
-  var extracted = Mesh(), corners = List<PointIndex>()
-  var new_indexes = SideTable<PointIndex, PointIndex?>.filled(@points, none)
-  for element in elements {
-    corners.clear()
-    for point in @points_of(element) {
-      new_index = new_indexes[point] else extracted.add_point(@points[point])
-      new_indexes[point] = new_index
-      corners.push(new_index)
-    }
-
-    extracted.add_element(@elements[element].label, corners)
-  }
-
-  extracted
 }
 
 pub fn count_different(points: [PointIndex]) -> Size {

@@ -2,9 +2,11 @@
 import bitset { BitSet }
 import xxh
 import ./atlas { Atlas }
+import ./extract { Extract }
 import ./mesh { ElementIndex, Mesh }
 import ./parts { Part }
 import ./releases { Releases }
+import ./route { file_order, has_each_once }
 import ./schedule { Schedule }
 import ./walk
 
@@ -16,19 +18,13 @@ pub type Plan {
   pub readonly limit: Size,
   pub readonly order: List<ElementIndex>,
   pub readonly repeats: Size,
-  // The corners whose points are released after their elements. A plan is kept for a long time, so
-  // it has a bit for each corner where `releases` has a byte.
+  // The corners of the whole mesh whose points are released after their elements.
   pub readonly released: BitSet,
-  pub readonly releases: ProofOnly<Releases>,
 }
-  claim @repeats == @releases.repeats
-  claim every corner, is_released in @releases.by_corner { @released.has(corner) == is_released }
   claim identical(@mesh, @part.atlas.mesh) and @part.is_listed_by(@order)
   claim @schedule().keeps_the_rules(@limit)
 
-pub spec fn Plan.schedule(self) -> Schedule {
-  Schedule { mesh: @mesh.value, order: @order, by_corner: @releases.by_corner }
-}
+pub spec fn Plan.schedule(self) -> Schedule { Schedule.of(@mesh.value, @order, @released) }
 
 pub spec fn Plan.is_for(self, part: Part, limit: Int) -> Bool {
   @limit == limit and every i: Int { @part.chosen.has(i) == part.chosen.has(i) }
@@ -37,17 +33,64 @@ pub spec fn Plan.is_for(self, part: Part, limit: Int) -> Bool {
 pub fn Plan.new(part: Frozen<Part>, limit: Size) -> Plan {
   require limit >= part.smallest_limit
   claim identical(result.part, part) and result.limit == limit
+  claim never panics
+  claim terminates
+
+  if part.is_whole() {
+    Course { order, releases: chosen } = best_course(part.atlas.value, limit)
+    return assemble(part, limit, order, chosen, pack(chosen.by_corner, corner => corner))
+  }
+
+  // The copy takes about ten times the memory of a plan, so the plan doesn't keep it.
+  extract = Extract(part.mesh(), part.file_order())
+  course = best_course(extract.atlas, limit)
+  released = pack(course.releases.by_corner, corner => extract.corners[corner])
+  assemble(part, limit, extract.order_in_whole(course.order), course.releases, released)
+}
+
+fn assemble(
+  part: Frozen<Part>,
+  limit: Size,
+  take order: List<ElementIndex>,
+  chosen: Releases,
+  take released: BitSet,
+) -> Plan {
+  id = identify(part.mesh(), limit, order, chosen)
+  Plan { mesh: part.atlas.mesh, part, id, limit, order, repeats: chosen.repeats, released }
+}
+
+inline fn pack(flags: [Bool], position_of: fn(Size) -> Size) -> BitSet {
+  var bits = BitSet()
+  for i, is_set in flags {
+    if is_set { bits.add(position_of(i)) }
+  }
+
+  bits
+}
+
+// An order of all of a mesh's elements, and the releases for it.
+data Course { order: List<ElementIndex>, releases: Releases }
+
+fn best_course(atlas: Atlas, limit: Size) -> Course {
+  require limit >= atlas.mesh.smallest_limit
+  claim has_each_once(result.order, atlas.mesh.elements.size)
+  claim Schedule {
+    mesh: atlas.mesh.value,
+    order: result.order,
+    by_corner: result.releases.by_corner,
+  }.keeps_the_rules(limit)
 
   // A caller never does worse than by reading the file from the top.
-  claim if releases.choose(part.mesh(), part.file_order(), limit) returns for_file {
-    result.repeats <= for_file.repeats
+  spec element_count = atlas.mesh.elements.size
+  claim if releases.choose(atlas.mesh.value, file_order(element_count), limit) returns for_file {
+    result.releases.repeats <= for_file.repeats
   }
 
   // The stream is the walk's, unless the file's order needs fewer repeats.
-  claim if part.file_order() returns in_file
-      and walk_order(part.value, limit) returns in_walk
-      and releases.choose(part.mesh(), in_file, limit) returns for_file
-      and releases.choose(part.mesh(), in_walk, limit) returns for_walk {
+  claim if file_order(element_count) returns in_file
+      and walk.order_elements(atlas, limit) returns in_walk
+      and releases.choose(atlas.mesh.value, in_file, limit) returns for_file
+      and releases.choose(atlas.mesh.value, in_walk, limit) returns for_walk {
     if for_file.repeats < for_walk.repeats {
       result.order == in_file and result.releases == for_file
     } else {
@@ -58,50 +101,18 @@ pub fn Plan.new(part: Frozen<Part>, limit: Size) -> Plan {
   claim never panics
   claim terminates
 
-  mesh = part.atlas.mesh
-  var order = walk_order(part.value, limit)
+  mesh = atlas.mesh
+  var order = walk.order_elements(atlas, limit)
   var chosen = releases.choose(mesh.value, order, limit)
   if chosen.repeats > 0 {
-    listed = part.file_order()
+    listed = file_order(mesh.elements.size)
     if releases.choose_if_fewer(mesh.value, listed, limit, chosen.repeats) is some(better) {
       order = listed
       chosen = better
     }
   }
 
-  Plan {
-    mesh,
-    part,
-    id: identify(mesh.value, limit, order, chosen),
-    limit,
-    order,
-    repeats: chosen.repeats,
-    released: pack(chosen.by_corner),
-    releases: proof_only(chosen),
-  }
-}
-
-// A part is walked as a mesh of its own, with its own ends. That copy is large, so it isn't kept.
-fn walk_order(part: Part, limit: Size) -> List<ElementIndex> {
-  if part.is_whole() { return walk.order_elements(part.atlas.value, limit) }
-  listed = part.file_order()
-  alone = Atlas(part.mesh().extract(listed))
-  walk.order_elements(alone, limit).map(element => listed[Int(element)])
-}
-
-fn pack(flags: [Bool]) -> BitSet {
-  claim every i: Int { result.has(i) == (flags.get(i) == true) }
-  claim never panics
-  claim terminates
-
-  var bits = BitSet()
-  for done, is_set in flags {
-    invariant every i: Int { bits.has(i) == (i < done and flags.get(i) == true) }
-
-    if is_set { bits.add(done) }
-  }
-
-  bits
+  Course { order, releases: chosen }
 }
 
 // The id covers the whole mesh. It covers the order and the releases too, since they tell one part

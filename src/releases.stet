@@ -1,4 +1,4 @@
-// Decides when the caller forgets each point, for a given order of some or all of the elements.
+// Decides when the caller forgets each point, for a given order of elements.
 //
 // This is Belady's rule, which sends the fewest points possible: when there's no room, drop the
 // point whose next use is farthest away. Since it's all worked out in advance, the caller is told
@@ -7,7 +7,8 @@ part proofs/next_uses, proofs/releases, proofs/repeats, proofs/giving_up
 
 import ./kept { Kept, KeptPoints }
 import ./mesh { ElementIndex, Mesh, PointIndex, different }
-import ./schedule { Schedule, can_follow, is_at_step, is_used, points_of_a_step }
+import ./route { has_each_once }
+import ./schedule { Schedule, is_at_step, is_used, points_of_a_step }
 
 pub data Releases {
   // For each of the mesh's corners, whether its point is released after its element.
@@ -20,7 +21,8 @@ pub data Releases {
 const no_step: u32 = 0xFFFF_FFFF
 
 pub fn choose(mesh: Mesh, order: [ElementIndex], limit: Size) -> Releases {
-  proved require can_follow(mesh, order, limit)
+  require limit >= mesh.smallest_limit
+  proved require has_each_once(order, mesh.elements.size)
 
   claim Schedule { mesh, order, by_corner: result.by_corner }.keeps_the_rules(limit)
   claim memory_before(mesh, order, limit, order.size) is some(end) and result == end.releases
@@ -40,7 +42,8 @@ pub fn choose(mesh: Mesh, order: [ElementIndex], limit: Size) -> Releases {
 // Returns none as soon as there are `to_beat` repeats. A poor order, such as a shuffled one, drops
 // a point at nearly every corner, and going through all of it would take longer than the walk.
 pub fn choose_if_fewer(mesh: Mesh, order: [ElementIndex], limit: Size, to_beat: Size) -> Releases? {
-  proved require can_follow(mesh, order, limit) and to_beat > 0
+  require limit >= mesh.smallest_limit
+  proved require has_each_once(order, mesh.elements.size) and to_beat > 0
 
   claim if result is some(chosen) {
     Schedule { mesh, order, by_corner: chosen.by_corner }.keeps_the_rules(limit)
@@ -84,13 +87,13 @@ type Memory {
 }
 
 fn Memory.new(mesh: Mesh, order: [ElementIndex], limit: Size) -> Memory {
-  proved require can_follow(mesh, order, limit)
+  proved require limit >= mesh.smallest_limit and has_each_once(order, mesh.elements.size)
   claim result.is_for(mesh, order, limit) and result.is_before(0) and result.drops_were_forced(0)
   claim result.releases.repeats == 0
   claim never panics
   claim terminates
 
-  proof each_corner_has_a_step(mesh, order, limit)
+  proof each_corner_has_a_step(mesh, order)
   Memory {
     mesh,
     order,

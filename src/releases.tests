@@ -40,7 +40,7 @@ test "the point that's needed last is dropped, right after its latest use" {
 
 test "an order is given up just when it has as many repeats as the one to beat" {
   mesh = mesh_of([[0], [1], [0], [1]])
-  order = List.filled_by(4, i => ElementIndex(i))
+  order = route.file_order(4)
   expect choose_if_fewer(mesh, order, 1, each(1, 2)) is none
   expect choose_if_fewer(mesh, order, 1, 3)
     == Releases { by_corner: [true, true, true, true], repeats: 2 }

@@ -1,5 +1,5 @@
 // An order of elements that's being built. Whatever a walk tries, it can't list an element twice.
-import ./mesh { ElementIndex }
+import ./mesh { ElementIndex, max_count }
 
 pub type Route { pub readonly order: List<ElementIndex> = [], pub readonly is_visited: List<Bool> }
   claim every element in @order { Int(element) < @is_visited.size }
@@ -21,6 +21,17 @@ pub proof fn listed_at_one_step(order: [ElementIndex], element_count: Int, posit
   require has_each_once(order, element_count), 0 <= position < element_count
   claim order.find_where(element => Int(element) == position) is some(step)
     and every other, element in order { (Int(element) == position) == (other == step) }
+}
+
+// The elements in the order of their lines in the mesh's file.
+pub fn file_order(element_count: Size) -> List<ElementIndex> {
+  require element_count <= max_count
+  claim every step, element in result { Int(element) == step }
+  claim has_each_once(result, element_count)
+  claim never panics
+  claim terminates
+
+  List.filled_by(element_count, i => ElementIndex(i))
 }
 
 pub fn Route.new(element_count: Size) -> Route {

@@ -1,14 +1,18 @@
 // What a caller has in memory at each step of a plan, and the rules that a plan's releases have to
 // keep. Only claims use this. A step is a position in the order, and a point is a position too.
+import bitset { BitSet }
 import ./mesh { ElementIndex, Mesh, PointIndex }
 
 // `by_corner` says, for each of the mesh's corners, whether its point is released after its
 // element.
 pub spec data Schedule { mesh: Mesh, order: List<ElementIndex>, by_corner: List<Bool> }
 
-// The order has some of the mesh's elements, none of them twice, and each fits the limit.
-pub spec fn can_follow(mesh: Mesh, order: [ElementIndex], limit: Int) -> Bool {
-  order.all_distinct(element => element) and mesh.fits_each(order, limit)
+pub spec fn Schedule.of(mesh: Mesh, order: [ElementIndex], released: BitSet) -> Schedule {
+  Schedule {
+    mesh,
+    order,
+    by_corner: range_list(0, mesh.corners.size).map(corner => released.has(corner)),
+  }
 }
 
 // Whether the corner belongs to the element of this step.

@@ -204,7 +204,7 @@ fn released_at(plan: Plan, position: Size) -> List<PointIndex> {
     invariant points.all_distinct(point => point)
     invariant every point: PointIndex {
       points.has(point) == any earlier in element.first_corner..corner {
-        plan.mesh.corners[earlier] == point and plan.releases.by_corner[earlier]
+        plan.mesh.corners[earlier] == point and plan.released.has(earlier)
       }
     }
 

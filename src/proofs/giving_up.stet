@@ -8,7 +8,7 @@ spec fn Memory.is_for(self, mesh: Mesh, order: [ElementIndex], limit: Int) -> Bo
 
 // The state before this step, or none if the server would run out of memory on the way.
 spec fn memory_before(mesh: Mesh, order: [ElementIndex], limit: Size, step: Size) -> Memory? {
-  require can_follow(mesh, order, limit), step <= order.size
+  require limit >= mesh.smallest_limit, has_each_once(order, mesh.elements.size), step <= order.size
   claim if result is some(memory) {
     memory.is_for(mesh, order, limit) and memory.is_before(step) and memory.drops_were_forced(step)
   }
@@ -19,7 +19,7 @@ spec fn memory_before(mesh: Mesh, order: [ElementIndex], limit: Size, step: Size
 
 // These two let a spec run the real code. To a proof, a call that doesn't return gives none.
 fn first_memory(mesh: Mesh, order: [ElementIndex], limit: Size) -> Memory? {
-  proved require can_follow(mesh, order, limit)
+  proved require limit >= mesh.smallest_limit and has_each_once(order, mesh.elements.size)
 
   Memory(mesh, order, limit)
 }
@@ -40,7 +40,7 @@ proof fn repeats_only_grow(
   step: Size,
   later: Size,
 ) {
-  require can_follow(mesh, order, limit)
+  require limit >= mesh.smallest_limit, has_each_once(order, mesh.elements.size)
   require step <= later <= order.size
   claim if memory_before(mesh, order, limit, later) is some(after) {
     memory_before(mesh, order, limit, step) is some(before)

@@ -22,14 +22,16 @@ spec fn has_steps(mesh: Mesh, order: [ElementIndex]) -> Bool {
     }
 }
 
-proof fn each_corner_has_a_step(mesh: Mesh, order: [ElementIndex], limit: Int) {
-  require can_follow(mesh, order, limit)
+proof fn each_corner_has_a_step(mesh: Mesh, order: [ElementIndex]) {
+  require has_each_once(order, mesh.elements.size)
   claim has_steps(mesh, order)
 
   prove every corner in 0..mesh.corners.size {
     0 <= step_of(mesh, order, corner) < order.size and every step, element in order {
       (mesh.owners[corner] == Int(element)) == (step_of(mesh, order, corner) == step)
     }
+  } by {
+    route.listed_at_one_step(order, mesh.elements.size, mesh.owners[corner])
   }
 }
 
