@@ -1,4 +1,4 @@
-import ./choice { Bounds, Location, Range }
+import ./choice { Bounds, GroupList, Location, Range }
 import ./mesh { Label, Point, PointIndex }
 import ./shapes { SmallElement, kind, tangle }
 
@@ -52,7 +52,11 @@ test "a part has the elements that meet both conditions, and counts just those" 
 ) {
   corners = box.map(((low, high)) => (low.map(it => Int(it)), high.map(it => Int(it))))
   part = sample.whole().narrow(Choice {
-    groups: ranges.map(list => list.map(((low, high)) => Range { low, high, written: "" })),
+    groups: ranges.map(list => GroupList(list.map(((low, high)) => Range {
+      low,
+      high,
+      written: "",
+    }))),
     box: corners.map(((low, high)) => box_of(low, high)),
   })
 

@@ -2,7 +2,7 @@
 must not panic
 
 import codec
-import ./choice { Bounds, Choice, Location, Range }
+import ./choice { Bounds, Choice, GroupList, Location, Range }
 
 pub type PositiveSize = Size where it >= 1
 
@@ -38,16 +38,16 @@ pub fn parse(line: [u8]) -> Request? {
 fn parse_choice(words: [[u8]]) -> Choice? {
   match words {
     ["all"] => Choice {}
-    ["groups", list] => Choice { groups: try parse_ranges(list) }
+    ["groups", list] => Choice { groups: try parse_list(list) }
     ["box", ..] => Choice { box: try parse_box(words[1..]) }
     ["groups", list, "box", ..] => {
-      Choice { groups: try parse_ranges(list), box: try parse_box(words[3..]) }
+      Choice { groups: try parse_list(list), box: try parse_box(words[3..]) }
     }
     else => none
   }
 }
 
-fn parse_ranges(list: [u8]) -> List<Range>? {
+fn parse_list(list: [u8]) -> GroupList? {
   var ranges = List<Range>()
   for item in (try list.utf8()).split(',') {
     (first, last) = item.cut_text("..")
@@ -61,7 +61,7 @@ fn parse_ranges(list: [u8]) -> List<Range>? {
     ranges.push(range)
   }
 
-  ranges
+  GroupList(ranges)
 }
 
 // A file's group can be any Int, so a number that's too large for one counts as beyond them all.
@@ -103,10 +103,10 @@ expect parse("start 4 4") is none
 expect parse("") is none
 
 expect parse("part groups 3,-09..-2") == :part(Choice {
-  groups: [
+  groups: GroupList([
     Range { low: 3, high: 3, written: "3" },
     Range { low: -9, high: -2, written: "-09..-2" },
-  ],
+  ]),
 })
 
 expect parse("part box -1.5 +2 3e2 .5 0 1") == :part(Choice {

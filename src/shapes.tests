@@ -2,7 +2,7 @@
 // 1,001, so that a mix-up shows.
 import random
 import ./atlas { Atlas }
-import ./choice { Choice, Range }
+import ./choice { Choice, GroupList, Range }
 import ./mesh { Label, Mesh, Point, PointIndex }
 import ./parts { Part }
 
@@ -25,7 +25,9 @@ pub fn mesh_of(shape: Shape) -> Mesh {
 pub fn whole_of(take mesh: Mesh) -> Frozen<Part> { Frozen.of(Part.whole(Atlas(mesh))) }
 
 pub fn group_of(whole: Frozen<Part>, number: Int) -> Frozen<Part> {
-  Frozen.of(whole.narrow(Choice { groups: [Range { low: number, high: number, written: "" }] }))
+  Frozen.of(whole.narrow(Choice {
+    groups: GroupList([Range { low: number, high: number, written: "" }]),
+  }))
 }
 
 pub fn point_count(shape: Shape) -> Int { (shape.flatten().max() else -1) + 1 }

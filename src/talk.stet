@@ -150,7 +150,7 @@ fn change_part(
 
 fn choose_part(catalog: Catalog, choice: Choice) -> Frozen<Part> {
   if choice.is_all() { return catalog.whole }
-  if choice.groups?.first_where(range => not catalog.has_group_in(range)) is some(range) {
+  if choice.groups?.items.first_where(range => not catalog.has_group_in(range)) is some(range) {
     fail Refusal.no_group(range.written)
   }
 
@@ -162,7 +162,7 @@ fn choose_part(catalog: Catalog, choice: Choice) -> Frozen<Part> {
 spec fn is_fair_refusal(catalog: Catalog, choice: Choice, refusal: Refusal) -> Bool {
   match refusal {
     :no_group(item) =>
-      choice.groups?.first_where(range => not catalog.has_group_in(range))?.written == item
+      choice.groups?.items.first_where(range => not catalog.has_group_in(range))?.written == item
     :empty_part => not choice.is_all() and every i in 0..catalog.mesh().elements.size {
       not choice.takes(catalog.mesh(), ElementIndex(i))
     }
