@@ -8,6 +8,10 @@ pub type Caller {
   name: Text,
   shape: Shape,
   limit: Int,
+  // The words after `part`, if it chooses one, and the positions of the elements that it should
+  // get.
+  choice: Text? = none,
+  wanted: List<Int>,
   is_connected: Bool = false,
   // These two are saved, and outlive an interruption.
   stream_id: Text? = none,
@@ -16,7 +20,33 @@ pub type Caller {
   held: Set<Int>? = none,
 }
 
-pub fn Caller.new(name: Str, shape: Shape, limit: Int) -> Caller { Caller { name, shape, limit } }
+pub fn Caller.new(name: Str, shape: Shape, limit: Int) -> Caller {
+  Caller { name, shape, limit, wanted: List.filled_by(shape.size, i => i) }
+}
+
+// Chooses the elements whose lowest point is in `first..end`, and that are in the group, if given.
+pub fn Caller.with_part(take self, group: Int?, first: Int, end: Int) -> Caller {
+  box = "box {shapes.point_at(first).x} -1e9 0 {shapes.point_at(end).x} 1e9 1"
+  wanted = @wanted.filter(i => {
+    (group is none or group == i % 2) and @shape[i].min() is some(lowest) and first <= lowest < end
+  })
+
+  choice = if group is some(chosen) { "groups {chosen} {box}" } else { box }
+  Caller { ..self, choice, wanted }
+}
+
+// Returns false if the connection turned out to be gone.
+fn Caller.choose_part(edit self) -> Bool {
+  choice = @choice else return true
+  reply = write_bytes(@name, "part {choice}\n", 10s)
+  @is_connected = true
+  if reply.bytes().is_empty() { return false }
+
+  points = Set.of(@wanted.flat_map(i => @shape[i]))
+  needed = @wanted.map(i => Set.of(@shape[i]).size).max() else 0
+  expect reply.bytes() == "part {points.size} {@wanted.size} {needed}\n"
+  true
+}
 
 pub fn Caller.interrupt(edit self) {
   if replace(edit @is_connected, false) { close(@name) }
@@ -28,6 +58,7 @@ pub type Mishap = cut_at(u16) | flip_bit_at(u16)
 
 // Makes whichever request is due, and uses the blocks of the reply that pass their checks.
 pub fn Caller.advance(edit self, count: Int, mishap: Mishap? = none) {
+  if @held is none and not @choose_part() { return @interrupt() }
   request = if @held is not none {
     "next {@delivered.size} {count}"
   } else if @stream_id is some(id) {
@@ -68,7 +99,7 @@ fn Caller.use_block(edit self, lines: [Str]) {
   for line in lines {
     match line.words().list() {
       ["stream", id, total, _] => {
-        expect total == "{@shape.size}" and (@stream_id is none or @stream_id == id)
+        expect total == "{@wanted.size}" and (@stream_id is none or @stream_id == id)
         @stream_id = id
       }
       ["batch", first, end] => {
@@ -98,15 +129,15 @@ fn Caller.use_block(edit self, lines: [Str]) {
 
 fn number(word: Str) -> Int { word.to_int() else panic("not a number: {word}") }
 
-pub fn Caller.is_finished(self) -> Bool { @held is not none and @delivered.size == @shape.size }
+pub fn Caller.is_finished(self) -> Bool { @held is not none and @delivered.size == @wanted.size }
 
-// Gets the rest of the stream, and checks that it had each element once.
+// Gets the rest of the stream, and checks that it had each of its elements once, and no other.
 pub fn Caller.finish(edit self, count: Int) {
   // It may take a request to find that the connection is gone, and another to resume.
   for _ in 0..@shape.size + 2 {
     if not @is_finished() { @advance(count) }
   }
 
-  expect @delivered.sorted() == List.filled_by(@shape.size, i => i)
+  expect @delivered.sorted() == @wanted
   expect @held is some(held) and held.is_empty()
 }

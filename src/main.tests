@@ -176,6 +176,18 @@ type Count = Int where 1 <= it <= 6
 type Limit = Int where 4 <= it <= 9
 type Event = ask(Count) | ask_with(Count, Mishap) | interrupt | restart_server
 
+fn act(edit caller: Caller, event: Event) {
+  match event {
+    :ask(count) => caller.advance(count)
+    :ask_with(count, mishap) => caller.advance(count, mishap)
+    :interrupt => caller.interrupt()
+    :restart_server => {
+      kill()
+      start([])
+    }
+  }
+}
+
 test "each element is confirmed once, whatever is cut off or damaged" (
   limit: Limit,
   events: [Event; 8],
@@ -183,18 +195,7 @@ test "each element is confirmed once, whatever is cut off or damaged" (
   shape = plate(4, 5)
   with_server(file_of(shape), () => {
     var caller = Caller("a", shape, limit)
-    for event in events {
-      match event {
-        :ask(count) => caller.advance(count)
-        :ask_with(count, mishap) => caller.advance(count, mishap)
-        :interrupt => caller.interrupt()
-        :restart_server => {
-          kill()
-          start([])
-        }
-      }
-    }
-
+    for event in events { act(edit caller, event) }
     caller.finish(20)
   })
 }
@@ -813,5 +814,72 @@ test "any group that a file can have can be chosen" {
 
     expect send("a", "part groups {huge}") == "error no-group {huge}\n"
     expect send("b", "part groups -{huge}") == "error no-group -{huge}\n"
+  })
+}
+
+test "each element of a part is confirmed once, whatever happens to it or to another caller" (
+  limit: Limit,
+  events: [(Bool, Event); 8],
+) {
+  shape = plate_in_rows(4, 5)
+  with_server(file_of(shape), () => {
+    var callers = [
+      Caller("a", shape, limit).with_part(none, 0, 12),
+      Caller("b", shape, limit).with_part(1, 7, 30),
+    ]
+    for (is_second, event) in events { act(edit callers[Int(is_second)], event) }
+    for edit caller in callers { caller.finish(20) }
+  })
+}
+
+test "callers that share a limit and choose parts at once don't disturb each other" {
+  shape = plate_in_rows(3, 4)
+  with_server(file_of(shape), () => {
+    simulate(only: [], () => {
+      _ = tasks.map_index(4, i => {
+        var caller = Caller("caller-{i}", shape, 5)
+        if i > 0 { caller = caller.with_part(i % 2, 0, 20) }
+        caller.advance(2)
+        caller.advance(2)
+        caller.interrupt()
+        caller.finish(5)
+      })
+    })
+  })
+}
+
+test "a part's stream goes on after its plan has left the shelf" {
+  shape = plate_in_rows(4, 12)
+  with_server(file_of(shape), () => {
+    var callers = List.filled_by(12, row => {
+      Caller("row-{row}", shape, 4).with_part(none, 5 * row, 5 * row + 5)
+    })
+
+    for _ in 0..2 {
+      for edit caller in callers { caller.advance(1) }
+    }
+
+    callers[0].interrupt()
+    for edit caller in callers { caller.finish(2) }
+  })
+}
+
+test "a part waits for the turns that plans do" {
+  with_slow_plans(3, 110s, () => {
+    expect write_bytes("a", "part groups 1\n", 105s).bytes().is_empty()
+    expect write_bytes("a", "", 10s).bytes() == "part 9 4 4\n"
+  })
+}
+
+test "a part that waits 2 minutes is told that the server is busy, unless it needs no turn" {
+  with_slow_plans(3, 1h, () => {
+    expect send("a", "info\npart groups 1") == "mesh 9 4 4\n"
+    expect write_bytes("a", "", 117s).bytes().is_empty()
+    reply = write_bytes("a", "", 4s)
+    expect reply.bytes() == "error busy\n" and reply.is_closed()
+
+    expect send("b", "part all") == "part 9 4 4\n"
+    expect send("b", "groups").starts_with("group 1 4")
+    expect send("b", "part groups 2") == "error no-group 2\n"
   })
 }

@@ -156,3 +156,16 @@ test "parts and the whole share the eight kept plans" {
     expect Plans.find(group_of(whole, i % 2), 4 + i / 2) is not none
   }
 }
+
+test "one address's parts can't take the last turn" {
+  whole = whole_of(mesh_of(plate(3, 3)))
+  (_, served) = tasks.all(
+    () => tasks.map_index(2, _ => make_slow_plan(1)).size,
+    () => tasks.map([1, 2], address => {
+      _ = tasks.sleep(1s)
+      runtime.set_tenant(address)
+      part_for(whole, Choice {}, new_deadline()) is not none
+    }),
+  )
+  expect served == [false, true]
+}
