@@ -6,7 +6,7 @@ import ./mesh { Mesh }
 import ./parts { Part }
 
 pub type Catalog { pub readonly whole: Frozen<Part>, pub readonly groups: List<Group> }
-  claim are_groups_of(@whole.mesh(), @groups)
+  claim @whole.is_whole() and are_groups_of(@whole.mesh(), @groups)
 
 pub fn Catalog.new(take mesh: Mesh) -> Catalog {
   whole = Frozen.of(Part.whole(Atlas(mesh)))

@@ -9,12 +9,33 @@ pub fn Range.has(self, group: Int) -> Bool { @low <= group <= @high }
 // A list can have over a hundred items, and is asked about every element, so it's searched by
 // halves. `reaches` is sorted, and has each item's low end and how far any item goes on from there.
 pub type GroupList { pub readonly items: List<Range>, reaches: List<Reach> }
+  claim are_reaches(@items, @reaches)
 
 data Reach { low: i128, high: i128 }
 
+spec fn are_reaches(items: [Range], reaches: [Reach]) -> Bool {
+  (every b, later in reaches {
+    every a in 0..b {
+      reaches[a].low <= later.low and reaches[a].high <= later.high
+    }
+  })
+    and (every reach in reaches {
+      any item in items { item.low <= reach.low and item.high == reach.high }
+    })
+    and every item in items {
+      any reach in reaches { reach.low == item.low and reach.high >= item.high }
+    }
+}
+
 pub fn GroupList.new(take items: List<Range>) -> GroupList {
+  claim result.items == old items
+
   var reaches = List<Reach>()
-  for item in items.sorted_by(item => item.low) {
+  sorted = items.sorted_by(item => item.low)
+  for done, item in sorted {
+    invariant are_reaches(sorted[..done], reaches)
+    invariant reaches.size == done and every i, reach in reaches { reach.low == sorted[i].low }
+
     high = if reaches.last() is some(last) { max(last.high, item.high) } else { item.high }
     reaches.push(Reach { low: item.low, high })
   }
@@ -44,6 +65,8 @@ pub data Choice { groups: GroupList? = none, box: Bounds? = none }
 pub fn Choice.is_all(self) -> Bool { @groups is none and @box is none }
 
 pub fn Choice.takes(self, mesh: Mesh, element: ElementIndex) -> Bool {
+  proved require Int(element) < mesh.elements.size
+
   group = mesh.elements[element].label.group
   if @groups is some(list) and not list.has(group) { return false }
   if @box is some(box) { box.has(anchor_of(mesh, element)) } else { true }
@@ -51,10 +74,15 @@ pub fn Choice.takes(self, mesh: Mesh, element: ElementIndex) -> Bool {
 
 // The least x, the least y and the least z of the element's points, each taken separately.
 pub fn anchor_of(mesh: Mesh, element: ElementIndex) -> Location {
+  proved require Int(element) < mesh.elements.size
+  claim is_least_of(mesh, mesh.points_of(element), result)
+
   points = mesh.points_of(element)
   first = mesh.points[points[0]]
   var anchor = Location { x: first.x, y: first.y, z: first.z }
-  for index in points {
+  for done, index in points {
+    invariant is_least_of(mesh, points[..max(done, 1)], anchor)
+
     point = mesh.points[index]
     if point.x < anchor.x { anchor.x = point.x }
     if point.y < anchor.y { anchor.y = point.y }
@@ -62,4 +90,59 @@ pub fn anchor_of(mesh: Mesh, element: ElementIndex) -> Location {
   }
 
   anchor
+}
+
+spec fn is_least_of(mesh: Mesh, points: [PointIndex], at: Location) -> Bool {
+  (every index in points {
+    mesh.points.get(Int(index)) is some(point)
+      and not (point.x < at.x or point.y < at.y or point.z < at.z)
+  })
+    and (any index in points { identical(mesh.points[index].x, at.x) })
+    and (any index in points { identical(mesh.points[index].y, at.y) })
+    and (any index in points { identical(mesh.points[index].z, at.z) })
+}
+
+// Boxes that don't overlap never share an element.
+pub proof fn no_element_is_shared(mesh: Mesh, a: Bounds, b: Bounds, element: ElementIndex) {
+  require Int(element) < mesh.elements.size, are_apart(a, b)
+  claim not (Choice { box: a }.takes(mesh, element) and Choice { box: b }.takes(mesh, element))
+}
+
+// They may touch.
+spec fn are_apart(a: Bounds, b: Bounds) -> Bool {
+  a.high.x <= b.low.x
+    or a.high.y <= b.low.y
+    or a.high.z <= b.low.z
+    or b.high.x <= a.low.x
+    or b.high.y <= a.low.y
+    or b.high.z <= a.low.z
+}
+
+// Cutting a box in two, along any axis, loses none of its elements and adds none.
+pub proof fn a_cut_loses_nothing(
+  mesh: Mesh,
+  box: Bounds,
+  below: Bounds,
+  above: Bounds,
+  element: ElementIndex,
+) {
+  require Int(element) < mesh.elements.size, is_cut_into(box, below, above)
+  claim Int(Choice { box }.takes(mesh, element))
+    == Int(Choice { box: below }.takes(mesh, element))
+      + Int(Choice { box: above }.takes(mesh, element))
+}
+
+spec fn is_cut_into(box: Bounds, below: Bounds, above: Bounds) -> Bool {
+  (low, high, cut) = (box.low, box.high, below.high)
+  below.low == low
+    and above.high == high
+    and ((low.x <= cut.x <= high.x
+        and cut == Location { ..high, x: cut.x }
+        and above.low == Location { ..low, x: cut.x })
+      or (low.y <= cut.y <= high.y
+        and cut == Location { ..high, y: cut.y }
+        and above.low == Location { ..low, y: cut.y })
+      or (low.z <= cut.z <= high.z
+        and cut == Location { ..high, z: cut.z }
+        and above.low == Location { ..low, z: cut.z }))
 }

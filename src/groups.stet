@@ -8,7 +8,16 @@ pub fn count_groups(mesh: Mesh) -> List<Group> {
   claim are_groups_of(mesh, result)
 
   var counts = Map<Int, Int>()
-  for element in mesh.elements { counts.increment(element.label.group) }
+  for done, element in mesh.elements {
+    invariant every number: Int {
+      (counts.get(number) else 0) == size_of(mesh.elements[..done], number)
+    }
+
+    invariant every _, count in counts { count > 0 }
+
+    counts.increment(element.label.group)
+  }
+
   counts.keys().sorted().map(number => Group { number, element_count: counts[number] })
 }
 

@@ -119,6 +119,14 @@ pub proof fn smallest_limit_is_exact(mesh: Mesh, limit: Size) {
   claim mesh.fits(limit) == (limit >= mesh.smallest_limit)
 }
 
+pub proof fn corners_are_in_order(mesh: Mesh, a: Int, b: Int) {
+  require 0 <= a < b < mesh.elements.size
+  decreases b
+  claim mesh.elements[a].end_corner <= mesh.elements[b].first_corner
+
+  if a < b - 1 { corners_are_in_order(mesh, a, b - 1) }
+}
+
 pub fn Mesh.new() -> Mesh { Mesh {} }
 
 pub fn Mesh.add_point(edit self, point: Point) -> PointIndex {
@@ -134,6 +142,11 @@ pub fn Mesh.add_element(edit self, label: Label, corners: [PointIndex]) {
   require not corners.is_empty(), @corners.size + corners.size <= max_count
   require corners.all(point => Int(point) < @points.size)
   proved require suits_kind(label.kind, corners.size)
+  claim identical(@points, old @points) and @elements.size == old @elements.size + 1
+  claim @corners == old @corners + corners
+  claim every corner, owner in @owners {
+    owner == ((old @owners).get(corner) else old @elements.size)
+  }
 
   hash_numbers(edit @hash, [
     u64.wrap(label.id),
@@ -179,5 +192,7 @@ pub fn Mesh.names_of(self, group: Int) -> [List<u8>] {
 pub fn Mesh.digest(self) -> u64 { @hash.digest() }
 
 pub fn Mesh.points_of(self, element: ElementIndex) -> [PointIndex] {
+  require Int(element) < @elements.size
+
   @corners[@elements[element].first_corner..@elements[element].end_corner]
 }

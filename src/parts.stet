@@ -4,6 +4,7 @@ import bitset { BitSet }
 import xxh
 import ./atlas { Atlas }
 import ./choice { Choice }
+import ./extract { is_in_file_order }
 import ./mesh { ElementIndex, Mesh, count_different, room_for }
 
 pub type Part {
@@ -17,11 +18,36 @@ pub type Part {
   // A hash of `chosen`. Two different parts could share one.
   pub readonly fingerprint: u64,
 }
+  claim every i: Int {
+    if @chosen.has(i) { 0 <= i < @atlas.mesh.elements.size }
+  }
+  claim @element_count == count_below(@chosen, @atlas.mesh.elements.size)
+  claim is_smallest_limit(@atlas.mesh.value, @chosen, @smallest_limit)
 
-pub fn Part.whole(take atlas: Atlas) -> Part { gather(Frozen.of(atlas), _ => true) }
+spec fn count_below(chosen: BitSet, end: Int) -> Int {
+  range_list(0, end).count(i => chosen.has(i))
+}
+
+// Every chosen element fits the limit, and some chosen element needs all of it.
+spec fn is_smallest_limit(mesh: Mesh, chosen: BitSet, limit: Int) -> Bool {
+  (every i, element in mesh.elements {
+    if chosen.has(i) { room_for(mesh.corners, element) <= limit }
+  })
+    and (limit == 0 or any i, element in mesh.elements {
+      chosen.has(i) and room_for(mesh.corners, element) == limit
+    })
+}
+
+pub fn Part.whole(take atlas: Atlas) -> Part {
+  claim identical(result.atlas.value, old atlas) and result.is_whole()
+
+  gather(Frozen.of(atlas), _ => true)
+}
 
 // Returns the part with those of this one's elements that the choice takes.
 pub fn Part.narrow(self, choice: Choice) -> Part {
+  claim result.is_narrowed(self, choice)
+
   mesh = @mesh()
   gather(@atlas, element => @chosen.has(Int(element)) and choice.takes(mesh, element))
 }
@@ -36,6 +62,13 @@ inline fn gather(atlas: Frozen<Atlas>, is_chosen: fn(ElementIndex) -> Bool) -> P
   mesh = atlas.mesh.value
   var chosen = BitSet(), used = BitSet(), element_count = 0, smallest_limit = 0
   for i in 0..mesh.elements.size {
+    invariant every other: Int {
+      chosen.has(other) == (0 <= other < i and is_chosen(ElementIndex(other)))
+    }
+
+    invariant element_count == count_below(chosen, i)
+    invariant is_smallest_limit(mesh, chosen, smallest_limit)
+
     if not is_chosen(ElementIndex(i)) { continue }
     chosen.add(i)
     element_count += 1
@@ -60,7 +93,11 @@ fn fingerprint_of(chosen: BitSet) -> u64 {
 
 pub fn Part.mesh(self) -> read Mesh { @atlas.mesh.value }
 
-pub fn Part.is_whole(self) -> Bool { @element_count == @mesh().elements.size }
+pub fn Part.is_whole(self) -> Bool {
+  claim result == every i in 0..@mesh().elements.size { @chosen.has(i) }
+
+  @element_count == @mesh().elements.size
+}
 
 pub fn Part.has_same_elements(self, other: Part) -> Bool {
   @chosen.has_all(other.chosen) and other.chosen.has_all(@chosen)
@@ -83,9 +120,18 @@ pub spec fn Part.is_listed_by(self, order: [ElementIndex]) -> Bool {
 
 // The chosen elements, in the order of their lines in the mesh's file.
 pub fn Part.file_order(self) -> List<ElementIndex> {
+  claim @is_listed_by(result) and is_in_file_order(@mesh(), result)
+  claim never panics
+  claim terminates
+
   var order = List<ElementIndex>()
   order.reserve(@element_count)
   for i in 0..@mesh().elements.size {
+    invariant order.size == count_below(@chosen, i) and is_in_file_order(@mesh(), order)
+    invariant every element: ElementIndex {
+      order.has(element) == (Int(element) < i and @chosen.has(Int(element)))
+    }
+
     if @chosen.has(i) { order.push(ElementIndex(i)) }
   }
 

@@ -3,7 +3,7 @@ import bitset { BitSet }
 import xxh
 import ./atlas { Atlas }
 import ./extract { Extract }
-import ./mesh { ElementIndex, Mesh }
+import ./mesh { ElementIndex, Mesh, room_for }
 import ./parts { Part }
 import ./releases { Releases }
 import ./route { file_order, has_each_once }
@@ -33,19 +33,50 @@ pub spec fn Plan.is_for(self, part: Part, limit: Int) -> Bool {
 pub fn Plan.new(part: Frozen<Part>, limit: Size) -> Plan {
   require limit >= part.smallest_limit
   claim identical(result.part, part) and result.limit == limit
+
+  // The stream is the best course through the whole mesh, or through a copy of just the part.
+  claim if part.is_whole() and best_course(part.atlas.value, limit) returns best {
+    result.order == best.order
+      and result.repeats == best.releases.repeats
+      and result.schedule().by_corner == best.releases.by_corner
+  }
+
+  claim if not part.is_whole()
+      and Extract(part.mesh(), part.file_order()) returns alone
+      and best_course(alone.atlas, limit) returns best {
+    result.repeats == best.releases.repeats
+      and alone.translates(best.schedule(alone.atlas), result.schedule())
+  }
+
   claim never panics
   claim terminates
 
   if part.is_whole() {
-    Course { order, releases: chosen } = best_course(part.atlas.value, limit)
-    return assemble(part, limit, order, chosen, pack(chosen.by_corner, corner => corner))
+    whole = best_course(part.atlas.value, limit)
+    proof route.lists_each_once(whole.order, part.element_count)
+    released = pack(whole.releases.by_corner, corner => corner)
+    prove Schedule.of(part.mesh(), whole.order, released).by_corner == whole.releases.by_corner
+    return assemble(part, limit, take whole.order, whole.releases, released)
   }
 
   // The copy takes about ten times the memory of a plan, so the plan doesn't keep it.
-  extract = Extract(part.mesh(), part.file_order())
-  course = best_course(extract.atlas, limit)
-  released = pack(course.releases.by_corner, corner => extract.corners[corner])
-  assemble(part, limit, extract.order_in_whole(course.order), course.releases, released)
+  alone = Extract(part.mesh(), part.file_order())
+  prove every i, element in alone.atlas.mesh.elements {
+    room_for(alone.atlas.mesh.corners, element) <= limit
+  } by {
+    extract.needs_no_more_room(alone, part.mesh(), i)
+  }
+
+  course = best_course(alone.atlas, limit)
+  order = rearrange(alone.elements, course.order)
+  released = pack(course.releases.by_corner, corner => alone.corners[corner])
+  proof extract.the_rules_carry_over(
+    alone,
+    course.schedule(alone.atlas),
+    Schedule.of(part.mesh(), order, released),
+    limit,
+  )
+  assemble(part, limit, order, course.releases, released)
 }
 
 fn assemble(
@@ -55,14 +86,36 @@ fn assemble(
   chosen: Releases,
   take released: BitSet,
 ) -> Plan {
+  proved require part.is_listed_by(order)
+  proved require Schedule.of(part.mesh(), order, released).keeps_the_rules(limit)
+
   id = identify(part.mesh(), limit, order, chosen)
   Plan { mesh: part.atlas.mesh, part, id, limit, order, repeats: chosen.repeats, released }
 }
 
+// Puts the elements in this order of their positions in the list.
+fn rearrange(elements: [ElementIndex], order: [ElementIndex]) -> List<ElementIndex> {
+  proved require has_each_once(order, elements.size) and elements.all_distinct(element => element)
+  claim result.size == elements.size and result.all_distinct(element => element)
+  claim every step, position in order { result[step] == elements[Int(position)] }
+  claim every element: ElementIndex { result.has(element) == elements.has(element) }
+  claim never panics
+  claim terminates
+
+  proof route.lists_each_once(order, elements.size)
+  rearranged = order.map(position => elements[Int(position)])
+  proof pigeonhole(rearranged, element => element, elements)
+  rearranged
+}
+
 inline fn pack(flags: [Bool], position_of: fn(Size) -> Size) -> BitSet {
   var bits = BitSet()
-  for i, is_set in flags {
-    if is_set { bits.add(position_of(i)) }
+  for done, is_set in flags {
+    invariant every position: Int {
+      bits.has(position) == any i in 0..done { flags[i] and position_of(i) == position }
+    }
+
+    if is_set { bits.add(position_of(done)) }
   }
 
   bits
@@ -71,14 +124,14 @@ inline fn pack(flags: [Bool], position_of: fn(Size) -> Size) -> BitSet {
 // An order of all of a mesh's elements, and the releases for it.
 data Course { order: List<ElementIndex>, releases: Releases }
 
+spec fn Course.schedule(self, atlas: Atlas) -> Schedule {
+  Schedule { mesh: atlas.mesh.value, order: @order, by_corner: @releases.by_corner }
+}
+
 fn best_course(atlas: Atlas, limit: Size) -> Course {
   require limit >= atlas.mesh.smallest_limit
   claim has_each_once(result.order, atlas.mesh.elements.size)
-  claim Schedule {
-    mesh: atlas.mesh.value,
-    order: result.order,
-    by_corner: result.releases.by_corner,
-  }.keeps_the_rules(limit)
+  claim result.schedule(atlas).keeps_the_rules(limit)
 
   // A caller never does worse than by reading the file from the top.
   spec element_count = atlas.mesh.elements.size

@@ -53,6 +53,8 @@ pub fn new_deadline() -> MonotonicTime { Clock.monotonic() + max_wait }
 
 // Returns none if the server is too busy.
 pub fn part_for(whole: Frozen<Part>, choice: Choice, deadline: MonotonicTime) -> Frozen<Part>? {
+  claim if result is some(part) { part.is_narrowed(whole.value, choice) }
+
   try in_turn(deadline, () => compute(() => Frozen.of(whole.narrow(choice))))
 }
 

@@ -23,6 +23,18 @@ pub proof fn listed_at_one_step(order: [ElementIndex], element_count: Int, posit
     and every other, element in order { (Int(element) == position) == (other == step) }
 }
 
+pub proof fn lists_each_once(order: [ElementIndex], element_count: Int) {
+  require has_each_once(order, element_count)
+  claim order.all_distinct(element => element)
+  claim every element: ElementIndex { order.has(element) == (Int(element) < element_count) }
+
+  prove every step, element in order {
+    every other in 0..step { order[other] != element }
+  } by {
+    listed_at_one_step(order, element_count, Int(element))
+  }
+}
+
 // The elements in the order of their lines in the mesh's file.
 pub fn file_order(element_count: Size) -> List<ElementIndex> {
   require element_count <= max_count

@@ -149,6 +149,18 @@ fn change_part(
 }
 
 fn choose_part(catalog: Catalog, choice: Choice) -> Frozen<Part> {
+  claim if succeeds { result.is_narrowed(catalog.whole.value, choice) }
+  claim if fails refusal { is_fair_refusal(catalog, choice, refusal) }
+
+  // Checking nothing would look like a pass, so a slip in a request can't go unnoticed.
+  claim if succeeds {
+    choice.is_all() or any i in 0..catalog.mesh().elements.size { result.chosen.has(i) }
+  }
+
+  claim if succeeds and choice.groups is some(list) {
+    every range in list.items { catalog.has_group_in(range) }
+  }
+
   if choice.is_all() { return catalog.whole }
   if choice.groups?.items.first_where(range => not catalog.has_group_in(range)) is some(range) {
     fail Refusal.no_group(range.written)
