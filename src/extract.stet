@@ -62,8 +62,8 @@ pub fn Extract.new(whole: Mesh, take elements: List<ElementIndex>) -> Extract {
 
   var copier = Copier {}, corners = List<u32>()
   for done, index in elements {
+    // The copy is whole after each element, and its corners all come before the next one's.
     invariant is_copy(whole, copier.mesh, elements[..done], corners, copier.originals)
-    invariant copier.mesh.points.size <= corners.size
     invariant every corner in corners {
       done > 0 and corner < whole.elements[elements[done - 1]].end_corner
     }

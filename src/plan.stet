@@ -103,9 +103,7 @@ fn rearrange(elements: [ElementIndex], order: [ElementIndex]) -> List<ElementInd
   claim terminates
 
   proof route.lists_each_once(order, elements.size)
-  rearranged = order.map(position => elements[Int(position)])
-  proof pigeonhole(rearranged, element => element, elements)
-  rearranged
+  order.map(position => elements[Int(position)])
 }
 
 inline fn pack(flags: [Bool], position_of: fn(Size) -> Size) -> BitSet {

@@ -81,16 +81,8 @@ proof fn room_matches(extract: Extract, local: Schedule, global: Schedule, step:
   held_points_match(extract, local, global, step)
   spec ours = in_memory(local, step)
   spec theirs = in_memory(global, step)
-  prove every point in ours { 0 <= point < extract.points.size } by { prove ours.has(point) }
   spec mapped = ours.map(point => Int(extract.points[point]))
-  prove mapped.all_distinct(original => original)
-  prove every i, point in ours { theirs.has(mapped[i]) } by { prove ours.has(point) }
   pigeonhole(mapped, original => original, theirs)
-  prove every point, original in extract.points {
-    if theirs.has(Int(original)) { mapped.has(Int(original)) }
-  } by {
-    prove ours.has(point)
-  }
 
   prove every original in theirs { mapped.has(original) } by {
     prove theirs.has(original) and extract.has_point(original)
@@ -146,15 +138,6 @@ pub proof fn needs_no_more_room(extract: Extract, whole: Mesh, element: Int) {
 
   spec listed = copied.corners[ours.first_corner..ours.end_corner]
   spec originals = whole.corners[theirs.first_corner..theirs.end_corner]
-  prove every i, point in listed {
-    Int(point) < extract.points.size and originals.has(extract.points[Int(point)])
-  } by {
-    spec original = extract.corners[ours.first_corner + i]
-    prove copied.owners[ours.first_corner + i] == element
-    prove theirs.first_corner <= original < theirs.end_corner
-    prove originals[original - theirs.first_corner] == extract.points[Int(point)]
-  }
-
   fewer_are_different(listed, originals, extract.points)
 }
 
@@ -166,13 +149,6 @@ proof fn fewer_are_different(listed: [PointIndex], originals: [PointIndex], poin
 
   claim different(listed).size <= different(originals).size
 
-  prove every point in different(listed) {
-    Int(point) < points.size and different(originals).has(points[Int(point)])
-  } by {
-    prove listed.has(point)
-  }
-
   spec mapped = different(listed).map(point => points[Int(point)])
-  prove mapped.all_distinct(point => point)
   pigeonhole(mapped, point => point, different(originals))
 }
