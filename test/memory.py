@@ -33,12 +33,13 @@ def server_with(megabytes):
         server.wait()
 
 
-def ask(request):
-    """Returns the first line of the reply, on a connection of its own."""
+def ask(request, skip=0):
+    """Returns the first line of the reply after `skip` others, on a connection of its own."""
     with socket.create_connection(("127.0.0.1", PORT), timeout=120) as connection:
         connection.sendall(request.encode() + b"\n")
         try:
-            return connection.makefile("rb").readline().decode()
+            lines = connection.makefile("rb")
+            return [lines.readline() for _ in range(skip + 1)][-1].decode()
         except ConnectionResetError:
             return "the connection was reset"
 
@@ -83,10 +84,26 @@ def check_no_room_is_busy(megabytes):
         assert ask("info") == f"mesh {POINTS} {ELEMENTS} 8\n"
 
 
+def check_a_part_with_no_room_is_busy(megabytes):
+    """A large part is planned on a copy. If that doesn't fit, another caller's stream goes on."""
+    with server_with(megabytes), socket.create_connection(("127.0.0.1", PORT), 120) as other:
+        lines = other.makefile("rb")
+        other.sendall(b"start 100\n")
+        assert lines.readline().startswith(b"stream ") and lines.readline().startswith(b"check ")
+
+        reply = ask(f"part box 1 0 -99 {LENGTH} 99 99\nstart 100", skip=1)
+        assert reply == "error busy\n", f"{megabytes} MB, a large part: {reply}"
+        reply = ask("part box 1 0 -99 9 99 99\nstart 100", skip=1)
+        assert reply.startswith("stream "), f"{megabytes} MB, a small part: {reply}"
+        other.sendall(b"next 0 1\n")
+        assert lines.readline() == b"batch 0 1\n"
+
+
 write_mesh(LENGTH, is_shuffled=False)
 least = find_least_memory()
 print(f"one caller needs {least} MB")
 check_no_room_is_busy(least - 2 * PLAN_MB)
+check_a_part_with_no_room_is_busy(least + 3 * PLAN_MB)
 
 # From little more than one caller needs, to room for a full shelf and several plans in the making.
 for spare_plans in [2, 3, 5, 8, 12, 24]:
