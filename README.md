@@ -1,6 +1,6 @@
 # A mesh through small memory
 
-A TCP server that streams a huge engineering mesh to callers that can hold only some of its points. A caller says how many it can keep. The server walks through neighboring elements, or follows the file if that repeats fewer points. It sends each point just before it's needed, and says when to forget it. After an interruption, it sends the points that were in memory and goes on.
+A TCP server that streams a huge engineering mesh to callers that can hold only some of its points. A caller says how many it can keep, and may choose just a part of the mesh. The server walks through neighboring elements, or follows the file if that repeats fewer points. It sends each point just before it's needed, and says when to forget it. After an interruption, it sends the points that were in memory and goes on.
 
     stet build
     tmp/main --listen 127.0.0.1:7400 --mesh examples/deck.msh
@@ -91,7 +91,7 @@ A part's stream is the one that a file with only its element lines would give, a
 For each limit, the server compares two orders: its own walk through neighboring elements, and the order of the element lines in the file, whatever their ids are. It works out the fewest repeats that each allows. The stream is in the file's order if that needs fewer, even where one element doesn't touch the next. Otherwise, and on a tie, it follows the walk. Some third order might repeat fewer still.
 
 ## Size and speed
-On four cores, a girder of 4 million bricks (a shuffled 400 MB file, with 441 points in a cross-section) loads in 7 s and takes under 700 MB. The first `start` with a given limit takes 4 to 6 s and keeps 50 MB, a `resume` takes up to 2 s more, and the whole stream takes 3 to 6 s to send. With eight plans kept and three being made, the server takes up to 1.6 GB. Its memory limit is the machine's or the container's, unless STET_MEMORY sets one, as in `STET_MEMORY=2G`. Leave a third of that spare, or plans can't be made.
+On four cores, a girder of 4 million bricks (a shuffled 400 MB file, with 441 points in a cross-section) loads in 7 s and takes under 700 MB. The first `start` with a given limit takes 4 to 6 s and keeps 20 MB, a `resume` takes up to 2 s more, and the whole stream takes 3 to 6 s to send. With eight plans kept and three being made, the server takes up to 1.6 GB. Its memory limit is the machine's or the container's, unless STET_MEMORY sets one, as in `STET_MEMORY=2G`. Leave a third of that spare, or plans can't be made.
 
 | Limit | 8 | 64 | 200 | 484 |
 |-|-|-|-|-|
@@ -99,14 +99,22 @@ On four cores, a girder of 4 million bricks (a shuffled 400 MB file, with 441 po
 
 If the file lists one cross-section after another, a plan takes about 2 s at most, and there are no repeats from a limit of 464. A limit that only just fits the file's order leaves room for about one element in each batch. The extra `batch` and `check` lines can then make the stream up to 40% larger and 20% slower to send, and a few points more of room avoids that.
 
+Choosing a part goes through all of the elements once, which takes 0.05 to 0.4 s for 3.4 million shells. The rest takes time by the part's size, so a hundredth of that mesh takes about a fifteenth of the whole's time. A connection holds its part as a bit for each element, and a part's plan is no larger than the whole's. But that plan is made on a temporary copy of the part. For nearly all of a mesh, it takes 3 to 6 times as long as the whole's plan, and the server needs about twice the memory: 570M for a million bricks, where the whole needs 305M. Without that much, the `start` gets `error busy`.
+
 ## What's proved, checked and tested
 **Proved of every mesh that's loaded:** each element of types 1 to 19 has as many points as the server's table of types says. The table's numbers are only tested, and so is that a good file isn't refused.
 
-**Proved of every plan,** for any mesh that has been loaded and any limit that fits it:
-- The order has each element exactly once.
+**Proved of groups and parts,** once the request has been parsed:
+- The list of groups has just those that have elements, lowest first, with the right counts. Their names are only tested.
+- A part has just the elements that are in a listed group and whose anchors are in the box, and its count of elements and its smallest limit are exact. Its count of points is only tested. The rule for being in a box is the server's own, and is tested against another wording.
+- Boxes that don't overlap share no element, and cutting a box in two along an axis gives each of its elements to exactly one half.
+- `part` is refused with `no-group` for the first item that matches nothing, and with `empty-part` only if nothing is chosen. It's otherwise refused only as busy. An accepted `part` has no such item, isn't empty unless it's `part all`, and ends the stream. No other request changes the part.
+
+**Proved of every plan,** for any part of a mesh that has been loaded and any limit that fits it:
+- The order has each of the part's elements exactly once, and no other.
 - A point is sent only with an element that needs it, when the caller doesn't have it. It's released once each time, right after an element that uses it, and nothing is held after the last element.
 - A point comes again only if the caller's memory was full at some element while it was away.
-- A plan never has more repeats than the server's rule for releasing points gives in the file's order. It's in the file's order if that gives fewer than the walk, and otherwise it's the walk's. That the repeats are counted right, and that this rule gives the fewest for an order, is only tested.
+- A plan never has more repeats than the server's rule for releasing points gives in the file's order. It's in the file's order if that gives fewer than the walk, and otherwise it's the walk's. That the repeats are counted right, and that this rule gives the fewest for an order, is only tested. For a part, both orders are those of a copy with just its elements.
 - Making a plan, rebuilding a stream and taking a batch always end, and never panic. They can still run out of memory.
 
 **Proved of every stream,** before its batches are written as text:
@@ -116,9 +124,9 @@ If the file lists one cross-section after another, a plan takes about 2 s at mos
 - A resume has the same set of points that an unbroken stream of that plan has at that element.
 
 **Proved of every request,** once it has been parsed:
-- `error limit-too-small` is given just when some element has more different points than the limit, and names the smallest limit that works. A `start` is otherwise refused only as busy.
+- `error limit-too-small` is given just when some element of the part has more different points than the limit, and names the smallest limit that works. A `start` is otherwise refused only as busy.
 - A `resume` is otherwise refused only as busy, for an ID that isn't the plan's, or for a count that's past the end.
-- An accepted `start` or `resume` has a plan for the caller's own limit, even if it was kept from earlier. It begins at 0, or at just the confirmed count of a plan with that ID.
+- An accepted `start` or `resume` has a plan for the caller's own elements and limit, even if it was kept from earlier. It begins at 0, or at just the confirmed count of a plan with that ID.
 - `next` is refused just when there's no stream, or it doesn't confirm exactly what was sent. If it runs to its end, its batches go from that count to COUNT elements later, or to the last element.
 
 The proofs stop where a batch or a point is handed over to be written. They don't say that the server ever has the time or the memory for a caller.
@@ -127,13 +135,14 @@ The proofs stop where a batch or a point is handed over to be written. They don'
 
 **Only tested:**
 - Reading the file, parsing requests, and writing and sending the lines and their checks. That includes the number of repeats in the `stream` line.
-- That the same mesh and limit give the same stream after a restart, and that any other gives another ID. An ID is a 64-bit hash, so two could match by chance.
+- That the same mesh, elements and limit give the same stream after a restart, and that any other gives another ID. An ID is a 64-bit hash, so two could match by chance.
+- That a part's stream is the same as that of a file with only its element lines. test/parts.py checks the built server's time and memory for parts, and that choosing one doesn't stall a stream.
 - That the walk goes through neighbors, and that no other way of releasing points repeats fewer in either order, which is compared with an exhaustive search.
 - The timeouts, the shutdown, whose turn it is, and when the server is busy. Tasks that sleep stand in for slow plans and rebuilds. test/full.py fills the built server with callers, and slow/resumes.py, which is run by hand, sends it more resumes than it has time for.
 - What happens when there's no memory to make a plan. test/memory.py runs the built server under several limits.
 - Whole callers that meet cut and damaged replies, restarts and other callers. test/large.py streams a million elements from the built server, and kills it halfway.
 
 ## The code
-gmsh.stet reads the file into mesh.stet, incidence.stet lists each point's elements, and atlas.stet finds the mesh's ends. For each limit, walk.stet orders the elements, releases.stet decides when points are dropped, and plan.stet takes that order or the file's. stream.stet follows a plan in batches, planner.stet shares out the cores and keeps the latest plans, and talk.stet handles a connection.
+gmsh.stet reads the file into mesh.stet, incidence.stet lists each point's elements, and atlas.stet finds the mesh's ends. groups.stet counts the groups, and catalog.stet holds what all connections share. choice.stet says which elements a request takes, parts.stet gathers them, and extract.stet copies them to be planned. For each part and limit, walk.stet orders the elements, releases.stet decides when points are dropped, and plan.stet takes that order or the file's. stream.stet follows a plan in batches, planner.stet shares out the cores and keeps the latest plans, and talk.stet handles a connection.
 
 schedule.stet states the rules that every plan keeps, and pieces.stet says what a connected piece is. The longer proofs are in src/proofs/.
