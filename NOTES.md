@@ -1,7 +1,7 @@
 # Notes
 
 ## Open questions about the spec
-None.
+- Should a box that begins exactly where the mesh ends be empty? It is now, on an axis along which the mesh has thickness. The box that ends there takes the anchors on that face, so giving them to both would break rule 11. On a plate that ends at x = 4, `part box 4 0 -1 5 4 1` gets `error empty-part`, even if lines run along that edge.
 
 ## Rules that must always hold
 1. I get every element exactly once, however often I'm interrupted.
@@ -15,6 +15,7 @@ None.
 9. I never get an element of types 1 to 19 with the wrong number of points.
 10. I get each element of my part exactly once, and no other, however often I'm interrupted and whatever other callers choose. Rules 2 to 9 hold within a part, as if the file had only its element lines.
 11. Boxes that divide the mesh without overlapping give each element to exactly one of them.
+12. If my mesh has thickness along all three axes, the box that `extent` gives has every element.
 
 ## Other rules
 - A resume needs the limit that the stream began with, since the order depends on it.
@@ -22,9 +23,10 @@ None.
 - A limit or a count over 2^56 counts as 2^56, so a caller with no limit can send any huge one.
 - A group's number in a request is digits, after an optional `-`, and may be any that a file can have. One that doesn't fit 64 bits counts as 2^64 or -2^64, so it matches nothing by itself, but can end a range.
 - Only a range in LIST can run backward. A box with a lower bound above its upper one is just empty.
+- A box takes the anchors on its upper bound just when that bound equals the whole mesh's greatest value on that axis, and the mesh has thickness along it. There's no tolerance, but -0 equals 0.
 - `next` has to ask for at least one element.
 - A batch has at most 256 elements, and as few as one when memory is tight.
-- A point that no element uses is never sent. `info` still counts it, and `part all` doesn't.
+- A point that no element uses is never sent. `info` still counts it, and `part all` and `extent` don't.
 - An element that names a point twice needs room for it once.
 - An element needs at least one node, even if its type isn't checked.
 - An element's group is its first tag, or 0, and its other tags are dropped.
@@ -33,7 +35,7 @@ None.
 - A line of `$PhysicalNames` gives a name if it has two whole numbers, and the rest begins and ends with a quote. All that's between those two quotes is the name, even if it's empty, isn't UTF-8 or has more quotes. A name that's given twice is listed twice.
 - A mesh may have 4 billion points and 4 billion corners, and a line of its file may have 1 MiB, with its line ending.
 - A request may have 256 bytes, and take 30 s to arrive. A caller that's silent, or reads nothing, for 10 minutes is disconnected, and can resume.
-- Three plans are made or parts chosen at a time, and the latest eight plans are kept, whichever parts they're of. `part all` needs no turn, and nor does finding a `no-group` error. One address can have only two of the three, and what it has queued doesn't keep another address from the third. Resumes are rebuilt one to a core.
+- Three plans are made or parts chosen at a time, and the latest eight plans are kept, whichever parts they're of. `extent` and `part all` need no turn, and nor does finding a `no-group` error. One address can have only two of the three, and what it has queued doesn't keep another address from the third. Resumes are rebuilt one to a core.
 - A caller that waits 2 minutes in all for one request's turns gets `error busy`. So does a new one when the server has no room for more connections, or they're arriving too fast. A caller that hangs up keeps its place in line.
 - If memory runs out while a part is chosen, a plan is made or a resume is rebuilt, the kept plans are dropped and it's tried once more. If that fails too, the caller gets `error busy`, and the log says why.
 - On SIGTERM, a reply that's under way has about 3 s to finish, and is then cut off. A caller that's still waiting for its part or its stream then gets `error busy`.
