@@ -37,6 +37,7 @@ Requests and replies are lines of words, each ended by LF.
 |-|-|
 | `info` | `mesh POINTS ELEMENTS SMALLEST-LIMIT` |
 | `groups` | A line `group NUMBER ELEMENTS "NAME"…` for each group that has elements, lowest first, then `check`. The names are those in the file's `$PhysicalNames`, byte for byte |
+| `extent` | `extent X0 Y0 Z0 X1 Y1 Z1`, the least and the greatest x, y and z of the points that elements use, written as in `point` lines |
 | `part …` | `part POINTS ELEMENTS SMALLEST-LIMIT`, for the chosen elements and the points that they use. See Parts |
 | `start LIMIT` | `stream ID ELEMENTS REPEATS`, then `check`. REPEATS is how many extra times points will be sent, in all |
 | `next CONFIRMED COUNT` | Batches with the next COUNT elements, or all that are left. If none are left, `done ELEMENTS` |
@@ -62,7 +63,7 @@ The server closes the connection after an error.
 | Error | Meaning |
 |-|-|
 | `error no-group ITEM` | This item of a `part`'s LIST is the first that matches no element in the whole mesh |
-| `error empty-part` | The groups and the box choose nothing |
+| `error empty-part` | The groups and the box choose nothing, or `extent` was asked of a mesh with no elements |
 | `error limit-too-small SMALLEST` | Some element of the part has more points than the limit |
 | `error wrong-stream` | The mesh, the part, the limit or the server's way of ordering has changed. Start over |
 | `error wrong-count SENT` | `next` didn't confirm just what was sent. Resume |
@@ -72,7 +73,7 @@ The server closes the connection after an error.
 | `error busy` | The server has no time or no memory for this now. Try again later |
 
 ## Parts
-`part` chooses the elements that later `start` and `resume` requests on the connection cover. It replaces any earlier choice, and ends any stream. A connection begins with the whole mesh, and `info` and `groups` always describe that.
+`part` chooses the elements that later `start` and `resume` requests on the connection cover. It replaces any earlier choice, and ends any stream. A connection begins with the whole mesh, and `info`, `groups` and `extent` always describe that.
 
 | Request | Elements |
 |-|-|
@@ -143,6 +144,6 @@ The proofs stop where a batch or a point is handed over to be written. They don'
 - Whole callers that meet cut and damaged replies, restarts and other callers. test/large.py streams a million elements from the built server, and kills it halfway.
 
 ## The code
-gmsh.stet reads the file into mesh.stet, incidence.stet lists each point's elements, and atlas.stet finds the mesh's ends. groups.stet counts the groups, and catalog.stet holds what all connections share. choice.stet says which elements a request takes, parts.stet gathers them, and extract.stet copies them to be planned. For each part and limit, walk.stet orders the elements, releases.stet decides when points are dropped, and plan.stet takes that order or the file's. stream.stet follows a plan in batches, planner.stet shares out the cores and keeps the latest plans, and talk.stet handles a connection.
+gmsh.stet reads the file into mesh.stet, incidence.stet lists each point's elements, and atlas.stet finds the mesh's ends. groups.stet counts the groups, extent.stet finds how far the mesh reaches, and catalog.stet holds what all connections share. choice.stet says which elements a request takes, parts.stet gathers them, and extract.stet copies them to be planned. For each part and limit, walk.stet orders the elements, releases.stet decides when points are dropped, and plan.stet takes that order or the file's. stream.stet follows a plan in batches, planner.stet shares out the cores and keeps the latest plans, and talk.stet handles a connection.
 
 schedule.stet states the rules that every plan keeps, and pieces.stet says what a connected piece is. The longer proofs are in src/proofs/.

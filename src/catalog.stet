@@ -1,17 +1,24 @@
 // What the server has to offer. All connections share it, and it never changes.
 import ./atlas { Atlas }
-import ./choice { Range }
+import ./choice { Bounds, Range }
+import ./extent { extent_of, is_extent_of }
 import ./groups { Group, are_groups_of, count_groups }
 import ./mesh { Mesh }
 import ./parts { Part }
 
-pub type Catalog { pub readonly whole: Frozen<Part>, pub readonly groups: List<Group> }
+pub type Catalog {
+  pub readonly whole: Frozen<Part>,
+  pub readonly groups: List<Group>,
+  pub readonly extent: Bounds?,
+}
   claim @whole.is_whole() and are_groups_of(@whole.mesh(), @groups)
+  claim is_extent_of(@whole.mesh(), @extent)
 
 pub fn Catalog.new(take mesh: Mesh) -> Catalog {
   whole = Frozen.of(Part.whole(Atlas(mesh)))
   groups = count_groups(whole.mesh())
-  Catalog { whole, groups }
+  extent = extent_of(whole.mesh())
+  Catalog { whole, groups, extent }
 }
 
 pub fn Catalog.mesh(self) -> read Mesh { @whole.mesh() }

@@ -92,7 +92,7 @@ pub fn anchor_of(mesh: Mesh, element: ElementIndex) -> Location {
   anchor
 }
 
-spec fn is_least_of(mesh: Mesh, points: [PointIndex], at: Location) -> Bool {
+pub spec fn is_least_of(mesh: Mesh, points: [PointIndex], at: Location) -> Bool {
   (every index in points {
     mesh.points.get(Int(index)) is some(point)
       and not (point.x < at.x or point.y < at.y or point.z < at.z)

@@ -880,6 +880,84 @@ test "a part that waits 2 minutes is told that the server is busy, unless it nee
 
     expect send("b", "part all") == "part 9 4 4\n"
     expect send("b", "groups").starts_with("group 1 4")
+    expect send("b", "extent") == "extent 0 0 0 5 4 0.1\n"
     expect send("b", "part groups 2") == "error no-group 2\n"
+  })
+}
+
+// The faces of a unit cube. Element 2 is its top, and node 9 is unused.
+const cube = """
+  $MeshFormat
+  2.2 0 8
+  $EndMeshFormat
+  $Nodes
+  9
+  1 0 0 0
+  2 1 0 0
+  3 1 1 0
+  4 0 1 0
+  5 0 0 1
+  6 1 0 1
+  7 1 1 1
+  8 0 1 1
+  9 1 1 3
+  $EndNodes
+  $Elements
+  6
+  1 3 1 1 1 2 3 4
+  2 3 1 2 5 6 7 8
+  3 3 1 1 1 2 6 5
+  4 3 1 1 4 3 7 8
+  5 3 1 1 1 4 8 5
+  6 3 1 1 2 3 7 6
+  $EndElements
+
+  """
+
+fn cube_with_mast() -> Text {
+  cube
+    .replace("$Elements\n6\n", "$Elements\n7\n")
+    .replace("$EndElements", "7 1 1 3 7 9\n$EndElements")
+}
+
+// Each of these nodes, given as "x y z", has an element of its own.
+fn file_with_nodes(nodes: [Str]) -> Text {
+  var file = "$MeshFormat\n2.2 0 8\n$EndMeshFormat\n$Nodes\n{nodes.size}\n"
+  for i, node in nodes { file.add("{i} {node}\n") }
+  file.add("$EndNodes\n$Elements\n{nodes.size}\n")
+  for i in 0..nodes.size { file.add("{i} 15 0 {i}\n") }
+  file + "$EndElements\n"
+}
+
+test "extent describes the whole mesh, and leaves the part and the stream alone" {
+  with_server(pontoon(), () => {
+    expect send("a", "extent") == "extent 0 0 0 4 4 0\n"
+    _ = send("a", "part groups 7\nstart 2")
+    expect send("a", "extent") == "extent 0 0 0 4 4 0\n"
+    expect ids_in(send("a", "next 0 9"), "element") == [17, 18]
+    expect send("a", "start 2").contains(" 2 0\n")
+    expect send("a", "extent 1") == "error bad-request\n"
+  })
+}
+
+test "extent counts just the points that elements use" {
+  (file, top) = each((Text(cube), 1), (cube_with_mast(), 3))
+  with_server(file, () => { expect send("a", "extent") == "extent 0 0 0 1 1 {top}\n" })
+}
+
+test "a mesh with no elements has no extent" {
+  with_server(file_with_groups([]), () => {
+    reply = write_bytes("a", "extent\ninfo\n", 1s)
+    expect reply.bytes() == "error empty-part\n" and reply.is_closed()
+    expect send("b", "extent 1") == "error bad-request\n"
+  })
+}
+
+test "extent writes its numbers as point lines do" {
+  with_server(file_with_nodes(["-2.50 1e-320 -1E300", "-0.0 0.30000000000000004 -7"]), () => {
+    points = send("a", "start 1\nnext 0 2").lines().filter(line => line.starts_with("point "))
+    (low, high) = ("-2.5 1e-320 -1e+300", "0 0.30000000000000004 -7")
+    expect points == ["point 0 {low}", "point 1 {high}"]
+    expect send("a", "extent") == "extent {low} {high}\n"
   })
 }

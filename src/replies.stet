@@ -1,5 +1,6 @@
 // Writes the lines that callers receive.
 import crc
+import ./choice { Bounds }
 import ./groups { Group }
 import ./mesh { ElementIndex, Mesh, PointIndex }
 import ./plan { Plan }
@@ -43,6 +44,11 @@ pub fn group_line(mesh: Mesh, group: Group) -> List<u8> {
   var line = "group {group.number} {group.element_count}".into_bytes()
   for name in mesh.names_of(group.number) { line.extend(concat([" \"", name, "\""])) }
   line + ['\n']
+}
+
+pub fn extent_line(extent: Bounds) -> Text {
+  Bounds { low, high } = extent
+  "extent {low.x} {low.y} {low.z} {high.x} {high.y} {high.z}\n"
 }
 
 pub fn Output.add_heading(edit self, plan: Plan) {

@@ -12,6 +12,7 @@ pub data Bookmark { stream_id: u64, confirmed: Size }
 pub type Request =
   | info
   | groups
+  | extent
   | part(Choice)
   | start(limit: Size)
   | resume(limit: Size, bookmark: Bookmark)
@@ -22,6 +23,7 @@ pub fn parse(line: [u8]) -> Request? {
   match words {
     ["info"] => :info
     ["groups"] => :groups
+    ["extent"] => :extent
     ["part", ..] => :part(try parse_choice(words[1..]))
     ["start", limit] => :start(try parse_size(limit))
     ["resume", limit, id, confirmed] => {

@@ -82,7 +82,7 @@ fn respond(edit connection: Connection, edit session: Session, catalog: Catalog,
   // Each request that's answered leaves the session just where its words say.
   claim if succeeds {
     requests.parse(line) is some(request) and match request {
-      :info | :groups => identical(session, old session)
+      :info | :groups | :extent => identical(session, old session)
       :part(choice) =>
         session.part.is_narrowed(catalog.whole.value, choice) and session.stream is none
       :start(limit) => session.has_opened(old session, limit, none)
@@ -100,6 +100,7 @@ fn respond(edit connection: Connection, edit session: Session, catalog: Catalog,
   claim if fails Refusal(refusal) and requests.parse(line) is some(request) {
     match request {
       :info | :groups => false
+      :extent => refusal is :empty_part and catalog.mesh().elements.is_empty()
       :part(choice) => is_fair_refusal(catalog, choice, refusal)
       :start(limit) => refusal is :busy or not (old session).part.fits(limit)
       :resume(limit, _) =>
@@ -112,6 +113,7 @@ fn respond(edit connection: Connection, edit session: Session, catalog: Catalog,
   match requests.parse(line) else fail Refusal.bad_request {
     :info => connection.send("mesh {mesh.points.size} {mesh.elements.size} {mesh.smallest_limit}\n")
     :groups => send_groups(edit connection, catalog)
+    :extent => connection.send(replies.extent_line(catalog.extent else fail Refusal.empty_part))
     :part(choice) => change_part(edit connection, edit session, catalog, choice)
     :start(limit) => open(edit connection, edit session, limit, none)
     :resume(limit, bookmark) => open(edit connection, edit session, limit, bookmark)

@@ -1,0 +1,45 @@
+// How far a mesh reaches along each axis. It's worked out once, at startup.
+import ./choice { Bounds, Location, is_least_of }
+import ./mesh { Mesh, PointIndex }
+
+// The least and the greatest x, y and z of the points that elements use, or none if there are no
+// elements.
+pub fn extent_of(mesh: Mesh) -> Bounds? {
+  claim is_extent_of(mesh, result)
+
+  first = mesh.points[try mesh.corners.first()]
+  var low = Location { x: first.x, y: first.y, z: first.z }
+  var high = low
+  for done, index in mesh.corners {
+    invariant is_least_of(mesh, mesh.corners[..max(done, 1)], low)
+    invariant is_greatest_of(mesh, mesh.corners[..max(done, 1)], high)
+
+    point = mesh.points[index]
+    if point.x < low.x { low.x = point.x }
+    if point.y < low.y { low.y = point.y }
+    if point.z < low.z { low.z = point.z }
+    if point.x > high.x { high.x = point.x }
+    if point.y > high.y { high.y = point.y }
+    if point.z > high.z { high.z = point.z }
+  }
+
+  Bounds { low, high }
+}
+
+pub spec fn is_extent_of(mesh: Mesh, extent: Bounds?) -> Bool {
+  match extent {
+    none => mesh.elements.is_empty()
+    some(bounds) => is_least_of(mesh, mesh.corners, bounds.low)
+      and is_greatest_of(mesh, mesh.corners, bounds.high)
+  }
+}
+
+spec fn is_greatest_of(mesh: Mesh, points: [PointIndex], at: Location) -> Bool {
+  (every index in points {
+    mesh.points.get(Int(index)) is some(point)
+      and not (point.x > at.x or point.y > at.y or point.z > at.z)
+  })
+    and (any index in points { identical(mesh.points[index].x, at.x) })
+    and (any index in points { identical(mesh.points[index].y, at.y) })
+    and (any index in points { identical(mesh.points[index].z, at.z) })
+}
