@@ -84,7 +84,11 @@ The server closes the connection after an error.
 
 LIST has numbers and inclusive ranges, joined by commas, as in `3,100..129`. They may be negative, overlap or come in any order, but a range can't run backward.
 
-An element's anchor is the least x, the least y and the least z of its points, each taken separately. It's in the box if X0 ≤ x < X1, and likewise for y and z. So boxes that touch share no element, and the last one has to reach past the mesh. A chosen element comes whole, even with points outside the box.
+An element's anchor is the least x, the least y and the least z of its points, each taken separately. It's in the box if X0 ≤ x < X1, and likewise for y and z. So boxes that touch share no element. A chosen element comes whole, even with points outside the box.
+
+Where the mesh ends, the face goes to the box that ends there. If X1 is exactly the greatest x that `extent` gives, anchors at X1 are in the box too, and a box whose X0 is that value is empty. Each axis is judged by itself, with no tolerance, and by the whole mesh's extent even if groups are listed. So the mesh's true dimensions need no padding, and the box that `extent` gives has every element. Copy its numbers in full, since a bound that's rounded down leaves out what lies at the end.
+
+That doesn't apply on an axis along which the mesh has no thickness, such as z for a flat plate. There the upper bound has to be past the mesh, as in `part box 0 0 0 4 4 1` for a plate at z = 0. A box whose lower bound is at or above its upper one is always empty.
 
 A part's stream is the one that a file with only its element lines would give, apart from the ID. That depends on which elements are chosen, and not on the wording or on any names. To resume, choose the part again, and then send `resume`. It's refused if the mesh has changed, even outside the part.
 

@@ -52,11 +52,21 @@ fn GroupList.has(self, group: Int) -> Bool {
 
 pub data Location { x: F64, y: F64, z: F64 }
 
-// A box has its low faces and not its high ones, so boxes that touch share nothing.
 pub data Bounds { low: Location, high: Location }
 
-pub fn Bounds.has(self, at: Location) -> Bool {
-  @low.x <= at.x < @high.x and @low.y <= at.y < @high.y and @low.z <= at.z < @high.z
+// A box has its low faces and not its high ones, so boxes that touch share nothing. Where the mesh
+// ends, it's the other way around: the box that ends there has that face, and the next one doesn't.
+pub fn Bounds.has(self, at: Location, extent: Bounds) -> Bool {
+  is_between(at.x, (@low.x, @high.x), (extent.low.x, extent.high.x))
+    and is_between(at.y, (@low.y, @high.y), (extent.low.y, extent.high.y))
+    and is_between(at.z, (@low.z, @high.z), (extent.low.z, extent.high.z))
+}
+
+// Judges one axis. If the mesh has no thickness along it, no face counts as the mesh's end.
+fn is_between(at: F64, box: (F64, F64), extent: (F64, F64)) -> Bool {
+  (low, high) = box
+  (least, greatest) = extent
+  if at == greatest and least < greatest { low < at <= high } else { low <= at < high }
 }
 
 // An element has to meet each condition that's given, so `Choice {}` takes them all.
@@ -64,12 +74,14 @@ pub data Choice { groups: GroupList? = none, box: Bounds? = none }
 
 pub fn Choice.is_all(self) -> Bool { @groups is none and @box is none }
 
-pub fn Choice.takes(self, mesh: Mesh, element: ElementIndex) -> Bool {
+// `extent` is the whole mesh's, and is none only if it has no elements.
+pub fn Choice.takes(self, mesh: Mesh, extent: Bounds?, element: ElementIndex) -> Bool {
   proved require Int(element) < mesh.elements.size
 
   group = mesh.elements[element].label.group
   if @groups is some(list) and not list.has(group) { return false }
-  if @box is some(box) { box.has(anchor_of(mesh, element)) } else { true }
+  box = @box else return true
+  extent is some(bounds) and box.has(anchor_of(mesh, element), bounds)
 }
 
 // The least x, the least y and the least z of the element's points, each taken separately.
@@ -103,9 +115,16 @@ pub spec fn is_least_of(mesh: Mesh, points: [PointIndex], at: Location) -> Bool 
 }
 
 // Boxes that don't overlap never share an element.
-pub proof fn no_element_is_shared(mesh: Mesh, a: Bounds, b: Bounds, element: ElementIndex) {
+pub proof fn no_element_is_shared(
+  mesh: Mesh,
+  extent: Bounds?,
+  a: Bounds,
+  b: Bounds,
+  element: ElementIndex,
+) {
   require Int(element) < mesh.elements.size, are_apart(a, b)
-  claim not (Choice { box: a }.takes(mesh, element) and Choice { box: b }.takes(mesh, element))
+  claim not (Choice { box: a }.takes(mesh, extent, element)
+    and Choice { box: b }.takes(mesh, extent, element))
 }
 
 // They may touch.
@@ -121,15 +140,16 @@ spec fn are_apart(a: Bounds, b: Bounds) -> Bool {
 // Cutting a box in two, along any axis, loses none of its elements and adds none.
 pub proof fn a_cut_loses_nothing(
   mesh: Mesh,
+  extent: Bounds?,
   box: Bounds,
   below: Bounds,
   above: Bounds,
   element: ElementIndex,
 ) {
   require Int(element) < mesh.elements.size, is_cut_into(box, below, above)
-  claim Int(Choice { box }.takes(mesh, element))
-    == Int(Choice { box: below }.takes(mesh, element))
-      + Int(Choice { box: above }.takes(mesh, element))
+  claim Int(Choice { box }.takes(mesh, extent, element))
+    == Int(Choice { box: below }.takes(mesh, extent, element))
+      + Int(Choice { box: above }.takes(mesh, extent, element))
 }
 
 spec fn is_cut_into(box: Bounds, below: Bounds, above: Bounds) -> Bool {

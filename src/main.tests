@@ -776,7 +776,7 @@ test "a part is refused with the first error that applies, and the connection is
     ("part groups 1,9,3..5", "no-group 9"),
     ("part groups 3..5 box 0 0 0 0 0 0", "no-group 3..5"),
     ("part groups 1,-03..00", "no-group -03..00"),
-    ("part groups 7 box 0 0 -1 4 4 1", "empty-part"),
+    ("part groups 7 box 0 0 -1 3.999 4 1", "empty-part"),
     ("part box 0 0 0 4 4 0", "empty-part"),
     ("part box 4 4 1 0 0 -1", "empty-part"),
     ("part", "bad-request"),
@@ -959,5 +959,82 @@ test "extent writes its numbers as point lines do" {
     (low, high) = ("-2.5 1e-320 -1e+300", "0 0.30000000000000004 -7")
     expect points == ["point 0 {low}", "point 1 {high}"]
     expect send("a", "extent") == "extent {low} {high}\n"
+  })
+}
+
+// Chooses a part, and returns the ids of the elements that its stream has, lowest first.
+fn elements_of(choice: Str) -> List<Int> {
+  ids_in(send("a", "part {choice}\nstart 99\nnext 0 99"), "element").sorted()
+}
+
+test "a box that ends just where the mesh does takes the anchors there" {
+  with_server(pontoon(), () => {
+    expect send("a", "part box 0 0 -1 4 4 1") == "part 25 18 4\n"
+    expect send("a", "start 6").starts_with("stream f0f82df413521ab6 18 7\n")
+    expect send("a", "part groups 7 box 0 0 -1 4 4 1") == "part 3 2 2\n"
+    expect send("a", "part box 3 0 -1 4 1 1") == "part 4 2 4\n"
+    expect elements_of("box 3 0 -1 4 1 1") == [4, 17]
+  })
+}
+
+test "a box that stops short of the mesh's end, by however little, leaves out the anchors there" {
+  with_server(pontoon(), () => {
+    expect send("a", "part box 0 0 -1 {each("3.999", "3.9999999999999996")} 4 1")
+      == "part 25 16 4\n"
+  })
+}
+
+test "a box that ends with the mesh has the same stream as one that reaches past it" {
+  with_server(pontoon(), () => {
+    expect send("a", "part box 2 0 -1 {each("4", "0.4e1", "5")} 4 1") == "part 15 10 4\n"
+    expect send("a", "start 5").starts_with("stream 88815c45bc9a7de0 10 0\n")
+    expect ids_in(send("a", "next 0 99"), "element") == [3, 4, 17, 7, 8, 18, 11, 12, 15, 16]
+  })
+}
+
+test "on an axis with no thickness, a box has its low face and not its high one" {
+  with_server(pontoon(), () => {
+    expect send("a", "part box 0 0 0 4 4 1") == "part 25 18 4\n"
+    expect send("a", "part box 0 0 {each(0, -1)} 4 4 0") == "error empty-part\n"
+  })
+}
+
+test "the cube's top is in a box just when that reaches it" {
+  with_server(cube, () => {
+    expect send("a", "part box 0 0 0 1 1 1") == "part 8 6 4\n"
+    expect send("a", "part box 0 0 0 1 1 0.5") == "part 8 5 4\n"
+    expect elements_of("box 0 0 0 1 1 0.5") == [1, 3, 4, 5, 6]
+    expect send("a", "part box 0 0 0.5 1 1 1") == "part 4 1 4\n"
+    expect elements_of("box 0 0 0.5 1 1 1") == [2]
+  })
+}
+
+test "it's the whole mesh's end that counts, even when groups are listed" {
+  with_server(cube_with_mast(), () => {
+    expect send("a", "part box 0 0 0 1 1 3") == "part 9 7 4\n"
+    expect send("a", "part groups 1..2 box 0 0 0 1 1 1") == "part 8 5 4\n"
+    expect elements_of("groups 1..2 box 0 0 0 1 1 1") == [1, 3, 4, 5, 6]
+  })
+}
+
+// The box that ends there has those anchors, so they would otherwise be checked twice.
+test "a box that begins just where the mesh ends is empty" {
+  (low, high) = (each("1 0 0", "0 1 0", "0 0 1"), each("1 1 1", "2 2 2"))
+  with_server(cube, () => {
+    expect send("a", "part box {low} {high}") == "error empty-part\n"
+  })
+}
+
+test "extent's numbers can be sent back as a box, however long or close together they are" {
+  (low, high) = each(
+    ("-1", "-0.0"),
+    ("0", "5e-324"),
+    ("0.3", "0.30000000000000004"),
+    ("-0.0000012345678901234567", "-0.0000012345678901234565"),
+    ("-1.7976931348623157e308", "1.7976931348623157e308"),
+  )
+  with_server(file_with_nodes(["{low} {high} {low}", "{high} {low} {high}"]), () => {
+    box = send("a", "extent").replace("extent", "box")
+    expect elements_of(box.trim()) == [0, 1]
   })
 }

@@ -3,7 +3,7 @@
 import bitset { BitSet }
 import xxh
 import ./atlas { Atlas }
-import ./choice { Choice }
+import ./choice { Bounds, Choice }
 import ./extract { is_in_file_order }
 import ./mesh { ElementIndex, Mesh, count_different, room_for }
 
@@ -44,17 +44,18 @@ pub fn Part.whole(take atlas: Atlas) -> Part {
   gather(Frozen.of(atlas), _ => true)
 }
 
-// Returns the part with those of this one's elements that the choice takes.
-pub fn Part.narrow(self, choice: Choice) -> Part {
-  claim result.is_narrowed(self, choice)
+// Returns the part with those of this one's elements that the choice takes. `extent` is the whole
+// mesh's.
+pub fn Part.narrow(self, choice: Choice, extent: Bounds?) -> Part {
+  claim result.is_narrowed(self, choice, extent)
 
   mesh = @mesh()
-  gather(@atlas, element => @chosen.has(Int(element)) and choice.takes(mesh, element))
+  gather(@atlas, element => @chosen.has(Int(element)) and choice.takes(mesh, extent, element))
 }
 
-pub spec fn Part.is_narrowed(self, from: Part, choice: Choice) -> Bool {
+pub spec fn Part.is_narrowed(self, from: Part, choice: Choice, extent: Bounds?) -> Bool {
   identical(@atlas, from.atlas) and every i in 0..@mesh().elements.size {
-    @chosen.has(i) == (from.chosen.has(i) and choice.takes(@mesh(), ElementIndex(i)))
+    @chosen.has(i) == (from.chosen.has(i) and choice.takes(@mesh(), extent, ElementIndex(i)))
   }
 }
 

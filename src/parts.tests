@@ -1,4 +1,5 @@
 import ./choice { Bounds, GroupList, Location, Range }
+import ./extent { extent_of }
 import ./mesh { Label, Point, PointIndex }
 import ./shapes { SmallElement, kind, tangle }
 
@@ -23,6 +24,17 @@ fn Sample.whole(self) -> Part {
   Part.whole(Atlas(mesh))
 }
 
+fn Sample.choose(self, choice: Choice) -> Part {
+  whole = @whole()
+  whole.narrow(choice, extent_of(whole.mesh()))
+}
+
+// The least and the greatest value on this axis, among the points that elements use.
+fn Sample.span(self, axis: Int) -> (Int, Int)? {
+  values = tangle(@elements.map(it => it.1)).flatten().map(point => Int(@spots[point][axis]))
+  (try values.min(), try values.max())
+}
+
 fn location_of(spot: [Int]) -> Location {
   Location { x: F64(spot[0]), y: F64(spot[1]), z: F64(spot[2]) }
 }
@@ -33,12 +45,16 @@ fn box_of(low: [Int], high: [Int]) -> Bounds {
 
 fn positions(part: Part) -> List<Int> { part.file_order().map(element => Int(element)) }
 
-// The anchor is at or above a bound if all of the points are, and below one if any is.
+// The anchor is at or above a bound if all of the points are, and below one if any is. A bound
+// that's just at the mesh's end counts as past it, unless the mesh is flat along that axis.
 fn Sample.is_in_box(self, element: Int, low: [Int], high: [Int]) -> Bool {
   points = @corners(element)
   [0, 1, 2].all(axis => {
-    points.all(point => @spots[point][axis] >= low[axis])
-      and points.any(point => @spots[point][axis] < high[axis])
+    (least, greatest) = @span(axis) else panic("an element has points")
+    from = low[axis] + Int(least < greatest and low[axis] == greatest)
+    to = high[axis] + Int(least < greatest and high[axis] == greatest)
+    points.all(point => @spots[point][axis] >= from)
+      and points.any(point => @spots[point][axis] < to)
   })
 }
 
@@ -51,7 +67,7 @@ test "a part has the elements that meet both conditions, and counts just those" 
   box: ([Low; 3], [High; 3])?,
 ) {
   corners = box.map(((low, high)) => (low.map(it => Int(it)), high.map(it => Int(it))))
-  part = sample.whole().narrow(Choice {
+  part = sample.choose(Choice {
     groups: ranges.map(list => GroupList(list.map(((low, high)) => Range {
       low,
       high,
@@ -72,13 +88,24 @@ test "a part has the elements that meet both conditions, and counts just those" 
 }
 
 test "boxes that divide the mesh give each element to exactly one" (sample: Sample, cut: Spot) {
-  whole = sample.whole()
   var given = List<Int>()
   for octant in 0..8 {
     low = List.filled_by(3, axis => if (octant >> axis) % 2 == 0 { -2 } else { Int(cut[axis]) })
     high = List.filled_by(3, axis => if (octant >> axis) % 2 == 0 { Int(cut[axis]) } else { 3 })
-    given.extend(positions(whole.narrow(Choice { box: box_of(low, high) })))
+    given.extend(positions(sample.choose(Choice { box: box_of(low, high) })))
   }
 
   expect given.sorted() == List.filled_by(sample.elements.size, i => i)
+}
+
+test "the extent's own box has every element, unless the mesh is flat" (sample: Sample) {
+  extent = extent_of(sample.whole().mesh())
+  expect (extent is none) == sample.elements.is_empty()
+  box = extent else return
+  spans = List.filled_by(3, axis => sample.span(axis) else panic("an element has points"))
+  expect box == box_of(spans.map(span => span.0), spans.map(span => span.1))
+
+  is_flat = spans.any(((least, greatest)) => least == greatest)
+  expect sample.choose(Choice { box }).element_count
+    == if is_flat { 0 } else { sample.elements.size }
 }

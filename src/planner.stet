@@ -7,7 +7,7 @@ import lru
 import runtime
 import tasks
 import server/slots
-import ./choice { Choice }
+import ./choice { Bounds, Choice }
 import ./parts { Part }
 import ./plan { Plan }
 import ./stream { Stream }
@@ -52,10 +52,15 @@ pub Shelf is Plans {
 pub fn new_deadline() -> MonotonicTime { Clock.monotonic() + max_wait }
 
 // Returns none if the server is too busy.
-pub fn part_for(whole: Frozen<Part>, choice: Choice, deadline: MonotonicTime) -> Frozen<Part>? {
-  claim if result is some(part) { part.is_narrowed(whole.value, choice) }
+pub fn part_for(
+  whole: Frozen<Part>,
+  choice: Choice,
+  extent: Bounds?,
+  deadline: MonotonicTime,
+) -> Frozen<Part>? {
+  claim if result is some(part) { part.is_narrowed(whole.value, choice, extent) }
 
-  try in_turn(deadline, () => compute(() => Frozen.of(whole.narrow(choice))))
+  try in_turn(deadline, () => compute(() => Frozen.of(whole.narrow(choice, extent))))
 }
 
 // Returns none if the server is too busy.

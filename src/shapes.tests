@@ -3,6 +3,7 @@
 import random
 import ./atlas { Atlas }
 import ./choice { Choice, GroupList, Range }
+import ./extent { extent_of }
 import ./mesh { Label, Mesh, Point, PointIndex }
 import ./parts { Part }
 
@@ -25,9 +26,8 @@ pub fn mesh_of(shape: Shape) -> Mesh {
 pub fn whole_of(take mesh: Mesh) -> Frozen<Part> { Frozen.of(Part.whole(Atlas(mesh))) }
 
 pub fn group_of(whole: Frozen<Part>, number: Int) -> Frozen<Part> {
-  Frozen.of(whole.narrow(Choice {
-    groups: GroupList([Range { low: number, high: number, written: "" }]),
-  }))
+  groups = GroupList([Range { low: number, high: number, written: "" }])
+  Frozen.of(whole.narrow(Choice { groups }, extent_of(whole.mesh())))
 }
 
 pub fn point_count(shape: Shape) -> Int { (shape.flatten().max() else -1) + 1 }

@@ -83,8 +83,8 @@ fn respond(edit connection: Connection, edit session: Session, catalog: Catalog,
   claim if succeeds {
     requests.parse(line) is some(request) and match request {
       :info | :groups | :extent => identical(session, old session)
-      :part(choice) =>
-        session.part.is_narrowed(catalog.whole.value, choice) and session.stream is none
+      :part(choice) => session.part.is_narrowed(catalog.whole.value, choice, catalog.extent)
+        and session.stream is none
       :start(limit) => session.has_opened(old session, limit, none)
       :resume(limit, bookmark) => session.has_opened(old session, limit, bookmark)
       :next(confirmed, count) => identical(session.part, old session.part)
@@ -151,7 +151,10 @@ fn change_part(
 }
 
 fn choose_part(catalog: Catalog, choice: Choice) -> Frozen<Part> {
-  claim if succeeds { result.is_narrowed(catalog.whole.value, choice) }
+  claim if succeeds {
+    result.is_narrowed(catalog.whole.value, choice, catalog.extent)
+  }
+
   claim if fails refusal { is_fair_refusal(catalog, choice, refusal) }
 
   // Checking nothing would look like a pass, so a slip in a request can't go unnoticed.
@@ -168,7 +171,8 @@ fn choose_part(catalog: Catalog, choice: Choice) -> Frozen<Part> {
     fail Refusal.no_group(range.written)
   }
 
-  part = planner.part_for(catalog.whole, choice, planner.new_deadline()) else fail Refusal.busy
+  deadline = planner.new_deadline()
+  part = planner.part_for(catalog.whole, choice, catalog.extent, deadline) else fail Refusal.busy
   if part.element_count == 0 { fail Refusal.empty_part }
   part
 }
@@ -178,7 +182,7 @@ spec fn is_fair_refusal(catalog: Catalog, choice: Choice, refusal: Refusal) -> B
     :no_group(item) =>
       choice.groups?.items.first_where(range => not catalog.has_group_in(range))?.written == item
     :empty_part => not choice.is_all() and every i in 0..catalog.mesh().elements.size {
-      not choice.takes(catalog.mesh(), ElementIndex(i))
+      not choice.takes(catalog.mesh(), catalog.extent, ElementIndex(i))
     }
     :busy => not choice.is_all()
     :bad_request
