@@ -109,10 +109,12 @@ Choosing a part goes through all of the elements once, which takes 0.05 to 0.4 s
 ## What's proved, checked and tested
 **Proved of every mesh that's loaded:** each element of types 1 to 19 has as many points as the server's table of types says. The table's numbers are only tested, and so is that a good file isn't refused.
 
-**Proved of groups and parts,** once the request has been parsed:
+**Proved of groups, the extent and parts,** once the request has been parsed:
 - The list of groups has just those that have elements, lowest first, with the right counts. Their names are only tested.
+- The extent has the least and the greatest x, y and z of the points that elements use. `extent` changes neither the part nor the stream, and is refused only if there are no elements.
 - A part has just the elements that are in a listed group and whose anchors are in the box, and its count of elements and its smallest limit are exact. Its count of points is only tested. The rule for being in a box is the server's own, and is tested against another wording.
-- Boxes that don't overlap share no element, and cutting a box in two along an axis gives each of its elements to exactly one half.
+- Boxes that don't overlap share no element, and cutting a box in two along an axis gives each of its elements to exactly one half. That includes a cut just at the mesh's end.
+- If the mesh has thickness along all three axes, the extent's box has every element, and so does any box around that. This takes it that no coordinate is NaN. That the file can't have one, and that the extent's numbers read back as they were, is only tested.
 - `part` is refused with `no-group` for the first item that matches nothing, and with `empty-part` only if nothing is chosen. It's otherwise refused only as busy. An accepted `part` has no such item, isn't empty unless it's `part all`, and ends the stream. No other request changes the part.
 
 **Proved of every plan,** for any part of a mesh that has been loaded and any limit that fits it:

@@ -1,6 +1,6 @@
 // How far a mesh reaches along each axis. It's worked out once, at startup.
-import ./choice { Bounds, Location, is_least_of }
-import ./mesh { Mesh, PointIndex }
+import ./choice { Bounds, Choice, Location, anchor_of, is_least_of }
+import ./mesh { ElementIndex, Mesh, PointIndex }
 
 // The least and the greatest x, y and z of the points that elements use, or none if there are no
 // elements.
@@ -42,4 +42,23 @@ spec fn is_greatest_of(mesh: Mesh, points: [PointIndex], at: Location) -> Bool {
     and (any index in points { identical(mesh.points[index].x, at.x) })
     and (any index in points { identical(mesh.points[index].y, at.y) })
     and (any index in points { identical(mesh.points[index].z, at.z) })
+}
+
+// A box that reaches all of a mesh's ends, as the extent itself does, misses no element. A mesh's
+// file can't have a NaN.
+pub proof fn a_box_around_the_mesh_has_it_all(
+  mesh: Mesh,
+  extent: Bounds,
+  box: Bounds,
+  element: ElementIndex,
+) {
+  require Int(element) < mesh.elements.size, is_extent_of(mesh, extent)
+  require every point in mesh.points {
+    not (point.x.is_nan() or point.y.is_nan() or point.z.is_nan())
+  }
+
+  require box.low.x <= extent.low.x < extent.high.x <= box.high.x
+  require box.low.y <= extent.low.y < extent.high.y <= box.high.y
+  require box.low.z <= extent.low.z < extent.high.z <= box.high.z
+  claim Choice { box }.takes(mesh, extent, element)
 }
