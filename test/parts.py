@@ -81,6 +81,13 @@ def check_spans_divide_the_mesh():
             assert ids == list(range(span * size, (span + 1) * size)), f"span {span}"
 
 
+def check_the_extent_has_it_all():
+    caller = Caller()
+    box = f"0.5 0 -{SIDE}.25 {LENGTH}.5 {SIDE} -0.25"
+    assert caller.ask("extent") == f"extent {box}\n"
+    assert caller.ask(f"part box {box}") == f"part {LAYER * (LENGTH + 1)} {SECTION * LENGTH} 8\n"
+
+
 def check_a_stream_goes_on():
     """One caller is answered many times for each part that another chooses."""
     reader, chooser = Caller(), Caller()
@@ -129,6 +136,7 @@ try:
     check_memory_levels_off()
     check_a_hundredth_is_quick()
     check_spans_divide_the_mesh()
+    check_the_extent_has_it_all()
     check_a_stream_goes_on()
 finally:
     server.kill()
