@@ -53,6 +53,7 @@ pub fn Incidence.new(mesh: Mesh) -> Incidence {
     invariant is_filled_from(mesh, corners_before(mesh.elements, i), offsets, elements, slots)
 
     for corner in reverse Int(mesh.elements[i].first_corner)..Int(mesh.elements[i].end_corner) {
+      // Within an element too, the corners from this one on are done.
       invariant is_filled_from(mesh, corner, offsets, elements, slots)
 
       point = Int(mesh.corners[corner])

@@ -68,6 +68,8 @@ inline fn gather(atlas: Frozen<Atlas>, is_chosen: fn(ElementIndex) -> Bool) -> P
     }
 
     invariant element_count == count_below(chosen, i)
+
+    // The limit is exact for the elements that have been chosen so far.
     invariant is_smallest_limit(mesh, chosen, smallest_limit)
 
     if not is_chosen(ElementIndex(i)) { continue }

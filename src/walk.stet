@@ -194,6 +194,7 @@ fn Walk.visit(
   }
 
   for done, neighbor in neighbors {
+    // There's an entry for each point, so the next invariant covers them all.
     invariant @progress.items.size == mesh.points.size
     invariant every i, progress in @progress.items {
       progress.uses_left
