@@ -107,44 +107,48 @@ If the file lists one cross-section after another, a plan takes about 2 s at mos
 Choosing a part goes through all of the elements once, which takes 0.05 to 0.4 s for 3.4 million shells. The rest takes time by the part's size, so a hundredth of that mesh takes about a fifteenth of the whole's time. A connection holds its part as a bit for each element, and a part's plan is no larger than the whole's. But that plan is made on a temporary copy of the part. For nearly all of a mesh, it takes 3 to 6 times as long as the whole's plan, and the server needs about twice the memory: 570M for a million bricks, where the whole needs 305M. Without that much, the `start` gets `error busy`.
 
 ## What's proved, checked and tested
-**Proved of every mesh that's loaded:** each element of types 1 to 19 has as many points as the server's table of types says. The table's numbers are only tested, and so is that a good file isn't refused.
+The proofs begin once the file has been read and a request has been parsed, and stop before the reply is written as text. They allow `error busy` for any `start` or `resume`, and for any `part` but `part all`. A *plan* is the order of the elements and the releases of their points, for one part and one limit.
 
-**Proved of groups, the extent and parts,** once the request has been parsed:
-- The list of groups has just those that have elements, lowest first, with the right counts. Their names are only tested.
-- The extent has the least and the greatest x, y and z of the points that elements use. `extent` changes neither the part nor the stream, and is refused only if there are no elements.
-- A part has just the elements that are in a listed group and whose anchors are in the box, and its count of elements and its smallest limit are exact. Its count of points is only tested. The rule for being in a box is the server's own, and is tested against another wording.
-- Boxes that don't overlap share no element, and cutting a box in two along an axis gives each of its elements to exactly one half. That includes a cut just at the mesh's end.
-- If the mesh has thickness along all three axes, the extent's box has every element, and so does any box around that. This takes it that no coordinate is NaN. That the file can't have one, and that the extent's numbers read back as they were, is only tested.
-- `part` is refused with `no-group` for the first item that matches nothing, and with `empty-part` only if nothing is chosen. It's otherwise refused only as busy. An accepted `part` has no such item, isn't empty unless it's `part all`, and ends the stream. No other request changes the part.
+**Proved of the mesh:**
+- Each element of types 1 to 19 lists as many nodes as the server's table of types says. The table's numbers are only tested.
+- `groups` has just the groups that have elements, lowest first, with the right counts. Their names are only tested.
+- `extent` has the least and the greatest x, y and z of the points that elements use. It's refused only if there are no elements, and leaves the stream alone.
 
-**Proved of every plan,** for any part of a mesh that has been loaded and any limit that fits it:
-- The order has each of the part's elements exactly once, and no other.
+**Proved of parts:**
+- A part should have just the elements that are in a listed group and whose anchors are in the box. Searching the list and finding the anchors are proved, and so is that the part has just the elements that the server accepts. The step between, which accepts or rejects an element by its group and its anchor, is only tested.
+- A part's count of elements and its smallest limit are exact. Its count of points is only tested.
+- Boxes that don't overlap share no element. Cutting a box in two along an axis gives each of its elements to exactly one half, even if the cut is at the mesh's end.
+- If the mesh has thickness along all three axes, the box that `extent` gives has every element, and so does any box around that. This assumes that no coordinate is NaN, which the file's reader is tested to refuse.
+- An accepted `part` has no item in its list that matches nothing, isn't empty unless it's `part all`, and ends the stream. No other request changes the part.
+- Unless the server is busy, `part` is refused only with `no-group`, for the first item that matches nothing, or with `empty-part`, if nothing is chosen.
+
+**Proved of every plan:**
+- It has each of the part's elements exactly once, and no other.
 - A point is sent only with an element that needs it, when the caller doesn't have it. It's released once each time, right after an element that uses it, and nothing is held after the last element.
-- A point comes again only if the caller's memory was full at some element while it was away.
-- A plan never has more repeats than the server's rule for releasing points gives in the file's order. It's in the file's order if that gives fewer than the walk, and otherwise it's the walk's. That the repeats are counted right, and that this rule gives the fewest for an order, is only tested. For a part, both orders are those of a copy with just its elements.
+- A point comes again only if the caller's memory was full at some element while it was away. Another order might have avoided that.
+- The plan follows the file if the server counts fewer repeats that way, and otherwise follows the walk. For a part, both are worked out on just its elements. That the counts are right, and are the fewest that each order allows, is only tested, against an exhaustive search.
 - Making a plan, rebuilding a stream and taking a batch always end, and never panic. They can still run out of memory.
 
-**Proved of every stream,** before its batches are written as text:
+**Proved of every stream:**
 - Each batch has the plan's next elements, from 1 to 256 of them, with none skipped.
 - A caller that follows the batches has all of an element's points when the element comes.
-- The points held and all of a batch's new points fit the caller's limit together, and so do a resume's.
-- A resume has the same set of points that an unbroken stream of that plan has at that element.
+- The points held and all of a batch's new points fit the caller's limit together. A resume's points fit it too.
+- A resume has the same points that an unbroken stream of that plan has at that element.
 
-**Proved of every request,** once it has been parsed:
-- `error limit-too-small` is given just when some element of the part has more different points than the limit, and names the smallest limit that works. A `start` is otherwise refused only as busy.
-- A `resume` is otherwise refused only as busy, for an ID that isn't the plan's, or for a count that's past the end.
-- An accepted `start` or `resume` has a plan for the caller's own elements and limit, even if it was kept from earlier. It begins at 0, or at just the confirmed count of a plan with that ID.
-- `next` is refused just when there's no stream, or it doesn't confirm exactly what was sent. If it runs to its end, its batches go from that count to COUNT elements later, or to the last element.
-
-The proofs stop where a batch or a point is handed over to be written. They don't say that the server ever has the time or the memory for a caller.
+**Proved of `start`, `resume` and `next`:**
+- `error limit-too-small` is given just when some element of the part has more different points than the limit, and names the smallest limit that works.
+- Unless the server is busy, that's the only refusal of a `start`. A `resume` can also be refused for an ID that isn't the plan's, or a count that's past the end.
+- An accepted `start` or `resume` has a plan for the caller's own elements and limit, even if it was kept from earlier. A `start` begins at 0. A `resume` begins at the confirmed count, in a plan with the ID that the caller gave.
+- `next` is refused just when there's no stream, or it doesn't confirm exactly what was sent. Unless it's cut off, it gives the next COUNT elements, or all that are left.
 
 **Also checked at run time,** and proved never to fail: that the order leaves out no element, and that the limit holds.
 
 **Only tested:**
-- Reading the file, parsing requests, and writing and sending the lines and their checks. That includes the number of repeats in the `stream` line.
-- That the same mesh, elements and limit give the same stream after a restart, and that any other gives another ID. An ID is a 64-bit hash, so two could match by chance.
+- Reading the file, parsing requests, and writing and sending the lines and their checks. That includes that a good file loads with all of its elements, and that the numbers sent read back as they were.
+- That a connection keeps its part and its stream from one request to the next, and is closed after an error.
+- That the same mesh, elements and limit give the same stream after a restart, and that any other stream has another ID. Getting each element exactly once across a resume depends on this. An ID is a 64-bit hash, so two could match by chance.
 - That a part's stream is the same as that of a file with only its element lines. test/parts.py checks the built server's time and memory for parts, and that choosing one doesn't stall a stream.
-- That the walk goes through neighbors, and that no other way of releasing points repeats fewer in either order, which is compared with an exhaustive search.
+- That the walk goes through neighbors.
 - The timeouts, the shutdown, whose turn it is, and when the server is busy. Tasks that sleep stand in for slow plans and rebuilds. test/full.py fills the built server with callers, and slow/resumes.py, which is run by hand, sends it more resumes than it has time for.
 - What happens when there's no memory to make a plan. test/memory.py runs the built server under several limits.
 - Whole callers that meet cut and damaged replies, restarts and other callers. test/large.py streams a million elements from the built server, and kills it halfway.
