@@ -1,7 +1,7 @@
 # Notes
 
 ## Open questions about the spec
-- Should a box that begins exactly where the mesh ends be empty? It is now, on an axis along which the mesh has thickness. The box that ends there takes the anchors on that face, so giving them to both would break rule 11. On a plate that ends at x = 4, `part box 4 0 -1 5 4 1` gets `error empty-part`, even if lines run along that edge.
+None.
 
 ## Rules that must always hold
 1. I get every element exactly once, however often I'm interrupted.
@@ -23,7 +23,7 @@
 - A limit or a count over 2^56 counts as 2^56, so a caller with no limit can send any huge one.
 - A group's number in a request is digits, after an optional `-`, and may be any that a file can have. One that doesn't fit 64 bits counts as 2^64 or -2^64, so it matches nothing by itself, but can end a range.
 - Only a range in LIST can run backward. A box with a lower bound above its upper one is just empty.
-- A box takes the anchors on its upper bound just when that bound equals the whole mesh's greatest value on that axis, and the mesh has thickness along it. There's no tolerance, but -0 equals 0.
+- A box takes the anchors on its upper bound just when that bound equals the whole mesh's greatest value on that axis, and the mesh has thickness along it. There's no tolerance, but -0 equals 0. A box that begins there is empty.
 - `next` has to ask for at least one element.
 - A batch has at most 256 elements, and as few as one when memory is tight.
 - A point that no element uses is never sent. `info` still counts it, and `part all` and `extent` don't.
