@@ -1038,3 +1038,66 @@ test "extent's numbers can be sent back as a box, however long or close together
     expect elements_of(box.trim()) == [0, 1]
   })
 }
+
+fn cube_with_faces_at(bottom: Str, top: Str) -> Text {
+  var file = Text(cube)
+  for i, spot in ["0 0", "1 0", "1 1", "0 1"] {
+    file = file
+      .replace("\n{i + 1} {spot} 0\n", "\n{i + 1} {spot} {bottom}\n")
+      .replace("\n{i + 5} {spot} 1\n", "\n{i + 5} {spot} {top}\n")
+  }
+
+  file
+}
+
+// Four lines along x, from 0 to 4. The file has 18 lines.
+const row_of_lines = """
+  $MeshFormat
+  2.2 0 8
+  $EndMeshFormat
+  $Nodes
+  5
+  1 0 0 0
+  2 1 0 0
+  3 2 0 0
+  4 3 0 0
+  5 4 0 0
+  $EndNodes
+  $Elements
+  4
+  1 1 2 1 1 1 2
+  2 1 2 1 1 2 3
+  3 1 2 1 1 3 4
+  4 1 2 1 1 4 5
+  $EndElements
+
+  """
+
+test "a box that just misses the mesh's bottom is refused, if that loses an element" {
+  with_server(cube_with_faces_at("-1e-16", "1"), () => {
+    reply = write_bytes("a", "part box 0 0 {each("0", "1e-10")} 1 1 1\ninfo\n", 1s)
+    expect reply.bytes() == "error near-end\n" and reply.is_closed()
+    expect send("b", "part box 0 0 1e-8 1 1 1") == "part 4 1 4\n"
+    expect send("b", "part groups 2 box 0 0 0 1 1 1") == "part 4 1 4\n"
+    expect send("b", "part groups 9 box 0 0 0 1 1 1") == "error no-group 9\n"
+    expect send("c", "part groups 1,9 box 0 0 0 1 1 1") == "error no-group 9\n"
+    expect send("d", "part box 0 0 -1e-16 1 1 1") == "part 8 6 4\n"
+    expect send("d", "start 8").starts_with("stream fe629e54e5ab880d 6 0\n")
+  })
+}
+
+test "a box that just misses the mesh's top is refused, even if it would be empty" {
+  with_server(cube_with_faces_at("0", "1.0000000000000002"), () => {
+    expect send("a", "part box 0 0 0 1 1 1") == "error near-end\n"
+    expect send("b", "part groups 2 box 0 0 0 1 1 1") == "error near-end\n"
+    expect send("c", "part groups 1 box 0 0 0 1 1 1") == "part 8 5 4\n"
+    expect send("c", "part box 0 0 0 1 1 0.999") == "part 8 5 4\n"
+  })
+}
+
+test "a miss is measured against the longest side, however thin the mesh is" {
+  with_server(row_of_lines.replace("\n1 0 0 0\n", "\n1 0 0 -1e-16\n"), () => {
+    expect send("a", "part box 0 0 0 4 1 1") == "error near-end\n"
+    expect send("b", "part box 0 0 -1 4 1 1") == "part 5 4 2\n"
+  })
+}
