@@ -69,6 +69,32 @@ fn is_between(at: F64, box: (F64, F64), extent: (F64, F64)) -> Bool {
   if at == greatest and least < greatest { low < at <= high } else { low <= at < high }
 }
 
+// Moves each bound that just misses an end of the mesh out to that end.
+fn Bounds.moved_out(self, extent: Bounds) -> Bounds {
+  Bounds { low: least, high: greatest } = extent
+  margin = extent.margin()
+  Bounds {
+    low: Location {
+      x: if 0.0 < @low.x - least.x < margin { least.x } else { @low.x },
+      y: if 0.0 < @low.y - least.y < margin { least.y } else { @low.y },
+      z: if 0.0 < @low.z - least.z < margin { least.z } else { @low.z },
+    },
+    high: Location {
+      x: if 0.0 < greatest.x - @high.x < margin { greatest.x } else { @high.x },
+      y: if 0.0 < greatest.y - @high.y < margin { greatest.y } else { @high.y },
+      z: if 0.0 < greatest.z - @high.z < margin { greatest.z } else { @high.z },
+    },
+  }
+}
+
+// A billionth of the longest side. The sides are halved, since a whole one may not fit a float.
+pub fn Bounds.margin(self) -> F64 {
+  x = @high.x / 2.0 - @low.x / 2.0
+  y = @high.y / 2.0 - @low.y / 2.0
+  z = @high.z / 2.0 - @low.z / 2.0
+  max(x, max(y, z)) / 5e8
+}
+
 // An element has to meet each condition that's given, so `Choice {}` takes them all.
 pub data Choice { groups: GroupList? = none, box: Bounds? = none }
 
@@ -82,6 +108,12 @@ pub fn Choice.takes(self, mesh: Mesh, extent: Bounds?, element: ElementIndex) ->
   if @groups is some(list) and not list.has(group) { return false }
   box = @box else return true
   extent is some(bounds) and box.has(anchor_of(mesh, element), bounds)
+}
+
+// The same choice, with each bound that just misses an end of the mesh moved out to that end.
+pub fn Choice.moved_out(self, extent: Bounds?) -> Choice {
+  bounds = extent else return self
+  Choice { ..self, box: @box.map(box => box.moved_out(bounds)) }
 }
 
 // The least x, the least y and the least z of the element's points, each taken separately.

@@ -166,6 +166,15 @@ fn choose_part(catalog: Catalog, choice: Choice) -> Frozen<Part> {
     every range in list.items { catalog.has_group_in(range) }
   }
 
+  // No element is left out because a bound just misses the mesh's end.
+  claim if succeeds {
+    every i in 0..catalog.mesh().elements.size {
+      if choice.moved_out(catalog.extent).takes(catalog.mesh(), catalog.extent, ElementIndex(i)) {
+        result.chosen.has(i)
+      }
+    }
+  }
+
   if choice.is_all() { return catalog.whole }
   if choice.groups?.items.first_where(range => not catalog.has_group_in(range)) is some(range) {
     fail Refusal.no_group(range.written)
