@@ -14,16 +14,18 @@ None.
 8. At any limit, I never get more repeats than my file's own order would need.
 9. I never get an element of types 1 to 19 with the wrong number of points.
 10. I get each element of my part exactly once, and no other, however often I'm interrupted and whatever other callers choose. Rules 2 to 9 hold within a part, as if the file had only its element lines.
-11. Boxes that divide the mesh without overlapping give each element to exactly one of them.
+11. Boxes that divide the mesh without overlapping give each element to exactly one of them, unless one gets `error near-end`. The box that `extent` gives never gets it.
 12. If my mesh has thickness along all three axes, the box that `extent` gives has every element.
+13. A box never leaves out an element, unwarned, because a bound just misses the mesh's end.
 
 ## Other rules
 - A resume needs the limit that the stream began with, since the order depends on it.
 - A slightly larger limit can repeat slightly more, since the walk changes with it.
 - A limit or a count over 2^56 counts as 2^56, so a caller with no limit can send any huge one.
 - A group's number in a request is digits, after an optional `-`, and may be any that a file can have. One that doesn't fit 64 bits counts as 2^64 or -2^64, so it matches nothing by itself, but can end a range.
-- Only a range in LIST can run backward. A box with a lower bound above its upper one is just empty.
+- Only a range in LIST can run backward. A box with a lower bound above its upper one is empty, and can still get `error near-end`.
 - A box takes the anchors on its upper bound just when that bound equals the whole mesh's greatest value on that axis, and the mesh has thickness along it. There's no tolerance, but -0 equals 0. A box that begins there is empty.
+- Whether a bound just misses is worked out in 64-bit floats, so rounding decides a miss of almost exactly a billionth. Finding `error near-end` takes the part's turn.
 - `next` has to ask for at least one element.
 - A batch has at most 256 elements, and as few as one when memory is tight.
 - A point that no element uses is never sent. `info` still counts it, and `part all` and `extent` don't.

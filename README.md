@@ -63,6 +63,7 @@ The server closes the connection after an error.
 | Error | Meaning |
 |-|-|
 | `error no-group ITEM` | This item of a `part`'s LIST is the first that matches no element in the whole mesh |
+| `error near-end` | A bound of the box just misses the mesh's end, and that would leave out an element. Use `extent`'s numbers. See Parts |
 | `error empty-part` | The groups and the box choose nothing, or `extent` was asked of a mesh with no elements |
 | `error limit-too-small SMALLEST` | Some element of the part has more points than the limit |
 | `error wrong-stream` | The mesh, the part, the limit or the server's way of ordering has changed. Start over |
@@ -86,9 +87,13 @@ LIST has numbers and inclusive ranges, joined by commas, as in `3,100..129`. The
 
 An element's anchor is the least x, the least y and the least z of its points, each taken separately. It's in the box if X0 ≤ x < X1, and likewise for y and z. So boxes that touch share no element. A chosen element comes whole, even with points outside the box.
 
-Where the mesh ends, the face goes to the box that ends there. If X1 is exactly the greatest x that `extent` gives, anchors at X1 are in the box too, and a box whose X0 is that value is empty. Each axis is judged by itself, with no tolerance, and by the whole mesh's extent even if groups are listed. So the mesh's true dimensions need no padding, and the box that `extent` gives has every element. Copy its numbers in full, since a bound that's rounded down leaves out what lies at the end.
+Where the mesh ends, the face goes to the box that ends there. If X1 is exactly the greatest x that `extent` gives, anchors at X1 are in the box too, and a box whose X0 is that value is empty. Each axis is judged by itself, with no tolerance, and by the whole mesh's extent even if groups are listed. So the mesh's true dimensions need no padding, and the box that `extent` gives has every element. Copy its numbers in full, since a bound that's rounded inward can leave out what lies at the end.
 
-That doesn't apply on an axis along which the mesh has no thickness, such as z for a flat plate. There the upper bound has to be past the mesh, as in `part box 0 0 0 4 4 1` for a plate at z = 0. A box whose lower bound is at or above its upper one is always empty.
+That doesn't apply on an axis along which the mesh has no thickness, such as z for a flat plate. There the upper bound has to be past the mesh, as in `part box 0 0 0 4 4 1` for a plate at z = 0. A box whose lower bound is at or above its upper one never takes anything.
+
+Rounding can put a mesh's end at -1e-16 where the drawing says 0. A lower bound *just misses* if it's above the extent's least value on its axis, by less than a billionth of the extent's longest side. An upper bound just misses if it's likewise below the greatest value. If moving all such bounds out to those values would choose an element that the request leaves out, the reply is `error near-end`. If groups are listed, only their elements count. This error comes after `no-group` and before `empty-part`.
+
+After `error near-end`, ask for `extent`, and use its numbers for the bounds at the mesh's ends. Larger misses aren't caught, and nor is rounding inside the mesh: an anchor at 1.9999999999999998 goes to the box that ends at 2, and not to the one that begins there.
 
 A part's stream is the one that a file with only its element lines would give, apart from the ID. That depends on which elements are chosen, and not on the wording or on any names. To resume, choose the part again, and then send `resume`. It's refused if the mesh has changed, even outside the part.
 

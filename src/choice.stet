@@ -116,6 +116,23 @@ pub fn Choice.moved_out(self, extent: Bounds?) -> Choice {
   Choice { ..self, box: @box.map(box => box.moved_out(bounds)) }
 }
 
+// Whether an element is left out only because some bounds just miss the mesh's ends.
+pub fn Choice.just_misses(self, mesh: Mesh, extent: Bounds?) -> Bool {
+  claim result == any i in 0..mesh.elements.size {
+    @moved_out(extent).takes(mesh, extent, ElementIndex(i))
+      and not @takes(mesh, extent, ElementIndex(i))
+  }
+
+  moved = @moved_out(extent)
+  if moved.box == @box { return false }  // Most boxes need no search.
+  for i in 0..mesh.elements.size {
+    element = ElementIndex(i)
+    if moved.takes(mesh, extent, element) and not @takes(mesh, extent, element) { return true }
+  }
+
+  false
+}
+
 // The least x, the least y and the least z of the element's points, each taken separately.
 pub fn anchor_of(mesh: Mesh, element: ElementIndex) -> Location {
   proved require Int(element) < mesh.elements.size

@@ -977,10 +977,10 @@ test "a box that ends just where the mesh does takes the anchors there" {
   })
 }
 
-test "a box that stops short of the mesh's end, by however little, leaves out the anchors there" {
+test "a box that stops short of the mesh's end leaves out the anchors there, or else is refused" {
   with_server(pontoon(), () => {
-    expect send("a", "part box 0 0 -1 {each("3.999", "3.9999999999999996")} 4 1")
-      == "part 25 16 4\n"
+    expect send("a", "part box 0 0 -1 3.999 4 1") == "part 25 16 4\n"
+    expect send("a", "part box 0 0 -1 3.9999999999999996 4 1") == "error near-end\n"
   })
 }
 
@@ -1099,5 +1099,25 @@ test "a miss is measured against the longest side, however thin the mesh is" {
   with_server(row_of_lines.replace("\n1 0 0 0\n", "\n1 0 0 -1e-16\n"), () => {
     expect send("a", "part box 0 0 0 4 1 1") == "error near-end\n"
     expect send("b", "part box 0 0 -1 4 1 1") == "part 5 4 2\n"
+  })
+}
+
+test "a miss of a billionth of the longest side, or more, isn't caught" {
+  (least, greatest, near, far) = each(
+    ("0", "1", "0.999e-9", "1e-9"),
+    ("0", "3", "2.999e-9", "3e-9"),
+    ("0", "1e-200", "0.999e-209", "1.001e-209"),
+    ("-1.5e308", "1.5e308", "-1.4999999971e308", "-1.4999999969e308"),
+  )
+  with_server(file_with_nodes(["{least} 0 0", "{greatest} 0 0"]), () => {
+    expect send("a", "part box {near} 0 0 {greatest} 1 1") == "error near-end\n"
+    expect send("b", "part box {far} 0 0 {greatest} 1 1") == "part 1 1 1\n"
+  })
+}
+
+test "bounds that just miss are all moved at once" {
+  with_server(file_with_nodes(["-1e-16 -1e-16 0", "1 1 0"]), () => {
+    expect send("a", "part box 0 0 0 1 1 1") == "error near-end\n"
+    expect send("b", "part box 0 0.5 0 1 1 1") == "part 1 1 1\n"
   })
 }

@@ -102,6 +102,12 @@ pub fn Part.is_whole(self) -> Bool {
   @element_count == @mesh().elements.size
 }
 
+pub fn Part.is_empty(self) -> Bool {
+  claim result == every i in 0..@mesh().elements.size { not @chosen.has(i) }
+
+  @element_count == 0
+}
+
 pub fn Part.has_same_elements(self, other: Part) -> Bool {
   @chosen.has_all(other.chosen) and other.chosen.has_all(@chosen)
 }

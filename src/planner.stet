@@ -51,16 +51,27 @@ pub Shelf is Plans {
 // When a caller that asks now has waited long enough. All of a request's waits share one deadline.
 pub fn new_deadline() -> MonotonicTime { Clock.monotonic() + max_wait }
 
+// A choice gets no part if it just misses some element.
+pub type Selection = chosen(Frozen<Part>) | near_end
+
 // Returns none if the server is too busy.
 pub fn part_for(
   whole: Frozen<Part>,
   choice: Choice,
   extent: Bounds?,
   deadline: MonotonicTime,
-) -> Frozen<Part>? {
-  claim if result is some(part) { part.is_narrowed(whole.value, choice, extent) }
+) -> Selection? {
+  claim if result is some(:chosen(part)) { part.is_narrowed(whole.value, choice, extent) }
+  claim if result is some(selection) {
+    (selection is :near_end) == choice.just_misses(whole.mesh(), extent)
+  }
 
-  try in_turn(deadline, () => compute(() => Frozen.of(whole.narrow(choice, extent))))
+  try in_turn(deadline, () => compute(() => select(whole.value, choice, extent)))
+}
+
+fn select(whole: Part, choice: Choice, extent: Bounds?) -> Selection {
+  if choice.just_misses(whole.mesh(), extent) { return :near_end }
+  :chosen(Frozen.of(whole.narrow(choice, extent)))
 }
 
 // Returns none if the server is too busy.

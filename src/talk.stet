@@ -36,6 +36,7 @@ pub fn options(mesh: Mesh) -> listener.Options {
 type Refusal =
   | bad_request
   | no_group(item: Text)
+  | near_end
   | empty_part
   | limit_too_small(smallest: Size)
   | no_stream
@@ -47,6 +48,7 @@ type Refusal =
 table error_line(refusal: Refusal) -> Text {
   :bad_request               => "error bad-request\n"
   :no_group(item)            => "error no-group {item}\n"
+  :near_end                  => "error near-end\n"
   :empty_part                => "error empty-part\n"
   :limit_too_small(smallest) => "error limit-too-small {smallest}\n"
   :no_stream                 => "error no-stream\n"
@@ -181,8 +183,10 @@ fn choose_part(catalog: Catalog, choice: Choice) -> Frozen<Part> {
   }
 
   deadline = planner.new_deadline()
-  part = planner.part_for(catalog.whole, choice, catalog.extent, deadline) else fail Refusal.busy
-  if part.element_count == 0 { fail Refusal.empty_part }
+  selection =
+    planner.part_for(catalog.whole, choice, catalog.extent, deadline) else fail Refusal.busy
+  :chosen(part) = selection else fail Refusal.near_end
+  if part.is_empty() { fail Refusal.empty_part }
   part
 }
 
@@ -190,9 +194,12 @@ spec fn is_fair_refusal(catalog: Catalog, choice: Choice, refusal: Refusal) -> B
   match refusal {
     :no_group(item) =>
       choice.groups?.items.first_where(range => not catalog.has_group_in(range))?.written == item
-    :empty_part => not choice.is_all() and every i in 0..catalog.mesh().elements.size {
-      not choice.takes(catalog.mesh(), catalog.extent, ElementIndex(i))
-    }
+    :near_end => choice.just_misses(catalog.mesh(), catalog.extent)
+    :empty_part => not choice.is_all()
+      and not choice.just_misses(catalog.mesh(), catalog.extent)
+      and every i in 0..catalog.mesh().elements.size {
+        not choice.takes(catalog.mesh(), catalog.extent, ElementIndex(i))
+      }
     :busy => not choice.is_all()
     :bad_request
       | :limit_too_small(_)
@@ -266,7 +273,7 @@ fn prepare(part: Frozen<Part>, limit: Size, bookmark: Bookmark?) -> Stream {
         and last planner.plan_for returned some(plan)
         and total == plan.order.size < saved.confirmed
       :busy => planner.plan_for returned none or planner.rebuild returned none
-      :bad_request | :no_group(_) | :empty_part | :no_stream | :wrong_count(_) => false
+      :bad_request | :no_group(_) | :near_end | :empty_part | :no_stream | :wrong_count(_) => false
     }
   }
 
