@@ -70,7 +70,7 @@ fn is_between(at: F64, box: (F64, F64), extent: (F64, F64)) -> Bool {
 }
 
 // Moves each bound that just misses an end of the mesh out to that end.
-fn Bounds.moved_out(self, extent: Bounds) -> Bounds {
+pub fn Bounds.moved_out(self, extent: Bounds) -> Bounds {
   Bounds { low: least, high: greatest } = extent
   margin = extent.margin()
   Bounds {

@@ -62,3 +62,34 @@ pub proof fn a_box_around_the_mesh_has_it_all(
   require box.low.z <= extent.low.z < extent.high.z <= box.high.z
   claim Choice { box }.takes(mesh, extent, element)
 }
+
+// A caller that asks for the whole mesh by its drawing's numbers gets all of it, or is refused.
+pub proof fn a_box_nearly_around_the_mesh_loses_nothing_unwarned(
+  mesh: Mesh,
+  extent: Bounds,
+  box: Bounds,
+  element: ElementIndex,
+) {
+  require Int(element) < mesh.elements.size, is_extent_of(mesh, extent)
+  require every point in mesh.points {
+    not (point.x.is_nan() or point.y.is_nan() or point.z.is_nan())
+  }
+
+  require nearly_spans((box.low.x, box.high.x), (extent.low.x, extent.high.x), extent.margin())
+  require nearly_spans((box.low.y, box.high.y), (extent.low.y, extent.high.y), extent.margin())
+  require nearly_spans((box.low.z, box.high.z), (extent.low.z, extent.high.z), extent.margin())
+  claim Choice { box }.takes(mesh, extent, element) or Choice { box }.just_misses(mesh, extent)
+
+  prove Choice { box }.moved_out(extent).takes(mesh, extent, element) by {
+    a_box_around_the_mesh_has_it_all(mesh, extent, box.moved_out(extent), element)
+  }
+}
+
+// The mesh has thickness along this axis, and the box falls short of neither end by the margin.
+spec fn nearly_spans(box: (F64, F64), extent: (F64, F64), margin: F64) -> Bool {
+  extent.0 < extent.1 and box.0 - extent.0 < margin and extent.1 - box.1 < margin
+}
+
+pub proof fn the_extent_never_just_misses(mesh: Mesh, extent: Bounds) {
+  claim not Choice { box: extent }.just_misses(mesh, extent)
+}
