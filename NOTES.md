@@ -17,6 +17,7 @@ None.
 11. Boxes that divide the mesh without overlapping give each element to exactly one of them, unless one gets `error near-end`. The box that `extent` gives never gets it.
 12. If my mesh has thickness along all three axes, the box that `extent` gives has every element.
 13. A box never leaves out an element, unwarned, because a bound just misses the mesh's end.
+14. `fingerprint` changes just when a change to the mesh would refuse a resume, and is otherwise the same across restarts and machines.
 
 ## Other rules
 - A resume needs the limit that the stream began with, since the order depends on it.
@@ -33,11 +34,12 @@ None.
 - An element needs at least one node, even if its type isn't checked.
 - An element's group is its first tag, or 0, and its other tags are dropped.
 - Coordinates are 64-bit floats, sent in a short form that reads back to the same number, and may have an exponent. -0 is sent as 0.
+- A change to any node or element changes the fingerprint, even to a node that no element uses, to the order of their lines, or from 0 to -0. Names, dropped tags and skipped sections don't.
 - The file is read once, at startup. If it breaks the format, is cut short, uses an id twice or names a node that wasn't listed above, the server names the line and exits with 1. Sections other than nodes, elements and names are skipped.
 - A line of `$PhysicalNames` gives a name if it has two whole numbers, and the rest begins and ends with a quote. All that's between those two quotes is the name, even if it's empty, isn't UTF-8 or has more quotes. A name that's given twice is listed twice.
 - A mesh may have 4 billion points and 4 billion corners, and a line of its file may have 1 MiB, with its line ending.
 - A request may have 256 bytes, and take 30 s to arrive. A caller that's silent, or reads nothing, for 10 minutes is disconnected, and can resume.
-- Three plans are made or parts chosen at a time, and the latest eight plans are kept, whichever parts they're of. `extent` and `part all` need no turn, and nor does finding a `no-group` error. One address can have only two of the three, and what it has queued doesn't keep another address from the third. Resumes are rebuilt one to a core.
+- Three plans are made or parts chosen at a time, and the latest eight plans are kept, whichever parts they're of. `extent`, `fingerprint` and `part all` need no turn, and nor does finding a `no-group` error. One address can have only two of the three, and what it has queued doesn't keep another address from the third. Resumes are rebuilt one to a core.
 - A caller that waits 2 minutes in all for one request's turns gets `error busy`. So does a new one when the server has no room for more connections, or they're arriving too fast. A caller that hangs up keeps its place in line.
 - If memory runs out while a part is chosen, a plan is made or a resume is rebuilt, the kept plans are dropped and it's tried once more. If that fails too, the caller gets `error busy`, and the log says why.
 - On SIGTERM, a reply that's under way has about 3 s to finish, and is then cut off. A caller that's still waiting for its part or its stream then gets `error busy`.

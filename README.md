@@ -38,6 +38,7 @@ Requests and replies are lines of words, each ended by LF.
 | `info` | `mesh POINTS ELEMENTS SMALLEST-LIMIT` |
 | `groups` | A line `group NUMBER ELEMENTS "NAME"…` for each group that has elements, lowest first, then `check`. The names are those in the file's `$PhysicalNames`, byte for byte |
 | `extent` | `extent X0 Y0 Z0 X1 Y1 Z1`, the least and the greatest x, y and z of the points that elements use, written as in `point` lines |
+| `fingerprint` | `fingerprint HEX`, with 16 lowercase hex digits. It's the same across restarts and machines, and changes just when a change to the mesh would refuse a resume |
 | `part …` | `part POINTS ELEMENTS SMALLEST-LIMIT`, for the chosen elements and the points that they use. See Parts |
 | `start LIMIT` | `stream ID ELEMENTS REPEATS`, then `check`. REPEATS is how many extra times points will be sent, in all |
 | `next CONFIRMED COUNT` | Batches with the next COUNT elements, or all that are left. If none are left, `done ELEMENTS` |
@@ -74,7 +75,7 @@ The server closes the connection after an error.
 | `error busy` | The server has no time or no memory for this now. Try again later |
 
 ## Parts
-`part` chooses the elements that later `start` and `resume` requests on the connection cover. It replaces any earlier choice, and ends any stream. A connection begins with the whole mesh, and `info`, `groups` and `extent` always describe that.
+`part` chooses the elements that later `start` and `resume` requests on the connection cover. It replaces any earlier choice, and ends any stream. A connection begins with the whole mesh, and `info`, `groups`, `extent` and `fingerprint` always describe that, and leave the part and the stream alone.
 
 | Request | Elements |
 |-|-|
@@ -97,6 +98,8 @@ After `error near-end`, ask for `extent`, and use its numbers for the bounds at 
 
 A part's stream is the one that a file with only its element lines would give, apart from the ID. That depends on which elements are chosen, and not on the wording or on any names. To resume, choose the part again, and then send `resume`. It's refused if the mesh has changed, even outside the part.
 
+If you work part by part, save the reply to `fingerprint` before the first part, and compare it on every connection. If it differs, start over from the first part. The server may have been restarted with another mesh, in which an element has moved to a part that you've finished. `start` can't tell, and `info`, `groups` and `extent` may all be unchanged.
+
 ## The order
 For each limit, the server compares two orders: its own walk through neighboring elements, and the order of the element lines in the file, whatever their ids are. It works out the fewest repeats that each allows. The stream is in the file's order if that needs fewer, even where one element doesn't touch the next. Otherwise, and on a tie, it follows the walk. Some third order might repeat fewer still.
 
@@ -118,6 +121,7 @@ The proofs begin once the file has been read and a request has been parsed, and 
 - Each element of types 1 to 19 lists as many nodes as the server's table of types says. The table's numbers are only tested.
 - `groups` has just the groups that have elements, lowest first, with the right counts. Their names are only tested.
 - `extent` has the least and the greatest x, y and z of the points that elements use. It's refused only if there are no elements, and leaves the stream alone.
+- `fingerprint` is never refused, and leaves the part and the stream alone.
 
 **Proved of parts:**
 - A part should have just the elements that are in a listed group and whose anchors are in the box. Searching the list and finding the anchors are proved, and so is that the part has just the elements that the server accepts. The step between, which accepts or rejects an element by its group and its anchor, is only tested.
@@ -152,6 +156,7 @@ The proofs begin once the file has been read and a request has been parsed, and 
 - Reading the file, parsing requests, and writing and sending the lines and their checks. That includes that a good file loads with all of its elements, and that the numbers sent read back as they were.
 - That a connection keeps its part and its stream from one request to the next, and is closed after an error.
 - That the same mesh, elements and limit give the same stream after a restart, and that any other stream has another ID. Getting each element exactly once across a resume depends on this. An ID is a 64-bit hash, so two could match by chance.
+- That the fingerprint changes just when a resume would be refused. It's a 64-bit hash too.
 - That a part's stream is the same as that of a file with only its element lines. test/parts.py checks the built server's time and memory for parts, and that choosing one doesn't stall a stream.
 - That the walk goes through neighbors.
 - The timeouts, the shutdown, whose turn it is, and when the server is busy. Tasks that sleep stand in for slow plans and rebuilds. test/full.py fills the built server with callers, and slow/resumes.py, which is run by hand, sends it more resumes than it has time for.

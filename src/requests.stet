@@ -13,6 +13,7 @@ pub type Request =
   | info
   | groups
   | extent
+  | fingerprint
   | part(Choice)
   | start(limit: Size)
   | resume(limit: Size, bookmark: Bookmark)
@@ -24,6 +25,7 @@ pub fn parse(line: [u8]) -> Request? {
     ["info"] => :info
     ["groups"] => :groups
     ["extent"] => :extent
+    ["fingerprint"] => :fingerprint
     ["part", ..] => :part(try parse_choice(words[1..]))
     ["start", limit] => :start(try parse_size(limit))
     ["resume", limit, id, confirmed] => {

@@ -84,7 +84,7 @@ fn respond(edit connection: Connection, edit session: Session, catalog: Catalog,
   // Each request that's answered leaves the session just where its words say.
   claim if succeeds {
     requests.parse(line) is some(request) and match request {
-      :info | :groups | :extent => identical(session, old session)
+      :info | :groups | :extent | :fingerprint => identical(session, old session)
       :part(choice) => session.part.is_narrowed(catalog.whole.value, choice, catalog.extent)
         and session.stream is none
       :start(limit) => session.has_opened(old session, limit, none)
@@ -101,7 +101,7 @@ fn respond(edit connection: Connection, edit session: Session, catalog: Catalog,
   // A request that's in order isn't refused, unless the server is busy.
   claim if fails Refusal(refusal) and requests.parse(line) is some(request) {
     match request {
-      :info | :groups => false
+      :info | :groups | :fingerprint => false
       :extent => refusal is :empty_part and catalog.mesh().elements.is_empty()
       :part(choice) => is_fair_refusal(catalog, choice, refusal)
       :start(limit) => refusal is :busy or not (old session).part.fits(limit)
@@ -116,6 +116,7 @@ fn respond(edit connection: Connection, edit session: Session, catalog: Catalog,
     :info => connection.send("mesh {mesh.points.size} {mesh.elements.size} {mesh.smallest_limit}\n")
     :groups => send_groups(edit connection, catalog)
     :extent => connection.send(replies.extent_line(catalog.extent else fail Refusal.empty_part))
+    :fingerprint => connection.send("fingerprint {mesh.digest().hex(16)}\n")
     :part(choice) => change_part(edit connection, edit session, catalog, choice)
     :start(limit) => open(edit connection, edit session, limit, none)
     :resume(limit, bookmark) => open(edit connection, edit session, limit, bookmark)
