@@ -1183,3 +1183,22 @@ test "an empty mesh has a fingerprint" {
     expect send("a", "fingerprint") == "fingerprint ef46db3751d8e999\n"
   })
 }
+
+const fifth_line = "$Elements\n1\n5 1 2 1 1 1 5\n$EndElements\n"
+
+test "the server doesn't start if a section opens again before its end" {
+  name = each("PhysicalNames", "NodeData")
+  file = "{row_of_lines}${name}\n0\n{fifth_line}${name}\n0\n$End{name}\n"
+  scenarios.run(main, autostart: false, files: [("bridge.msh", file.bytes)], () => {
+    command = scenarios.start_command(settings.join(" "))
+    expect command.wait_for_exit(1s) == 1 and command.stdout() == ""
+    expect command.stderr().contains("line 25 of the mesh")
+  })
+}
+
+test "elements count after a section's end, and not before it" {
+  names = "$PhysicalNames\n0\n$EndPhysicalNames\n"
+  (rest, count) =
+    each(("{names}{fifth_line}{names}", 5), ("$Comments\n{fifth_line}$EndComments\n", 4))
+  with_server("{row_of_lines}{rest}", () => { expect send("a", "info") == "mesh 5 {count} 2\n" })
+}
