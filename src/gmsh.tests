@@ -154,3 +154,44 @@ test "names keep the file's order, through all of its sections, and don't change
   expect names_in(named, 5) == ["b", "a", "b"] and names_in(named, 3).is_empty()
   expect parse(named).digest() == parse(plain).digest()
 }
+
+table SectionKind | title: Str {
+  format          | "MeshFormat"
+  names           | "PhysicalNames"
+  node_data       | "NodeData"
+  comments        | "Comments"
+  nodes           | "Nodes"
+  elements        | "Elements"
+}
+
+fn body_of(kind: SectionKind, id: Int) -> Text {
+  match kind {
+    :format => "2.2 0 8\n"
+    :names => "1\n0 5 \"name {id}\"\n"
+    :node_data => "1\n\"stress\"\n"
+    :comments => ""
+    :nodes => "1\n{id} 0 0 0\n"
+    :elements => "1\n{id} 15 1 5 7\n"
+  }
+}
+
+test "joined sections load with all that's in them, or are refused if any lacks its end" (
+  sections: [SectionKind; 6],
+) {
+  for unended in -1..sections.size {
+    var file = with_element("1 15 0 7")
+    for i, kind in sections {
+      file.add("${kind.title}\n{body_of(kind, 100 + i)}")
+      if i != unended { file.add("$End{kind.title}\n") }
+    }
+
+    if unended >= 0 {
+      expect parse(file) fails BadMesh { .. }
+    } else {
+      read = parse(file)
+      expect read.points.size == 3 + sections.count(kind => kind is :nodes)
+      expect read.elements.size == 1 + sections.count(kind => kind is :elements)
+      expect read.names_of(5).size == sections.count(kind => kind is :names)
+    }
+  }
+}
