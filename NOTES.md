@@ -18,6 +18,7 @@ None.
 12. If my mesh has thickness along all three axes, the box that `extent` gives has every element.
 13. A box never leaves out an element, unwarned, because a bound just misses the mesh's end.
 14. `fingerprint` changes just when a change to the mesh would refuse a resume, and is otherwise the same across restarts and machines.
+15. If a section's own opening line comes again before its end line, the server names that line and doesn't start.
 
 ## Other rules
 - A resume needs the limit that the stream began with, since the order depends on it.
@@ -35,7 +36,7 @@ None.
 - An element's group is its first tag, or 0, and its other tags are dropped.
 - Coordinates are 64-bit floats, sent in a short form that reads back to the same number, and may have an exponent. -0 is sent as 0.
 - A change to any node or element changes the fingerprint, even to a node that no element uses, to the order of their lines, or from 0 to -0. Names, dropped tags and skipped sections don't.
-- The file is read once, at startup. If it breaks the format, is cut short, uses an id twice or names a node that wasn't listed above, the server names the line and exits with 1. Sections other than nodes, elements and names are skipped.
+- The file is read once, at startup. If it breaks the format, is cut short, uses an id twice or names a node that wasn't listed above, the server names the line and exits with 1. Sections other than nodes, elements and names are skipped, along with any other section's lines inside them.
 - A line of `$PhysicalNames` gives a name if it has two whole numbers, and the rest begins and ends with a quote. All that's between those two quotes is the name, even if it's empty, isn't UTF-8 or has more quotes. A name that's given twice is listed twice.
 - A mesh may have 4 billion points and 4 billion corners, and a line of its file may have 1 MiB, with its line ending.
 - A request may have 256 bytes, and take 30 s to arrive. A caller that's silent, or reads nothing, for 10 minutes is disconnected, and can resume.

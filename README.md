@@ -9,6 +9,8 @@ The server belongs on a trusted network. There's no sign-in or encryption, so an
 
 The operator gives it one file, in Gmsh's MSH 2.2 text format, which `gmsh -format msh22` writes. The server won't start if an element of Gmsh's types 1 to 19 has the wrong number of nodes. It names the first bad line, the type, the number needed and the number listed, and exits with 1. Nodes are counted as they're listed, so a collapsed element may name one twice. Any other type passes through unchecked.
 
+Nor will it start if a section's own opening line comes again before its end line, as can happen in files that were joined. It names that line, and exits with 1. That holds for `$PhysicalNames`, and for sections that it skips, such as `$NodeData`.
+
 To try it, run this in bash. It asks for the deck's first element, with room for five points.
 
     exec 3<> /dev/tcp/127.0.0.1/7400
@@ -153,7 +155,7 @@ The proofs begin once the file has been read and a request has been parsed, and 
 **Also checked at run time,** and proved never to fail: that the order leaves out no element, and that the limit holds.
 
 **Only tested:**
-- Reading the file, parsing requests, and writing and sending the lines and their checks. That includes that a good file loads with all of its elements, and that the numbers sent read back as they were.
+- Reading the file, parsing requests, and writing and sending the lines and their checks. That includes that a good file loads with all of its elements, that one with a section's end missing is refused, and that the numbers sent read back as they were.
 - That a connection keeps its part and its stream from one request to the next, and is closed after an error.
 - That the same mesh, elements and limit give the same stream after a restart, and that any other stream has another ID. Getting each element exactly once across a resume depends on this. An ID is a 64-bit hash, so two could match by chance.
 - That the fingerprint changes just when a resume would be refused. It's a 64-bit hash too.

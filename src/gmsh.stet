@@ -16,6 +16,7 @@ pub type Problem =
   | unknown_point
   | too_large
   | missing_end
+  | reopened
   | cut_short
 
 table message(problem: Problem) -> Text {
@@ -29,6 +30,7 @@ table message(problem: Problem) -> Text {
   :unknown_point     => "the element names a node that wasn't listed"
   :too_large         => "the elements have more than 4,000,000,000 corners"
   :missing_end       => "expected the end of the section"
+  :reopened          => "this section opens again before its end"
   :cut_short         => "the file ends too soon"
 }
 
@@ -56,7 +58,7 @@ type Expected =
   | rows(Section, left: Int)
   | end(line: Text)
   | name_or_end
-  | anything_until(line: Text)
+  | anything_or_end(section_name: Text)
 
 type Reader {
   mesh: Mesh = Mesh(),
@@ -113,12 +115,23 @@ fn Reader.read(edit self, line: [u8]) -> Expected {
     }
     :end(end) => if line == end { :section } else { fail Problem.missing_end }
     :name_or_end => {
-      if line == "$EndPhysicalNames" { return :section }
+      if ends_section(line, "PhysicalNames") { return :section }
       if parse_name(line) is some((group, name)) { @mesh.add_name(group, name) }
       :name_or_end
     }
-    :anything_until(end) => if line == end { :section } else { :anything_until(end) }
+    :anything_or_end(name) => if ends_section(line, name) {
+      :section
+    } else {
+      :anything_or_end(name)
+    }
   }
+}
+
+// A section that opens again has lost its end, and would otherwise hide all up to the next one's.
+fn ends_section(line: [u8], name: Str) -> Bool {
+  title = line.strip_prefix("$") else return false
+  if title == name { fail Problem.reopened }
+  title.strip_prefix("End") == name.bytes
 }
 
 fn start_section(line: [u8]) -> Expected {
@@ -126,7 +139,7 @@ fn start_section(line: [u8]) -> Expected {
     "Nodes" => :count(:nodes)
     "Elements" => :count(:elements)
     "PhysicalNames" => :name_or_end
-    name => :anything_until("$End{name}")
+    name => :anything_or_end(name)
   }
 }
 

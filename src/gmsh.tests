@@ -195,3 +195,14 @@ test "joined sections load with all that's in them, or are refused if any lacks 
     }
   }
 }
+
+test "only a section's own opening line is refused inside it" {
+  name = each("PhysicalNames", "NodeData")
+  others = "{name}\n${name}s\n${name} 1\n$End{name}s\n$Nodes\n$Nodes\n$EndNodes\n"
+  opened = "{with_element("1 15 0 7")}${name}\n{others}"
+  expect parse("{opened}$End{name}").elements.size == 1
+  expect parse("{opened} ${name} \r\n$End{name}") fails BadMesh {
+    line_number: 22,
+    problem: :reopened,
+  }
+}
