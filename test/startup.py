@@ -72,4 +72,21 @@ def check_a_million_bricks():
         assert reply.startswith("stream "), f"the whole mesh: {reply}"
 
 
+def check_the_least_that_starts(length):
+    """Closes in on the least memory that the server starts with, where it's likeliest to hang."""
+    write_mesh(length, is_shuffled=False)
+    too_little, enough = 16 * MB, 80 * MB
+    while enough - too_little > 16:
+        middle = (too_little + enough) // 2
+        if starts_with(middle, length):
+            enough = middle
+        else:
+            too_little = middle
+
+    print(f"{count_elements(length)} bricks need {enough} KB")
+    assert 16 * MB < too_little and enough < 80 * MB, "the least wasn't in that range"
+
+
+for length in [300, 470, 700]:
+    check_the_least_that_starts(length)
 check_a_million_bricks()
