@@ -1,7 +1,7 @@
 # Notes
 
 ## Open questions about the spec
-None.
+- Should the server also refuse to start within 1 MB of the least memory that it accepts? It doesn't now, since such a limit can serve a very small part, and a setting that serves a stream has to keep doing so. But a few dozen requests can use up what's left, and then callers get no reply. For a million bricks, that's `STET_MEMORY=152M`, and 153M is safe.
 
 ## Rules that must always hold
 1. I get every element exactly once, however often I'm interrupted.
@@ -19,6 +19,7 @@ None.
 13. A box never leaves out an element, unwarned, because a bound just misses the mesh's end.
 14. `fingerprint` changes just when a change to the mesh would refuse a resume, and is otherwise the same across restarts and machines.
 15. If a section's own opening line comes again before its end line, the server names that line and doesn't start.
+16. With too little memory to answer callers, the server says so and exits with 1, without printing `listening`.
 
 ## Other rules
 - A resume needs the limit that the stream began with, since the order depends on it.
@@ -42,5 +43,6 @@ None.
 - A request may have 256 bytes, and take 30 s to arrive. A caller that's silent, or reads nothing, for 10 minutes is disconnected, and can resume.
 - Three plans are made or parts chosen at a time, and the latest eight plans are kept, whichever parts they're of. `extent`, `fingerprint` and `part all` need no turn, and nor does finding a `no-group` error. One address can have only two of the three, and what it has queued doesn't keep another address from the third. Resumes are rebuilt one to a core.
 - A caller that waits 2 minutes in all for one request's turns gets `error busy`. So does a new one when the server has no room for more connections, or they're arriving too fast. A caller that hangs up keeps its place in line.
+- The server starts if the mesh and 256 KB more fit in 15/16 of the memory limit. It may still have no room for a plan.
 - If memory runs out while a part is chosen, a plan is made or a resume is rebuilt, the kept plans are dropped and it's tried once more. If that fails too, the caller gets `error busy`, and the log says why.
 - On SIGTERM, a reply that's under way has about 3 s to finish, and is then cut off. A caller that's still waiting for its part or its stream then gets `error busy`.

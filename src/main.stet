@@ -4,6 +4,8 @@
 
 import cli
 import net
+import runtime
+import serving
 import tasks
 import server/listener
 import server/slots
@@ -18,6 +20,10 @@ data Options is cli.Cli {
   mesh: cli.File,       // the mesh, in Gmsh's MSH 2.2 text format
 }
 
+// The bytes that the listener and a caller need beside the mesh. As measured, `info` takes about
+// 150 KB and the smallest stream over 300 KB, so this turns away no server that could stream.
+const room_to_answer = 256 << 10
+
 // The queue for a core has no time limit, so long work first waits for a turn, which has one.
 claim before planner.compute inside slots.run_when_free { true }
 
@@ -27,7 +33,26 @@ fn main() {
   claim Part.whole.calls.size <= 1
 
   Options { listen: address, mesh: file } = cli.read<Options>("mesh-server")
-  serve(address, Catalog(gmsh.load(file.path())))
+  catalog = Catalog(gmsh.load(file.path()))
+  check_room_to_answer()
+  serve(address, catalog)
+}
+
+data TooLittleMemory { used: Int, limit: Int }
+
+TooLittleMemory is Shown {
+  fn text(self) -> LogLine {
+    (used, limit) = (@used >> 20, @limit >> 20)
+    "too little memory to answer callers: the mesh takes {used} of {limit} MB. See STET_MEMORY"
+  }
+}
+
+// The limit doesn't stop main from loading a mesh. But once memory is past `Split.last`, it stops
+// every task that tries to accept a caller.
+fn check_room_to_answer() {
+  limit = runtime.read(:memory_limit) else return
+  used = runtime.read(:memory_long_lived) else return
+  if used > serving.Split.last.of(limit) - room_to_answer { fail TooLittleMemory { used, limit } }
 }
 
 fn serve(address: net.Address, catalog: Catalog) {
