@@ -20,6 +20,7 @@
 14. `fingerprint` changes just when a change to the mesh would refuse a resume, and is otherwise the same across restarts and machines.
 15. If a section's own opening line comes again before its end line, the server names that line and doesn't start.
 16. With too little memory to answer callers, the server says so and exits with 1, without printing `listening`.
+17. If I read each reply and send my next request within 10 minutes of my last request, I'm never dropped as slow.
 
 ## Other rules
 - A resume needs the limit that the stream began with, since the order depends on it.
@@ -40,7 +41,8 @@
 - The file is read once, at startup. If it breaks the format, is cut short, uses an id twice or names a node that wasn't listed above, the server names the line and exits with 1. Sections other than nodes, elements and names are skipped, along with any other section's lines inside them.
 - A line of `$PhysicalNames` gives a name if it has two whole numbers, and the rest begins and ends with a quote. All that's between those two quotes is the name, even if it's empty, isn't UTF-8 or has more quotes. A name that's given twice is listed twice.
 - A mesh may have 4 billion points and 4 billion corners, and a line of its file may have 1 MiB, with its line ending.
-- A request may have 256 bytes, and take 30 s to arrive. A caller that's silent, or reads nothing, for 10 minutes is disconnected, and can resume.
+- A request may have 256 bytes, and once begun has 30 s to arrive, even under rule 17.
+- A caller that's slower than rule 17 may be disconnected, even while it's still reading, and can resume. The server gives up after 10 minutes in which it sees no request and no reading, and it sees reading only in steps of up to about 360 KB.
 - Three plans are made or parts chosen at a time, and the latest eight plans are kept, whichever parts they're of. `extent`, `fingerprint` and `part all` need no turn, and nor does finding a `no-group` error. One address can have only two of the three, and what it has queued doesn't keep another address from the third. Resumes are rebuilt one to a core.
 - A caller that waits 2 minutes in all for one request's turns gets `error busy`. So does a new one when the server has no room for more connections, or they're arriving too fast. A caller that hangs up keeps its place in line.
 - The server starts if the mesh and 256 KB more fit in 15/16 of the memory limit. It may still have no room for a plan.

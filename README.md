@@ -61,6 +61,8 @@ The points already held and all of a batch's points fit the limit together. So a
 2. Use it, and save the results together with the stream's ID and the batch's END.
 3. If a check is wrong or missing, or either side stops, connect again and resume from what was saved.
 
+A caller that reads each reply and sends its next request within 10 minutes of its last request is never dropped as slow. So a slow tool should choose a COUNT that it can read and use in under 10 minutes. At 2 s for each element, 256 would do. A caller that takes longer may be disconnected even while it's still reading, and then has to resume. Send each request in one piece, since it has 30 s to arrive.
+
 The server closes the connection after an error.
 
 | Error | Meaning |
@@ -161,7 +163,7 @@ The proofs begin once the file has been read and a request has been parsed, and 
 - That the fingerprint changes just when a resume would be refused. It's a 64-bit hash too.
 - That a part's stream is the same as that of a file with only its element lines. test/parts.py checks the built server's time and memory for parts, and that choosing one doesn't stall a stream.
 - That the walk goes through neighbors.
-- The timeouts, the shutdown, whose turn it is, and when the server is busy. Tasks that sleep stand in for slow plans and rebuilds. test/full.py fills the built server with callers, and slow/resumes.py, which is run by hand, sends it more resumes than it has time for.
+- The timeouts, including that a caller who keeps to the 10 minutes isn't dropped, the shutdown, whose turn it is, and when the server is busy. Tasks that sleep stand in for slow plans and rebuilds. test/full.py fills the built server with callers, and slow/resumes.py, which is run by hand, sends it more resumes than it has time for.
 - What happens when there's no memory to make a plan. test/memory.py runs the built server under several limits.
 - That the server answers callers if it starts. test/startup.py tries the least memory that it accepts.
 - Whole callers that meet cut and damaged replies, restarts and other callers. test/large.py streams a million elements from the built server, and kills it halfway.

@@ -405,6 +405,23 @@ test "a caller that reads nothing for 10 minutes is disconnected" {
   })
 }
 
+// The longer reply can't wait in the network, so the server's sends wait for the caller.
+test "a caller that reads each reply and asks again within 10 minutes is never dropped" {
+  (count, delay) = (each(1, 1200), each(0s, 5m, 598s))
+  with_server(file_of(plate(30, 80)), () => {
+    _ = send("a", "start 4")
+    for confirmed in [0, count] {
+      asked = checkpoint().at
+      expect write_bytes("a", "next {confirmed} {count}\n", 0s).bytes().is_empty()
+      wait(delay)
+      expect ids_in(write_bytes("a", "", 1s).bytes().utf8_lossy(), "element").size == count
+      wait(599.9s - Duration.from_ms(checkpoint().at - asked))
+    }
+
+    expect send("a", "info") == "mesh 2511 2400 4\n"
+  })
+}
+
 test "a shutdown gives a reply about 3 s to finish" {
   with_server(file_of(plate(30, 40)), () => {
     stall("in time")
