@@ -88,6 +88,14 @@ def check_the_extent_has_it_all():
     assert caller.ask(f"part box {box}") == f"part {LAYER * (LENGTH + 1)} {SECTION * LENGTH} 8\n"
 
 
+def check_a_near_miss_is_refused():
+    """Only the first box loses anchors, since no brick has one at the girder's far end."""
+    reply = Caller().ask(f"part box 0.500000001 0 -99 {LENGTH}.5 99 99")
+    assert reply == "error near-end\n", reply
+    reply = Caller().ask(f"part box 0.5 0 -99 {LENGTH}.499999999 99 99")
+    assert reply == f"part {LAYER * (LENGTH + 1)} {SECTION * LENGTH} 8\n", reply
+
+
 def check_a_stream_goes_on():
     """One caller is answered many times for each part that another chooses."""
     reader, chooser = Caller(), Caller()
@@ -137,6 +145,7 @@ try:
     check_a_hundredth_is_quick()
     check_spans_divide_the_mesh()
     check_the_extent_has_it_all()
+    check_a_near_miss_is_refused()
     check_a_stream_goes_on()
 finally:
     server.kill()
