@@ -116,7 +116,7 @@ On four cores, a girder of 4 million bricks (a shuffled 400 MB file, with 441 po
 
 If the file lists one cross-section after another, a plan takes about 2 s at most, and there are no repeats from a limit of 464. A limit that only just fits the file's order leaves room for about one element in each batch. The extra `batch` and `check` lines can then make the stream up to 40% larger and 20% slower to send, and a few points more of room avoids that.
 
-Choosing a part goes through all of the elements once, which takes 0.05 to 0.4 s for 3.4 million shells. The rest takes time by the part's size, so a hundredth of that mesh takes about a fifteenth of the whole's time. A connection holds its part as a bit for each element, and a part's plan is no larger than the whole's. But that plan is made on a temporary copy of the part. For nearly all of a mesh, it takes 3 to 6 times as long as the whole's plan, and the server needs about twice the memory: 570M for a million bricks, where the whole needs 305M. Without that much, the `start` gets `error busy`.
+Choosing a part goes through all of the elements once, which takes 0.05 to 0.4 s for 3.4 million shells. A box with a bound that just misses the mesh's end goes through them twice. The rest takes time by the part's size, so a hundredth of that mesh takes about a fifteenth of the whole's time. A connection holds its part as a bit for each element, and a part's plan is no larger than the whole's. But that plan is made on a temporary copy of the part. For nearly all of a mesh, it takes 3 to 6 times as long as the whole's plan, and the server needs about twice the memory: 570M for a million bricks, where the whole needs 305M. Without that much, the `start` gets `error busy`.
 
 ## What's proved, checked and tested
 The proofs begin once the file has been read and a request has been parsed, and stop before the reply is written as text. They allow `error busy` for any `start` or `resume`, and for any `part` but `part all`. A *plan* is the order of the elements and the releases of their points, for one part and one limit.
@@ -132,8 +132,11 @@ The proofs begin once the file has been read and a request has been parsed, and 
 - A part's count of elements and its smallest limit are exact. Its count of points is only tested.
 - Boxes that don't overlap share no element. Cutting a box in two along an axis gives each of its elements to exactly one half, even if the cut is at the mesh's end.
 - If the mesh has thickness along all three axes, the box that `extent` gives has every element, and so does any box around that. This assumes that no coordinate is NaN, which the file's reader is tested to refuse.
+- An accepted `part` has every element that it would have if the bounds that just miss were moved out. Which bounds those are, including the billionth, is only tested.
+- If the mesh has thickness along all three axes, a box that reaches each of its ends, or misses by less than the server's margin, has every element or is refused. This too assumes that no coordinate is NaN.
+- The box that `extent` gives never gets `error near-end`.
 - An accepted `part` has no item in its list that matches nothing, isn't empty unless it's `part all`, and ends the stream. No other request changes the part.
-- Unless the server is busy, `part` is refused only with `no-group`, for the first item that matches nothing, or with `empty-part`, if nothing is chosen.
+- Unless the server is busy, `part` is refused only with `no-group`, for the first item that matches nothing, with `near-end`, if moving out the bounds that just miss would choose another element, or else with `empty-part`, if nothing is chosen.
 
 **Proved of every plan:**
 - It has each of the part's elements exactly once, and no other.
