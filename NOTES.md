@@ -1,7 +1,7 @@
 # Notes
 
 ## Open questions about the spec
-- Should the server also refuse to start within 1 MB of the least memory that it accepts? It doesn't now, since such a limit can serve a very small part, and a setting that serves a stream has to keep doing so. But a few dozen requests can use up what's left, and then callers get no reply. For a million bricks, that's `STET_MEMORY=152M`, and 153M is safe.
+- Should the server also refuse to start within 1 MB of the least memory that it accepts? It doesn't now, since such a limit can serve a very small part, and a setting that serves a stream has to keep doing so. But a few dozen requests can use up what's left, and then callers get no reply. For a million bricks, that's `STET_MEMORY=152M`, and 153M held up.
 
 ## Rules that must always hold
 1. I get every element exactly once, however often I'm interrupted.
@@ -45,6 +45,6 @@
 - A caller that's slower than rule 17 may be disconnected, even while it's still reading, and can resume. The server gives up after 10 minutes in which it sees no request and no reading, and it sees reading only in steps of up to about 360 KB.
 - Three plans are made or parts chosen at a time, and the latest eight plans are kept, whichever parts they're of. `extent`, `fingerprint` and `part all` need no turn, and nor does finding a `no-group` error. One address can have only two of the three, and what it has queued doesn't keep another address from the third. Resumes are rebuilt one to a core.
 - A caller that waits 2 minutes in all for one request's turns gets `error busy`. So does a new one when the server has no room for more connections, or they're arriving too fast. A caller that hangs up keeps its place in line.
-- The server starts if the mesh and 256 KB more fit in 15/16 of the memory limit. It may still have no room for a plan.
+- The server starts if the mesh and 320 KB more fit in 15/16 of the memory limit. It may still have no room for a plan.
 - If memory runs out while a part is chosen, a plan is made or a resume is rebuilt, the kept plans are dropped and it's tried once more. If that fails too, the caller gets `error busy`, and the log says why.
 - On SIGTERM, a reply that's under way has about 3 s to finish, and is then cut off. A caller that's still waiting for its part or its stream then gets `error busy`.

@@ -20,9 +20,9 @@ data Options is cli.Cli {
   mesh: cli.File,       // the mesh, in Gmsh's MSH 2.2 text format
 }
 
-// The bytes that the listener and a caller need beside the mesh. As measured, `info` takes about
-// 150 KB and the smallest stream over 300 KB, so this turns away no server that could stream.
-const room_to_answer = 256 << 10
+// The bytes that the listener and a caller need beside the mesh. As measured, a few callers that
+// ask for `info` can take this much, and so can one that streams a single element.
+const room_to_answer = 320 << 10
 
 // The queue for a core has no time limit, so long work first waits for a turn, which has one.
 claim before planner.compute inside slots.run_when_free { true }
