@@ -1,7 +1,7 @@
 # Notes
 
 ## Open questions about the spec
-- Should the server also refuse to start within 1 MB of the least memory that it accepts? It doesn't now, since such a limit can serve a very small part, and a setting that serves a stream has to keep doing so. But a few dozen requests can use up what's left, and then callers get no reply. For a million bricks, that's `STET_MEMORY=152M`, and 153M held up.
+None.
 
 ## Rules that must always hold
 1. I get every element exactly once, however often I'm interrupted.
@@ -19,12 +19,12 @@
 13. A box never leaves out an element, unwarned, because a bound just misses the mesh's end.
 14. `fingerprint` changes just when a change to the mesh would refuse a resume, and is otherwise the same across restarts and machines.
 15. If a section's own opening line comes again before its end line, the server names that line and doesn't start.
-16. With too little memory to answer callers, the server says so and exits with 1, without printing `listening`.
+16. With too little memory to answer callers, the server says so and exits with 1, without printing `listening`. README.md gives the limit of this, within about 1 MB of the least that it accepts.
 17. If I read each reply and send my next request within 10 minutes of my last request, I'm never dropped as slow.
 
 ## Other rules
 - A resume needs the limit that the stream began with, since the order depends on it.
-- A slightly larger limit can repeat slightly more, since the walk changes with it.
+- A larger limit can repeat far more, since the walk changes with it.
 - A limit or a count over 2^56 counts as 2^56, so a caller with no limit can send any huge one.
 - A group's number in a request is digits, after an optional `-`, and may be any that a file can have. One that doesn't fit 64 bits counts as 2^64 or -2^64, so it matches nothing by itself, but can end a range.
 - Only a range in LIST can run backward. A box with a lower bound above its upper one is empty, and can still get `error near-end`.

@@ -108,7 +108,7 @@ If you work part by part, save the reply to `fingerprint` before the first part,
 For each limit, the server compares two orders: its own walk through neighboring elements, and the order of the element lines in the file, whatever their ids are. It works out the fewest repeats that each allows. The stream is in the file's order if that needs fewer, even where one element doesn't touch the next. Otherwise, and on a tie, it follows the walk. Some third order might repeat fewer still.
 
 ## Size and speed
-On four cores, a girder of 4 million bricks (a shuffled 400 MB file, with 441 points in a cross-section) loads in 7 s and takes under 700 MB. The first `start` with a given limit takes 4 to 6 s and keeps 20 MB, a `resume` takes up to 2 s more, and the whole stream takes 3 to 6 s to send. With eight plans kept and three being made, the server takes up to 1.6 GB. Its memory limit is the machine's or the container's, unless STET_MEMORY sets one, as in `STET_MEMORY=2G`. Leave a third of that spare, or plans can't be made. If the mesh leaves too little even to answer callers, which is about a sixteenth, the server says so and exits with 1, without printing `listening`.
+On four cores, a girder of 4 million bricks (a shuffled 400 MB file, with 441 points in a cross-section) loads in 7 s and takes under 700 MB. The first `start` with a given limit takes 4 to 6 s and keeps 20 MB, a `resume` takes up to 2 s more, and the whole stream takes 3 to 6 s to send. With eight plans kept and three being made, the server takes up to 1.6 GB. Its memory limit is the machine's or the container's, unless STET_MEMORY sets one, as in `STET_MEMORY=2G`. Leave a third of that spare, or plans can't be made. If the mesh leaves too little even to answer callers, which is about a sixteenth, the server says so and exits with 1, without printing `listening`. Within about 1 MB of the least memory that it accepts, callers may be reset or get no reply.
 
 | Limit | 8 | 64 | 200 | 484 |
 |-|-|-|-|-|
