@@ -4,11 +4,15 @@ import crc
 import tasks
 import server/scenarios { checkpoint, kill, send_sigterm, start, wait, write_bytes }
 import ./caller { Caller, Mishap }
+import ./msh
+import ./samples {
+  cube, cube_with_mast, deck, file_with_groups, file_with_nodes, plate_nodes, plate_square, pontoon,
+  row_of_lines, square_plate,
+}
 import ./shapes { SmallElement, bar, file_of, plate, plate_in_rows, tangle }
 
 with scenarios
 
-const deck: [u8] = embed "../examples/deck.msh"
 const settings: List<Str> = ["--listen", "127.0.0.1:8090", "--mesh", "bridge.msh"]
 
 fn with_server(file: [u8], scenario: fn()) {
@@ -538,20 +542,6 @@ test "a caller that's still waiting for a turn at a shutdown is told that the se
   })
 }
 
-// Unit squares from the origin. Nodes and elements are numbered from 1, and listed row by row.
-fn square_plate(side: Int) -> Text {
-  row = side + 1
-  var file = "$MeshFormat\n2.2 0 8\n$EndMeshFormat\n$Nodes\n{row * row}\n"
-  for i in 0..row * row { file.add("{i + 1} {i % row} {i / row} 0\n") }
-  file.add("$EndNodes\n$Elements\n{side * side}\n")
-  for i in 0..side * side {
-    lowest = i / side * row + i % side + 1
-    file.add("{i + 1} 3 2 1 1 {lowest} {lowest + 1} {lowest + row + 1} {lowest + row}\n")
-  }
-
-  file + "$EndElements\n"
-}
-
 // The ids on the reply's lines of this kind, such as "point".
 fn ids_in(reply: Str, kind: Str) -> List<Int> {
   reply.lines().filter_map(line => (try line.strip_prefix("{kind} ")).cut(' ').0.to_int())
@@ -609,11 +599,10 @@ test "a large plate gets the better order for each limit" {
 
 test "the file's order is that of its lines, whatever their ids, even where they don't touch" {
   // Element 99 comes first, and element 0 is a lone point among the others.
-  file = square_plate(4)
-    .replace("$Nodes\n25\n", "$Nodes\n26\n26 9 9 0\n")
-    .replace("$Elements\n16\n1 3 ", "$Elements\n17\n99 3 ")
-    .replace("\n5 3 2 ", "\n0 15 0 26\n5 3 2 ")
-  with_server(file, () => {
+  var elements = List.filled_by(16, i => plate_square(4, i + 1, 1))
+  elements[0] = "99 3 2 1 1 1 2 7 6"
+  elements.insert(4, "0 15 0 26")
+  with_server(msh.file_with(["26 9 9 0"] + plate_nodes(4), elements), () => {
     expect send("a", "start 7").contains(" 17 0\n")
     expect ids_in(send("a", "next 0 100"), "element") == [99, 2, 3, 4, 0] + ids_from(5, 16)
   })
@@ -641,28 +630,6 @@ test "a collapsed element, or one of a type that isn't checked, is sent as it's 
   })
 }
 
-const pontoon_names = """
-  $PhysicalNames
-  4
-  2 1 "south deck"
-  1 7 "mooring"
-  2 7 "fender"
-  2 9 "spare"
-  $EndPhysicalNames
-
-  """
-
-// A square plate of 4 by 4. Elements 1 to 8 are in group 1, and 9 to 16 in group 2. Two lines in
-// group 7 run along its east edge.
-fn pontoon() -> Text {
-  var file = square_plate(4)
-    .replace("$Nodes\n", "{pontoon_names}$Nodes\n")
-    .replace("$Elements\n16\n", "$Elements\n18\n")
-    .replace("$EndElements", "17 1 2 7 1 5 10\n18 1 2 7 1 10 15\n$EndElements")
-  for id in 9..=16 { file = file.replace("\n{id} 3 2 1 1 ", "\n{id} 3 2 2 1 ") }
-  file
-}
-
 fn with_check(lines: [u8]) -> List<u8> { concat([lines, "check {crc.crc32(0, lines).hex(8)}\n"]) }
 
 test "groups lists those that have elements, with their names, and leaves the stream alone" {
@@ -685,14 +652,6 @@ test "a name is sent byte for byte, even if it isn't UTF-8" {
       "\"\ngroup 2 8\ngroup 7 2 \"mooring\" \"fender\"\n",
     ]))
   })
-}
-
-// Each of these groups has one element, whose id is its position in the list.
-fn file_with_groups(numbers: [Int]) -> Text {
-  var file = "$MeshFormat\n2.2 0 8\n$EndMeshFormat\n$Nodes\n1\n1 0 0 0\n$EndNodes\n"
-  file.add("$Elements\n{numbers.size}\n")
-  for i, number in numbers { file.add("{i} 15 1 {number} 1\n") }
-  file + "$EndElements\n"
 }
 
 test "groups come lowest first, under one check, however many there are" {
@@ -903,50 +862,6 @@ test "a part that waits 2 minutes is told that the server is busy, unless it nee
   })
 }
 
-// The faces of a unit cube. Element 2 is its top, and node 9 is unused.
-const cube = """
-  $MeshFormat
-  2.2 0 8
-  $EndMeshFormat
-  $Nodes
-  9
-  1 0 0 0
-  2 1 0 0
-  3 1 1 0
-  4 0 1 0
-  5 0 0 1
-  6 1 0 1
-  7 1 1 1
-  8 0 1 1
-  9 1 1 3
-  $EndNodes
-  $Elements
-  6
-  1 3 1 1 1 2 3 4
-  2 3 1 2 5 6 7 8
-  3 3 1 1 1 2 6 5
-  4 3 1 1 4 3 7 8
-  5 3 1 1 1 4 8 5
-  6 3 1 1 2 3 7 6
-  $EndElements
-
-  """
-
-fn cube_with_mast() -> Text {
-  cube
-    .replace("$Elements\n6\n", "$Elements\n7\n")
-    .replace("$EndElements", "7 1 1 3 7 9\n$EndElements")
-}
-
-// Each of these nodes, given as "x y z", has an element of its own.
-fn file_with_nodes(nodes: [Str]) -> Text {
-  var file = "$MeshFormat\n2.2 0 8\n$EndMeshFormat\n$Nodes\n{nodes.size}\n"
-  for i, node in nodes { file.add("{i} {node}\n") }
-  file.add("$EndNodes\n$Elements\n{nodes.size}\n")
-  for i in 0..nodes.size { file.add("{i} 15 0 {i}\n") }
-  file + "$EndElements\n"
-}
-
 test "extent describes the whole mesh, and leaves the part and the stream alone" {
   with_server(pontoon(), () => {
     expect send("a", "extent") == "extent 0 0 0 4 4 0\n"
@@ -959,7 +874,7 @@ test "extent describes the whole mesh, and leaves the part and the stream alone"
 }
 
 test "extent counts just the points that elements use" {
-  (file, top) = each((Text(cube), 1), (cube_with_mast(), 3))
+  (file, top) = each((cube(), 1), (cube_with_mast(), 3))
   with_server(file, () => { expect send("a", "extent") == "extent 0 0 0 1 1 {top}\n" })
 }
 
@@ -1018,7 +933,7 @@ test "on an axis with no thickness, a box has its low face and not its high one"
 }
 
 test "the cube's top is in a box just when that reaches it" {
-  with_server(cube, () => {
+  with_server(cube(), () => {
     expect send("a", "part box 0 0 0 1 1 1") == "part 8 6 4\n"
     expect send("a", "part box 0 0 0 1 1 0.5") == "part 8 5 4\n"
     expect elements_of("box 0 0 0 1 1 0.5") == [1, 3, 4, 5, 6]
@@ -1038,7 +953,7 @@ test "it's the whole mesh's end that counts, even when groups are listed" {
 // The box that ends there has those anchors, so they would otherwise be checked twice.
 test "a box that begins just where the mesh ends is empty" {
   (low, high) = (each("1 0 0", "0 1 0", "0 0 1"), each("1 1 1", "2 2 2"))
-  with_server(cube, () => {
+  with_server(cube(), () => {
     expect send("a", "part box {low} {high}") == "error empty-part\n"
   })
 }
@@ -1057,42 +972,8 @@ test "extent's numbers can be sent back as a box, however long or close together
   })
 }
 
-fn cube_with_faces_at(bottom: Str, top: Str) -> Text {
-  var file = Text(cube)
-  for i, spot in ["0 0", "1 0", "1 1", "0 1"] {
-    file = file
-      .replace("\n{i + 1} {spot} 0\n", "\n{i + 1} {spot} {bottom}\n")
-      .replace("\n{i + 5} {spot} 1\n", "\n{i + 5} {spot} {top}\n")
-  }
-
-  file
-}
-
-// Four lines along x, from 0 to 4. The file has 18 lines.
-const row_of_lines = """
-  $MeshFormat
-  2.2 0 8
-  $EndMeshFormat
-  $Nodes
-  5
-  1 0 0 0
-  2 1 0 0
-  3 2 0 0
-  4 3 0 0
-  5 4 0 0
-  $EndNodes
-  $Elements
-  4
-  1 1 2 1 1 1 2
-  2 1 2 1 1 2 3
-  3 1 2 1 1 3 4
-  4 1 2 1 1 4 5
-  $EndElements
-
-  """
-
 test "a box that just misses the mesh's bottom is refused, if that loses an element" {
-  with_server(cube_with_faces_at("-1e-16", "1"), () => {
+  with_server(cube(bottom: "-1e-16"), () => {
     reply = write_bytes("a", "part box 0 0 {each("0", "1e-10")} 1 1 1\ninfo\n", 1s)
     expect reply.bytes() == "error near-end\n" and reply.is_closed()
     expect send("b", "part box 0 0 1e-8 1 1 1") == "part 4 1 4\n"
@@ -1105,7 +986,7 @@ test "a box that just misses the mesh's bottom is refused, if that loses an elem
 }
 
 test "a box that just misses the mesh's top is refused, even if it would be empty" {
-  with_server(cube_with_faces_at("0", "1.0000000000000002"), () => {
+  with_server(cube(top: "1.0000000000000002"), () => {
     expect send("a", "part box 0 0 0 1 1 1") == "error near-end\n"
     expect send("b", "part groups 2 box 0 0 0 1 1 1") == "error near-end\n"
     expect send("c", "part groups 1 box 0 0 0 1 1 1") == "part 8 5 4\n"
@@ -1201,7 +1082,7 @@ test "an empty mesh has a fingerprint" {
   })
 }
 
-const fifth_line = "$Elements\n1\n5 1 2 1 1 1 5\n$EndElements\n"
+const fifth_line = msh.section("Elements", ["5 1 2 1 1 1 5"])
 
 test "the server doesn't start if a section opens again before its end" {
   name = each("PhysicalNames", "NodeData")
@@ -1214,7 +1095,7 @@ test "the server doesn't start if a section opens again before its end" {
 }
 
 test "elements count after a section's end, and not before it" {
-  names = "$PhysicalNames\n0\n$EndPhysicalNames\n"
+  names = msh.section("PhysicalNames", [])
   (rest, count) =
     each(("{names}{fifth_line}{names}", 5), ("$Comments\n{fifth_line}$EndComments\n", 4))
   with_server("{row_of_lines}{rest}", () => { expect send("a", "info") == "mesh 5 {count} 2\n" })

@@ -5,6 +5,7 @@ import ./atlas { Atlas }
 import ./choice { Choice, GroupList, Range }
 import ./extent { extent_of }
 import ./mesh { Label, Mesh, Point, PointIndex }
+import ./msh
 import ./parts { Part }
 
 // Each element is a list of its points' positions.
@@ -99,16 +100,14 @@ pub fn tangle(elements: [SmallElement]) -> Shape {
 
 // The same mesh as `mesh_of` gives, as a file.
 pub fn file_of(shape: Shape) -> Text {
-  var file = "$MeshFormat\n2.2 0 8\n$EndMeshFormat\n$Nodes\n{point_count(shape)}\n"
-  for i in 0..point_count(shape) {
+  nodes = List.filled_by(point_count(shape), i => {
     point = point_at(i)
-    file.add("{point.id} {point.x} {point.y} {point.z}\n")
-  }
+    "{point.id} {point.x} {point.y} {point.z}"
+  })
 
-  file.add("$EndNodes\n$Elements\n{shape.size}\n")
-  for i, corners in shape {
-    file.add("{i + 1001} {kind} 1 {i % 2} {corners.map(point => "{point + 1}").join(" ")}\n")
-  }
+  elements = List.filled_by(shape.size, i => {
+    "{i + 1001} {kind} 1 {i % 2} {shape[i].map(point => "{point + 1}").join(" ")}"
+  })
 
-  file + "$EndElements\n"
+  msh.file_with(nodes, elements)
 }
