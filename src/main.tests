@@ -5,8 +5,10 @@ import tasks
 import server/scenarios { checkpoint, kill, send_sigterm, start, wait, write_bytes }
 import ./caller { Caller, Mishap }
 import ./msh
+import ./scenes/deck { deck, deck_heading, deck_id, first_batch, held_after_first, other_batches }
+import ./scenes/wire { ids_from, ids_in, send }
 import ./samples {
-  cube, cube_with_mast, deck, file_with_groups, file_with_nodes, plate_nodes, plate_square, pontoon,
+  cube, cube_with_mast, file_with_groups, file_with_nodes, plate_nodes, plate_square, pontoon,
   row_of_lines, square_plate,
 }
 import ./shapes { SmallElement, bar, file_of, plate, plate_in_rows, tangle }
@@ -15,13 +17,27 @@ with scenarios
 
 const settings: List<Str> = ["--listen", "127.0.0.1:8090", "--mesh", "bridge.msh"]
 
-fn with_server(file: [u8], scenario: fn()) {
+pub fn with_server(file: [u8], scenario: fn()) {
   scenarios.run(main, settings: settings, files: [("bridge.msh", file)], scenario)
 }
 
-// Sends a line on the named connection, which stays open, and returns the reply.
-fn send(connection: Str, line: Str) -> Text {
-  write_bytes(connection, "{line}\n", 1s).bytes().utf8_lossy()
+pub fn restart() {
+  kill()
+  start([])
+}
+
+pub fn restart_with(file: Str) {
+  scenarios.write_file("bridge.msh", file)
+  restart()
+}
+
+// The server has to exit with 1 at once, print nothing, and log this reason.
+pub fn expect_no_start(file: [u8], reason: Str) {
+  scenarios.run(main, autostart: false, files: [("bridge.msh", file)], () => {
+    command = scenarios.start_command(settings.join(" "))
+    expect command.wait_for_exit(1s) == 1 and command.stdout() == ""
+    expect command.stderr().contains(reason)
+  })
 }
 
 test "info gives the mesh's size and the smallest limit" {
@@ -45,57 +61,6 @@ test "a shutdown doesn't wait for an idle caller" {
     expect checkpoint().at - since.at < 1000
   })
 }
-
-const deck_id = "cd0eb120fe1bbca1"
-const deck_heading = "stream {deck_id} 4 0\ncheck 22431658\n"
-
-// These checks were confirmed with zlib's CRC-32.
-const first_batch = """
-  batch 0 1
-  point 1 0 0 0
-  point 2 2.5 0 0
-  point 5 2.5 2 0.1
-  point 4 0 2 0.1
-  element 101 3 1 1 2 5 4
-  release 1
-  check 271fda51
-
-  """
-
-const held_after_first = """
-  stream {deck_id} 4 0
-  point 4 0 2 0.1
-  point 2 2.5 0 0
-  point 5 2.5 2 0.1
-  check 12f279c1
-
-  """
-
-const other_batches = """
-  batch 1 2
-  point 8 2.5 4 0
-  point 7 0 4 0
-  element 103 3 1 4 5 8 7
-  release 4
-  release 7
-  check 3bba53b7
-  batch 2 3
-  point 6 5 2 0.1
-  point 9 5 4 0
-  element 104 3 1 5 6 9 8
-  release 9
-  release 8
-  check 315535ca
-  batch 3 4
-  point 3 5 0 0
-  element 102 3 1 2 3 6 5
-  release 2
-  release 3
-  release 6
-  release 5
-  check f5b3659a
-
-  """
 
 test "the deck is streamed through room for five points" {
   with_server(deck, () => {
@@ -134,8 +99,7 @@ test "a changed file makes no difference until a restart, and then a resume is r
   with_server(deck, () => {
     scenarios.write_file("bridge.msh", deck.replace("9 5 4 0", "9 5 4 1"))
     expect send("a", "resume 5 {deck_id} 1\nnext 1 100") == held_after_first + other_batches
-    kill()
-    start([])
+    restart()
     expect send("b", "resume 5 {deck_id} 1") == "error wrong-stream\n"
   })
 }
@@ -185,10 +149,7 @@ fn act(edit caller: Caller, event: Event) {
     :ask(count) => caller.advance(count)
     :ask_with(count, mishap) => caller.advance(count, mishap)
     :interrupt => caller.interrupt()
-    :restart_server => {
-      kill()
-      start([])
-    }
+    :restart_server => restart()
   }
 }
 
@@ -315,32 +276,6 @@ test "a limit is accepted just when the largest element fits" (
     expect send("small", "start {needed - 1}") == "error limit-too-small {needed}\n"
     var caller = Caller("exact", shape, needed)
     caller.finish(7)
-  })
-}
-
-test "the server doesn't start on a mesh that's cut short" {
-  files: List<(Str, [u8])> = [("bridge.msh", deck[..100])]
-  scenarios.run(main, autostart: false, files: files, () => {
-    result = scenarios.run_command(settings.join(" "))
-    expect result.exit_code == 1 and result.stdout == ""
-    expect result.stderr.contains("the file ends too soon")
-  })
-}
-
-test "a line of the mesh may have 1 MiB, with its LF" {
-  row = "9 5 4 0"
-  with_server(deck.replace(row, row.pad_end((1 << 20) - 1)), () => {
-    expect send("a", "start 5") == deck_heading
-  })
-}
-
-test "the server doesn't start on a mesh with a longer line" {
-  row = "9 5 4 0"
-  file = deck.replace(row, row.pad_end(1 << 20))
-  scenarios.run(main, autostart: false, files: [("bridge.msh", file[..])], () => {
-    result = scenarios.run_command(settings.join(" "))
-    expect result.exit_code == 1 and result.stdout == ""
-    expect result.stderr.contains("line 14 is too long")
   })
 }
 
@@ -542,13 +477,6 @@ test "a caller that's still waiting for a turn at a shutdown is told that the se
   })
 }
 
-// The ids on the reply's lines of this kind, such as "point".
-fn ids_in(reply: Str, kind: Str) -> List<Int> {
-  reply.lines().filter_map(line => (try line.strip_prefix("{kind} ")).cut(' ').0.to_int())
-}
-
-fn ids_from(first: Int, last: Int) -> List<Int> { List.filled_by(last - first + 1, i => first + i) }
-
 test "the stream is in the file's order if that needs fewer repeats" {
   (limit, repeats) = each((7, 0), (6, 4))
   with_server(square_plate(4), () => {
@@ -579,8 +507,7 @@ test "a stream in the file's order is resumed after a restart, but not with the 
   with_server(square_plate(4), () => {
     id = Text(send("a", "start 7").words().list()[1])
     _ = send("a", "next 0 5")
-    kill()
-    start([])
+    restart()
     expect ids_in(send("b", "resume 7 {id} 5"), "point").sorted() == ids_from(7, 12)
     rest = send("b", "next 5 100")
     expect ids_in(rest, "element") == ids_from(6, 16)
@@ -605,28 +532,6 @@ test "the file's order is that of its lines, whatever their ids, even where they
   with_server(msh.file_with(["26 9 9 0"] + plate_nodes(4), elements), () => {
     expect send("a", "start 7").contains(" 17 0\n")
     expect ids_in(send("a", "next 0 100"), "element") == [99, 2, 3, 4, 0] + ids_from(5, 16)
-  })
-}
-
-const second_element = "102 3 2 1 1 2 3 6 5"  // line 19 of the deck
-
-test "the server doesn't start on an element with the wrong number of nodes" {
-  (line, listed) = each(("102 3 2 1 1 2 3 6", 3), ("102 3 1 1 1 2 3 6 5", 5))
-  file = deck.replace(second_element, line)
-  scenarios.run(main, autostart: false, files: [("bridge.msh", file[..])], () => {
-    result = scenarios.run_command(settings.join(" "))
-    expect result.exit_code == 1 and result.stdout == ""
-    expect result.stderr.contains(
-      "line 19 of the mesh: \"type 3 needs 4 nodes and {listed} are listed\""
-    )
-  })
-}
-
-test "a collapsed element, or one of a type that isn't checked, is sent as it's listed" {
-  (kind, nodes) = each((3, "2 3 6 6"), (99, "2 3 6"))
-  with_server(deck.replace(second_element, "102 {kind} 2 1 1 {nodes}"), () => {
-    expect send("a", "info") == "mesh 9 4 4\n"
-    expect send("a", "start 9\nnext 0 4").contains("\nelement 102 {kind} 1 {nodes}\n")
   })
 }
 
@@ -709,12 +614,6 @@ fn begin_north_half() -> Text {
   expect heading.contains(" 8 0\n")
   expect ids_in(send("first", "next 0 3"), "element") == [9, 13, 10]
   "resume 6 {heading.words().list()[1]} 3"
-}
-
-fn restart_with(file: Str) {
-  scenarios.write_file("bridge.msh", file)
-  kill()
-  start([])
 }
 
 test "a part is resumed after a restart, however it's worded, and even if a name has changed" {
@@ -1080,23 +979,4 @@ test "an empty mesh has a fingerprint" {
   with_server(file_with_nodes([]), () => {
     expect send("a", "fingerprint") == "fingerprint ef46db3751d8e999\n"
   })
-}
-
-const fifth_line = msh.section("Elements", ["5 1 2 1 1 1 5"])
-
-test "the server doesn't start if a section opens again before its end" {
-  name = each("PhysicalNames", "NodeData")
-  file = "{row_of_lines}${name}\n0\n{fifth_line}${name}\n0\n$End{name}\n"
-  scenarios.run(main, autostart: false, files: [("bridge.msh", file.bytes)], () => {
-    command = scenarios.start_command(settings.join(" "))
-    expect command.wait_for_exit(1s) == 1 and command.stdout() == ""
-    expect command.stderr().contains("line 25 of the mesh")
-  })
-}
-
-test "elements count after a section's end, and not before it" {
-  names = msh.section("PhysicalNames", [])
-  (rest, count) =
-    each(("{names}{fifth_line}{names}", 5), ("$Comments\n{fifth_line}$EndComments\n", 4))
-  with_server("{row_of_lines}{rest}", () => { expect send("a", "info") == "mesh 5 {count} 2\n" })
 }

@@ -2,9 +2,6 @@
 // element's is `ID TYPE TAG-COUNT TAG… NODE…`, where the first tag is its group.
 import ./msh { file_with }
 
-// Four quadrilaterals, two by two. README.md's example streams it.
-pub const deck: [u8] = embed "../examples/deck.msh"
-
 // Unit squares from the origin, all in group 1. Nodes and elements are numbered from 1, and listed
 // row by row.
 pub fn square_plate(side: Int) -> Text {
