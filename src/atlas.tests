@@ -1,4 +1,4 @@
-import ./shapes { mesh_of, plate }
+import ./helpers/shapes { mesh_of, plate }
 
 test "a strip starts at a corner of one of its short edges" {
   atlas = Atlas(mesh_of(plate(2, 10)))

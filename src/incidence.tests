@@ -1,4 +1,4 @@
-import ./shapes { SmallElement, mesh_of, tangle }
+import ./helpers/shapes { SmallElement, mesh_of, tangle }
 
 test "each point lists the elements that have a corner there" (elements: List<SmallElement>) {
   shape = tangle(elements)

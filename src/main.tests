@@ -3,15 +3,15 @@ import cores
 import crc
 import tasks
 import server/scenarios { checkpoint, kill, send_sigterm, start, wait, write_bytes }
-import ./caller { Caller, Mishap }
-import ./msh
-import ./scenes/deck { deck, deck_heading, deck_id, first_batch, held_after_first, other_batches }
-import ./scenes/wire { ids_from, ids_in, send }
-import ./samples {
+import ./helpers/caller { Caller, Mishap }
+import ./helpers/deck { deck, deck_heading, deck_id, first_batch, held_after_first, other_batches }
+import ./helpers/msh
+import ./helpers/samples {
   cube, cube_with_mast, file_with_groups, file_with_nodes, plate_nodes, plate_square, pontoon,
   row_of_lines, square_plate,
 }
-import ./shapes { SmallElement, bar, file_of, plate, plate_in_rows, tangle }
+import ./helpers/shapes { SmallElement, bar, file_of, plate, plate_in_rows, tangle }
+import ./helpers/wire { ids_from, ids_in, send }
 
 with scenarios
 

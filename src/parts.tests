@@ -1,7 +1,7 @@
 import ./choice { Bounds, GroupList, Location, Range }
 import ./extent { extent_of }
 import ./mesh { Label, Point, PointIndex }
-import ./shapes { SmallElement, kind, tangle }
+import ./helpers/shapes { SmallElement, kind, tangle }
 
 // With so few values, points often lie on a box's faces.
 type Small = Int where -2 <= it <= 2

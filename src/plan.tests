@@ -1,6 +1,6 @@
-import ./exhaustive { fewest_sends }
+import ./helpers/exhaustive { fewest_sends }
 import ./mesh { Label, Point, PointIndex }
-import ./shapes {
+import ./helpers/shapes {
   Shape, SmallElement, bar_in_rows, group_of, mesh_of, plate, plate_in_rows, tangle, whole_of,
 }
 

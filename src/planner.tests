@@ -1,7 +1,7 @@
 import sim
 import server/slots
 import ./extent { extent_of }
-import ./shapes { group_of, mesh_of, plate, whole_of }
+import ./helpers/shapes { group_of, mesh_of, plate, whole_of }
 
 with Plans = Shelf()
 

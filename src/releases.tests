@@ -1,5 +1,5 @@
-import ./exhaustive { fewest_sends }
-import ./shapes { Shape, SmallElement, mesh_of, tangle }
+import ./helpers/exhaustive { fewest_sends }
+import ./helpers/shapes { Shape, SmallElement, mesh_of, tangle }
 
 // Takes the elements in the order that they're listed.
 fn choose_in_order(shape: Shape, limit: Size) -> Releases {

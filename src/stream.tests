@@ -1,4 +1,6 @@
-import ./shapes { Shape, SmallElement, bar, mesh_of, plate, plate_in_rows, tangle, whole_of }
+import ./helpers/shapes {
+  Shape, SmallElement, bar, mesh_of, plate, plate_in_rows, tangle, whole_of,
+}
 
 type Slack = Int where 0 <= it <= 6
 type BatchSize = Int where 1 <= it <= 5

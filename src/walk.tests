@@ -1,5 +1,5 @@
 import ./releases
-import ./shapes { Shape, SmallElement, bar, mesh_of, plate, tangle }
+import ./helpers/shapes { Shape, SmallElement, bar, mesh_of, plate, tangle }
 
 const plenty = 1_000_000
 

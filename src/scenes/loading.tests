@@ -1,10 +1,10 @@
 // Which files the server starts on. gmsh.tests tries the reader by itself.
 import server/scenarios
+import ../helpers/deck { deck, deck_heading }
+import ../helpers/msh
+import ../helpers/samples { row_of_lines }
+import ../helpers/wire { send }
 import ../main { expect_no_start, with_server }
-import ../msh
-import ../samples { row_of_lines }
-import ./deck { deck, deck_heading }
-import ./wire { send }
 
 with scenarios
 

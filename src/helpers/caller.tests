@@ -17,7 +17,7 @@ pub type Caller {
   stream_id: Text? = none,
   delivered: List<Int> = [],
   // The ids of the points in memory, or none after an interruption.
-  held: Set<Int>? = none,
+  pub readonly held: Set<Int>? = none,
 }
 
 pub fn Caller.new(name: Str, shape: Shape, limit: Int) -> Caller {

@@ -1,12 +1,12 @@
 // Meshes for the tests. A point's id is its position plus 1, and an element's is its position plus
 // 1,001, so that a mix-up shows.
 import random
-import ./atlas { Atlas }
-import ./choice { Choice, GroupList, Range }
-import ./extent { extent_of }
-import ./mesh { Label, Mesh, Point, PointIndex }
+import ../atlas { Atlas }
+import ../choice { Choice, GroupList, Range }
+import ../extent { extent_of }
+import ../mesh { Label, Mesh, Point, PointIndex }
 import ./msh
-import ./parts { Part }
+import ../parts { Part }
 
 // Each element is a list of its points' positions.
 pub type Shape = List<List<Int>>
