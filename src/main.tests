@@ -1,8 +1,7 @@
 // These tests run the real main on a simulated network, disk and clock.
-import cores
 import crc
 import tasks
-import server/scenarios { checkpoint, kill, send_sigterm, start, wait, write_bytes }
+import server/scenarios { kill, start, write_bytes }
 import ./helpers/caller { Caller, Mishap }
 import ./helpers/deck { deck, deck_heading, deck_id, first_batch, held_after_first, other_batches }
 import ./helpers/msh
@@ -42,24 +41,6 @@ pub fn expect_no_start(file: [u8], reason: Str) {
 
 test "info gives the mesh's size and the smallest limit" {
   with_server(deck, () => { expect send("a", "info") == "mesh 9 4 4\n" })
-}
-
-test "a line that isn't a request closes the connection" {
-  with_server(deck, () => {
-    reply = write_bytes("a", "{each("hello", "x".repeat(300))}\ninfo\n", 1s)
-    expect reply.bytes() == "error bad-request\n"
-    expect reply.is_closed()
-  })
-}
-
-test "a shutdown doesn't wait for an idle caller" {
-  with_server(deck, () => {
-    expect send("a", "info") == "mesh 9 4 4\n"
-    since = checkpoint()
-    send_sigterm()
-    expect since.exit_codes() == [0]
-    expect checkpoint().at - since.at < 1000
-  })
 }
 
 test "the deck is streamed through room for five points" {
@@ -254,18 +235,6 @@ test "callers with the same and different limits don't disturb each other" {
   })
 }
 
-test "a caller that stops reading doesn't hold up another" {
-  shape = plate(30, 40)
-  with_server(file_of(shape), () => {
-    stall("stalled")
-    var caller = Caller("a", shape, 4)
-    caller.advance(1)
-    caller.advance(1200)
-    expect caller.is_finished()
-    expect gets_the_rest("stalled")
-  })
-}
-
 test "a limit is accepted just when the largest element fits" (
   first: SmallElement,
   others: List<SmallElement>,
@@ -287,110 +256,12 @@ test "a batch has at most 256 elements, however much room there is" {
   })
 }
 
-test "a request may have 256 bytes, and no more" {
-  with_server(deck, () => {
-    expect send("a", "info".pad_end(256)) == "mesh 9 4 4\n"
-    expect send("a", "info".pad_end(257)) == "error bad-request\n"
-  })
-}
-
-// Listens, and returns whether the server has closed the connection.
-fn is_closed(connection: Str) -> Bool { write_bytes(connection, "", 100ms).is_closed() }
-
-test "a request may take 30 s to arrive, even if it keeps trickling in" {
-  with_server(deck, () => {
-    for connection in ["in time", "late"] { _ = write_bytes(connection, "i", 10ms) }
-    wait(20s)
-    for connection in ["in time", "late"] { _ = write_bytes(connection, "n", 10ms) }
-    wait(9s)
-    expect send("in time", "fo") == "mesh 9 4 4\n"
-    expect not is_closed("late")
-    wait(2s)
-    expect is_closed("late")
-  })
-}
-
-test "a caller that's silent for 10 minutes is disconnected, and can resume" {
-  with_server(deck, () => {
-    expect send("a", "start 5") == deck_heading
-    wait(595s)
-    expect send("a", "next 0 1") == first_batch
-    wait(595s)
-    expect not is_closed("a")
-    wait(10s)
-    expect is_closed("a")
-    expect send("b", "resume 5 {deck_id} 1") == held_after_first
-  })
-}
-
-// Asks for a stream that's far too long to wait in the network, and reads none of it.
-fn stall(connection: Str) {
-  _ = send(connection, "start 4")
-  expect write_bytes(connection, "next 0 1200\nnext 1200 1\n", 0s).bytes().is_empty()
-}
-
-fn gets_the_rest(connection: Str) -> Bool {
-  write_bytes(connection, "", 10s).bytes().ends_with("done 1200\n")
-}
-
-test "a caller that reads nothing for 10 minutes is disconnected" {
-  with_server(file_of(plate(30, 40)), () => {
-    stall("in time")
-    stall("late")
-    wait(590s)
-    expect gets_the_rest("in time")
-    wait(20s)
-    expect not gets_the_rest("late")
-  })
-}
-
-// The longer reply can't wait in the network, so the server's sends wait for the caller.
-test "a caller that reads each reply and asks again within 10 minutes is never dropped" {
-  (count, delay) = (each(1, 1200), each(0s, 5m, 598s))
-  with_server(file_of(plate(30, 80)), () => {
-    _ = send("a", "start 4")
-    for confirmed in [0, count] {
-      asked = checkpoint().at
-      expect write_bytes("a", "next {confirmed} {count}\n", 0s).bytes().is_empty()
-      wait(delay)
-      expect ids_in(write_bytes("a", "", 1s).bytes().utf8_lossy(), "element").size == count
-      wait(599.9s - Duration.from_ms(checkpoint().at - asked))
-    }
-
-    expect send("a", "info") == "mesh 2511 2400 4\n"
-  })
-}
-
-test "a shutdown gives a reply about 3 s to finish" {
-  with_server(file_of(plate(30, 40)), () => {
-    stall("in time")
-    stall("late")
-    since = checkpoint()
-    _ = tasks.all(send_sigterm, () => {
-      _ = tasks.sleep(2.5s)
-      expect gets_the_rest("in time")
-    })
-
-    expect since.exit_codes() == [0]
-    expect 3000 <= checkpoint().at - since.at <= 4100
-    expect not gets_the_rest("late")
-  })
-}
-
 // Other callers' work, which holds `count` of the planner's slots for this key.
-data SlowWork { key: Text, count: Int, time: Duration }
-
-fn with_slow_plans(count: Int, time: Duration, scenario: fn()) {
-  with_slow_work([SlowWork { key: "planning", count, time }], scenario)
-}
-
-fn slow_rebuilds(time: Duration) -> SlowWork {
-  SlowWork { key: "rebuilding", count: cores.count(), time }
-}
+pub data SlowWork { key: Text, count: Int, time: Duration }
 
 // Work takes no time in a scene, so tasks that sleep in the planner's slots stand in for it. They
 // can't reach main's slots, so this serves the deck itself.
-fn with_slow_work(slow: [SlowWork], scenario: fn()) {
+pub fn with_slow_work(slow: [SlowWork], scenario: fn()) {
   scenarios.run(
     () => serve_beside(slow),
     settings: settings,
@@ -413,68 +284,6 @@ fn serve_beside(slow: [SlowWork]) -> u8 {
     },
   )
   0
-}
-
-test "a third plan is made at once" {
-  with_slow_plans(2, 1h, () => { expect send("a", "start 5") == deck_heading })
-}
-
-test "a fourth plan waits for its turn" {
-  with_slow_plans(3, 110s, () => {
-    expect write_bytes("a", "start 5\n", 105s).bytes().is_empty()
-    expect write_bytes("a", "", 10s).bytes() == deck_heading
-  })
-}
-
-test "a caller that waits 2 minutes for a turn is told that the server is busy" {
-  with_slow_plans(3, 3m, () => {
-    request = each("start 5", "resume 5 {deck_id} 0")
-    expect write_bytes("a", "{request}\n", 118s).bytes().is_empty()
-    reply = write_bytes("a", "", 4s)
-    expect reply.bytes() == "error busy\n" and reply.is_closed()
-
-    // What needs no plan is still answered, and a later try works.
-    expect send("b", "info") == "mesh 9 4 4\n"
-    expect send("b", "start 3") == "error limit-too-small 4\n"
-    wait(1m)
-    expect send("c", request) == deck_heading
-  })
-}
-
-test "a caller that waits behind another with the same limit is answered in 2 minutes too" {
-  with_slow_plans(3, 1h, () => {
-    _ = write_bytes("first", "start 5\n", 10s)
-    expect write_bytes("second", "start 5\n", 122s).bytes() == "error busy\n"
-  })
-}
-
-test "a resume waits for a turn to be rebuilt, and a start doesn't need one" {
-  with_slow_work([slow_rebuilds(110s)], () => {
-    expect send("a", "start 5") == deck_heading
-    expect write_bytes("b", "resume 5 {deck_id} 1\n", 105s).bytes().is_empty()
-    expect write_bytes("b", "", 10s).bytes() == held_after_first
-  })
-}
-
-test "a resume's waits for its plan and its rebuild come to 2 minutes in all" {
-  plans = SlowWork { key: "planning", count: 3, time: each(0s, 1m, 115s) }
-  with_slow_work([plans, slow_rebuilds(150s)], () => {
-    request = "resume 5 {deck_id} 1"
-    expect write_bytes("a", "{request}\n", 118s).bytes().is_empty()
-    reply = write_bytes("a", "", 4s)
-    expect reply.bytes() == "error busy\n" and reply.is_closed()
-
-    wait(1m)
-    expect send("b", request) == held_after_first
-  })
-}
-
-test "a caller that's still waiting for a turn at a shutdown is told that the server is busy" {
-  with_slow_plans(3, 1h, () => {
-    expect write_bytes("a", "start 5\n", 1s).bytes().is_empty()
-    (_, reply) = tasks.all(send_sigterm, () => write_bytes("a", "", 5s))
-    expect reply.bytes() == "error busy\n"
-  })
 }
 
 test "the stream is in the file's order if that needs fewer repeats" {
@@ -736,28 +545,6 @@ test "a part's stream goes on after its plan has left the shelf" {
 
     callers[0].interrupt()
     for edit caller in callers { caller.finish(2) }
-  })
-}
-
-test "a part waits for the turns that plans do" {
-  with_slow_plans(3, 110s, () => {
-    expect write_bytes("a", "part groups 1\n", 105s).bytes().is_empty()
-    expect write_bytes("a", "", 10s).bytes() == "part 9 4 4\n"
-  })
-}
-
-test "a part that waits 2 minutes is told that the server is busy, unless it needs no turn" {
-  with_slow_plans(3, 1h, () => {
-    expect send("a", "info\npart groups 1") == "mesh 9 4 4\n"
-    expect write_bytes("a", "", 117s).bytes().is_empty()
-    reply = write_bytes("a", "", 4s)
-    expect reply.bytes() == "error busy\n" and reply.is_closed()
-
-    expect send("b", "part all") == "part 9 4 4\n"
-    expect send("b", "groups").starts_with("group 1 4")
-    expect send("b", "extent") == "extent 0 0 0 5 4 0.1\n"
-    expect send("b", "fingerprint").starts_with("fingerprint ")
-    expect send("b", "part groups 2") == "error no-group 2\n"
   })
 }
 
