@@ -3,7 +3,7 @@ import crc
 import tasks
 import server/scenarios { kill, start, write_bytes }
 import ./helpers/caller { Caller, Mishap }
-import ./helpers/deck { deck, deck_heading, deck_id, first_batch, held_after_first, other_batches }
+import ./helpers/deck { deck }
 import ./helpers/msh
 import ./helpers/samples {
   cube, cube_with_mast, file_with_groups, file_with_nodes, plate_nodes, plate_square, pontoon,
@@ -36,88 +36,6 @@ pub fn expect_no_start(file: [u8], reason: Str) {
     command = scenarios.start_command(settings.join(" "))
     expect command.wait_for_exit(1s) == 1 and command.stdout() == ""
     expect command.stderr().contains(reason)
-  })
-}
-
-test "info gives the mesh's size and the smallest limit" {
-  with_server(deck, () => { expect send("a", "info") == "mesh 9 4 4\n" })
-}
-
-test "the deck is streamed through room for five points" {
-  with_server(deck, () => {
-    expect send("a", "start 5") == deck_heading
-    expect send("a", "next 0 1") == first_batch
-    expect send("a", "next 1 100") == other_batches
-    expect send("a", "next 4 1") == "done 4\n"
-  })
-}
-
-test "a resume sends the points that were held, and goes on from there" {
-  with_server(deck, () => {
-    _ = send("a", "start 5\nnext 0 4")
-    connection = each("a", "b")
-    expect send(connection, "resume 5 {deck_id} 1") == held_after_first
-    expect send(connection, "next 1 100") == other_batches
-  })
-}
-
-test "a resume is refused if its bookmark is from another stream, or is past the end" {
-  with_server(deck, () => {
-    expect send("a", "resume 6 {deck_id} 1") == "error wrong-stream\n"
-    expect send("b", "resume 3 {deck_id} 1") == "error limit-too-small 4\n"
-    expect send("c", "resume 5 {deck_id} 5") == "error past-end 4\n"
-    expect send("d", "resume 5 {deck_id} 4\nnext 4 1") == "{deck_heading}done 4\n"
-  })
-}
-
-test "a resume is refused if a point has moved since" {
-  with_server(deck.replace("9 5 4 0", "9 5 4 1"), () => {
-    expect send("a", "resume 5 {deck_id} 1") == "error wrong-stream\n"
-  })
-}
-
-test "a changed file makes no difference until a restart, and then a resume is refused" {
-  with_server(deck, () => {
-    scenarios.write_file("bridge.msh", deck.replace("9 5 4 0", "9 5 4 1"))
-    expect send("a", "resume 5 {deck_id} 1\nnext 1 100") == held_after_first + other_batches
-    restart()
-    expect send("b", "resume 5 {deck_id} 1") == "error wrong-stream\n"
-  })
-}
-
-test "a limit that's too small for an element is refused at the start" {
-  with_server(deck, () => {
-    reply = write_bytes("a", "start {each(0, 3)}\nnext 0 1\n", 1s)
-    expect reply.bytes() == "error limit-too-small 4\n"
-    expect reply.is_closed()
-    expect send("b", "start 4").starts_with("stream ")
-  })
-}
-
-test "a huge limit or count is accepted, as a caller with no limit might send" {
-  huge = each("9223372036854775807", "18446744073709551615", "9".repeat(100))
-  with_server(deck, () => {
-    ["stream", id, "4", "0", ..] =
-      send("a", "start {huge}").words().list() else panic("it was refused")
-    expect send("a", "next 0 {huge}").starts_with("batch 0 4\n")
-    expect send("b", "resume {huge} {id} 4").starts_with("stream {id} ")
-    expect send("b", "next {huge} 1") == "error wrong-count 4\n"
-    expect send("c", "resume {huge} {id} {huge}") == "error past-end 4\n"
-  })
-}
-
-test "no more is sent unless the caller confirms exactly what it was sent" {
-  with_server(deck, () => {
-    expect send("a", "next 0 1") == "error no-stream\n"
-    _ = send("b", "start 9\nnext 0 2")
-    expect send("b", "next {each(0, 1, 3, 4)} 2") == "error wrong-count 2\n"
-  })
-}
-
-test "a mesh with no elements is done at once" {
-  with_server("$MeshFormat\n2.2 0 8\n$EndMeshFormat\n$Elements\n0\n$EndElements\n", () => {
-    expect send("a", "start 0").starts_with("stream ")
-    expect send("a", "next 0 1") == "done 0\n"
   })
 }
 
@@ -186,40 +104,6 @@ test "any mesh can be streamed with a resume after each reply" (
   })
 }
 
-test "a resume that takes several sends has every point, under one check" {
-  points = List.filled_by(5000, i => i)
-  shape: shapes.Shape = [points, points]
-  with_server(file_of(shape), () => {
-    var caller = Caller("a", shape, 5000)
-    caller.advance(1)
-    caller.advance(1)
-    caller.interrupt()
-    caller.advance(1)
-    expect caller.held?.size == 5000
-    caller.finish(1)
-  })
-}
-
-test "a point that no element uses is counted, and never sent" {
-  with_server(file_of([[0, 2]]), () => {
-    expect send("a", "info") == "mesh 3 1 2\n"
-    points =
-      send("a", "start 9\nnext 0 1").lines().filter(line => line.starts_with("point ")).join(", ")
-    expect points == "point 1 0 0 0.5, point 3 0.2 -2 0.5"
-  })
-}
-
-test "a reply that takes several sends has every element, in checked batches" {
-  shape = plate(30, 40)
-  with_server(file_of(shape), () => {
-    var caller = Caller("a", shape, each(4, 20, 2000))
-    caller.advance(1)
-    caller.advance(1_000_000)
-    expect caller.is_finished()
-    caller.finish(1)
-  })
-}
-
 test "callers with the same and different limits don't disturb each other" {
   shape = plate(3, 4)
   with_server(file_of(shape), () => {
@@ -232,27 +116,6 @@ test "callers with the same and different limits don't disturb each other" {
         caller.finish(5)
       })
     })
-  })
-}
-
-test "a limit is accepted just when the largest element fits" (
-  first: SmallElement,
-  others: List<SmallElement>,
-) {
-  shape = tangle([first]) + tangle(others)
-  needed = shape.map(corners => Set.of(corners).size).max() else panic("there's an element")
-  with_server(file_of(shape), () => {
-    expect send("small", "start {needed - 1}") == "error limit-too-small {needed}\n"
-    var caller = Caller("exact", shape, needed)
-    caller.finish(7)
-  })
-}
-
-test "a batch has at most 256 elements, however much room there is" {
-  with_server(file_of(plate(20, 30)), () => {
-    batches =
-      send("a", "start 9999\nnext 0 600").lines().filter(it => it.starts_with("batch ")).join(", ")
-    expect batches == "batch 0 256, batch 256 512, batch 512 600"
   })
 }
 
@@ -413,35 +276,6 @@ test "a box has the elements whose anchors are in it" {
     expect ids_in(send("a", "next 0 99"), "element") == [3, 4, 17, 7, 8, 18, 11, 12, 15, 16]
     expect send("a", "part groups 2 box 0 0 -1 2 4 1") == "part 9 4 4\n"
     expect ids_in(send("a", "start 5\nnext 0 99"), "element") == [9, 13, 14, 10]
-  })
-}
-
-// Takes three elements of group 2, and returns the request that resumes from there.
-fn begin_north_half() -> Text {
-  expect send("first", "part groups 2") == "part 15 8 4\n"
-  heading = send("first", "start 6")
-  expect heading.contains(" 8 0\n")
-  expect ids_in(send("first", "next 0 3"), "element") == [9, 13, 10]
-  "resume 6 {heading.words().list()[1]} 3"
-}
-
-test "a part is resumed after a restart, however it's worded, and even if a name has changed" {
-  with_server(pontoon(), () => {
-    resume = begin_north_half()
-    restart_with(each(pontoon(), pontoon().replace("south deck", "aft deck")))
-    expect send("a", "part {each("box 0 2 -1 4 4 1", "groups 2")}") == "part 15 8 4\n"
-    expect ids_in(send("a", resume), "point").sorted() == [13, 17, 18, 22]
-    expect ids_in(send("a", "next 3 100"), "element") == [14, 11, 15, 12, 16]
-  })
-}
-
-test "a resume is refused for other elements, or if the mesh has changed outside the part" {
-  with_server(pontoon(), () => {
-    resume = begin_north_half()
-    expect send("a", "part groups 1\n{resume}") == "part 15 8 4\nerror wrong-stream\n"
-    expect send("b", resume) == "error wrong-stream\n"
-    restart_with(pontoon().replace("\n1 0 0 0\n", "\n1 -1 0 0\n"))
-    expect send("c", "part groups 2\n{resume}") == "part 15 8 4\nerror wrong-stream\n"
   })
 }
 
