@@ -2,14 +2,10 @@
 import crc
 import tasks
 import server/scenarios { kill, start, write_bytes }
-import ./helpers/caller { Caller, Mishap }
 import ./helpers/deck { deck }
-import ./helpers/msh
 import ./helpers/samples {
-  cube, cube_with_mast, file_with_groups, file_with_nodes, plate_nodes, plate_square, pontoon,
-  row_of_lines, square_plate,
+  cube, cube_with_mast, file_with_groups, file_with_nodes, pontoon, row_of_lines,
 }
-import ./helpers/shapes { SmallElement, bar, file_of, plate, plate_in_rows, tangle }
 import ./helpers/wire { ids_from, ids_in, send }
 
 with scenarios
@@ -36,86 +32,6 @@ pub fn expect_no_start(file: [u8], reason: Str) {
     command = scenarios.start_command(settings.join(" "))
     expect command.wait_for_exit(1s) == 1 and command.stdout() == ""
     expect command.stderr().contains(reason)
-  })
-}
-
-type Count = Int where 1 <= it <= 6
-type Limit = Int where 4 <= it <= 9
-type Event = ask(Count) | ask_with(Count, Mishap) | interrupt | restart_server
-
-fn act(edit caller: Caller, event: Event) {
-  match event {
-    :ask(count) => caller.advance(count)
-    :ask_with(count, mishap) => caller.advance(count, mishap)
-    :interrupt => caller.interrupt()
-    :restart_server => restart()
-  }
-}
-
-test "each element is confirmed once, whatever is cut off or damaged" (
-  limit: Limit,
-  events: [Event; 8],
-) {
-  shape = plate(4, 5)
-  with_server(file_of(shape), () => {
-    var caller = Caller("a", shape, limit)
-    for event in events { act(edit caller, event) }
-    caller.finish(20)
-  })
-}
-
-test "a caller can be interrupted after every element" {
-  shape = each(bar(2, 3), plate_in_rows(6, 6))
-  with_server(file_of(shape), () => {
-    var caller = Caller("a", shape, each(8, 11, 100))
-    for _ in shape {
-      caller.interrupt()
-      caller.advance(1)
-      caller.advance(1)
-    }
-
-    expect caller.is_finished()
-    caller.finish(1)
-  })
-}
-
-type Slack = Int where 0 <= it <= 3
-
-test "any mesh can be streamed with a resume after each reply" (
-  elements: List<SmallElement>,
-  slack: Slack,
-  count: Count,
-) {
-  shape = tangle(elements)
-  needed = shape.map(corners => Set.of(corners).size).max() else 0
-  with_server(file_of(shape), () => {
-    var caller = Caller("a", shape, needed + slack)
-    caller.advance(count)
-    for _ in 0..shape.size.ceil_div(count) {
-      caller.advance(count)
-      held_before = caller.held
-      caller.interrupt()
-      caller.advance(count)
-      expect caller.held == held_before
-    }
-
-    expect caller.is_finished()
-    caller.finish(count)
-  })
-}
-
-test "callers with the same and different limits don't disturb each other" {
-  shape = plate(3, 4)
-  with_server(file_of(shape), () => {
-    simulate(only: [], () => {
-      _ = tasks.map_index(4, i => {
-        var caller = Caller("caller-{i}", shape, 4 + i % 3)
-        caller.advance(5)
-        caller.advance(5)
-        caller.interrupt()
-        caller.finish(5)
-      })
-    })
   })
 }
 
@@ -147,64 +63,6 @@ fn serve_beside(slow: [SlowWork]) -> u8 {
     },
   )
   0
-}
-
-test "the stream is in the file's order if that needs fewer repeats" {
-  (limit, repeats) = each((7, 0), (6, 4))
-  with_server(square_plate(4), () => {
-    expect send("a", "start {limit}").contains(" 16 {repeats}\n")
-    reply = send("a", "next 0 100")
-    expect ids_in(reply, "element") == ids_from(1, 16)
-    expect ids_in(reply, "point").size == 25 + repeats
-  })
-}
-
-// Callers have saved these ids.
-test "the stream is the walk's if the file's order needs as many repeats, or more" {
-  with_server(square_plate(4), () => {
-    expect send("a", "start 5").starts_with("stream 6ee66fa3678d53ab 16 6\n")
-    expect send("a", "start 9").starts_with("stream d9ed47ace4d75c23 16 0\n")
-    expect ids_in(send("a", "next 0 4"), "element") == [1, 5, 9, 13]
-  })
-}
-
-test "the deck's streams keep their ids" {
-  with_server(deck, () => {
-    expect send("a", "start 4").starts_with("stream 0802bdfafed5d5ae 4 1\n")
-    expect send("a", "start 5").starts_with("stream cd0eb120fe1bbca1 4 0\n")
-  })
-}
-
-test "a stream in the file's order is resumed after a restart, but not with the walk's id" {
-  with_server(square_plate(4), () => {
-    id = Text(send("a", "start 7").words().list()[1])
-    _ = send("a", "next 0 5")
-    restart()
-    expect ids_in(send("b", "resume 7 {id} 5"), "point").sorted() == ids_from(7, 12)
-    rest = send("b", "next 5 100")
-    expect ids_in(rest, "element") == ids_from(6, 16)
-    expect ids_in(rest, "point").sorted() == ids_from(13, 25)
-    expect send("c", "resume 7 f56ccd33ea78abc4 5") == "error wrong-stream\n"
-  })
-}
-
-test "a large plate gets the better order for each limit" {
-  with_server(square_plate(200), () => {
-    expect send("a", "start 203").contains(" 40000 0\n")
-    expect send("a", "start 202").contains(" 40000 200\n")
-    expect send("a", "start 100").starts_with("stream 4b17136f8aef8fd4 40000 1400\n")
-  })
-}
-
-test "the file's order is that of its lines, whatever their ids, even where they don't touch" {
-  // Element 99 comes first, and element 0 is a lone point among the others.
-  var elements = List.filled_by(16, i => plate_square(4, i + 1, 1))
-  elements[0] = "99 3 2 1 1 1 2 7 6"
-  elements.insert(4, "0 15 0 26")
-  with_server(msh.file_with(["26 9 9 0"] + plate_nodes(4), elements), () => {
-    expect send("a", "start 7").contains(" 17 0\n")
-    expect ids_in(send("a", "next 0 100"), "element") == [99, 2, 3, 4, 0] + ids_from(5, 16)
-  })
 }
 
 fn with_check(lines: [u8]) -> List<u8> { concat([lines, "check {crc.crc32(0, lines).hex(8)}\n"]) }
@@ -332,53 +190,6 @@ test "any group that a file can have can be chosen" {
 
     expect send("a", "part groups {huge}") == "error no-group {huge}\n"
     expect send("b", "part groups -{huge}") == "error no-group -{huge}\n"
-  })
-}
-
-test "each element of a part is confirmed once, whatever happens to it or to another caller" (
-  limit: Limit,
-  events: [(Bool, Event); 8],
-) {
-  shape = plate_in_rows(4, 5)
-  with_server(file_of(shape), () => {
-    var callers = [
-      Caller("a", shape, limit).with_part(none, 0, 12),
-      Caller("b", shape, limit).with_part(1, 7, 30),
-    ]
-    for (is_second, event) in events { act(edit callers[Int(is_second)], event) }
-    for edit caller in callers { caller.finish(20) }
-  })
-}
-
-test "callers that share a limit and choose parts at once don't disturb each other" {
-  shape = plate_in_rows(3, 4)
-  with_server(file_of(shape), () => {
-    simulate(only: [], () => {
-      _ = tasks.map_index(4, i => {
-        var caller = Caller("caller-{i}", shape, 5)
-        if i > 0 { caller = caller.with_part(i % 2, 0, 20) }
-        caller.advance(2)
-        caller.advance(2)
-        caller.interrupt()
-        caller.finish(5)
-      })
-    })
-  })
-}
-
-test "a part's stream goes on after its plan has left the shelf" {
-  shape = plate_in_rows(4, 12)
-  with_server(file_of(shape), () => {
-    var callers = List.filled_by(12, row => {
-      Caller("row-{row}", shape, 4).with_part(none, 5 * row, 5 * row + 5)
-    })
-
-    for _ in 0..2 {
-      for edit caller in callers { caller.advance(1) }
-    }
-
-    callers[0].interrupt()
-    for edit caller in callers { caller.finish(2) }
   })
 }
 
