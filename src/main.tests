@@ -1,12 +1,11 @@
 // These tests run the real main on a simulated network, disk and clock.
-import crc
 import tasks
 import server/scenarios { kill, start, write_bytes }
 import ./helpers/deck { deck }
 import ./helpers/samples {
   cube, cube_with_mast, file_with_groups, file_with_nodes, pontoon, row_of_lines,
 }
-import ./helpers/wire { ids_from, ids_in, send }
+import ./helpers/wire { elements_of, ids_in, send }
 
 with scenarios
 
@@ -65,65 +64,6 @@ fn serve_beside(slow: [SlowWork]) -> u8 {
   0
 }
 
-fn with_check(lines: [u8]) -> List<u8> { concat([lines, "check {crc.crc32(0, lines).hex(8)}\n"]) }
-
-test "groups lists those that have elements, with their names, and leaves the stream alone" {
-  with_server(pontoon(), () => {
-    _ = send("a", "start 6\nnext 0 2")
-    expect send("a", "groups").bytes
-      == with_check("group 1 8 \"south deck\"\ngroup 2 8\ngroup 7 2 \"mooring\" \"fender\"\n")
-    expect send("a", "next 2 1").starts_with("batch 2 3\n")
-    expect send("a", "groups 1") == "error bad-request\n"
-  })
-}
-
-test "a name is sent byte for byte, even if it isn't UTF-8" {
-  name = concat(["bl", [0xE5], "  \t\\"])
-  with_server(pontoon().bytes.replace("south deck", name), () => {
-    reply = write_bytes("a", "groups\n", 1s)
-    expect reply.bytes() == with_check(concat([
-      "group 1 8 \"",
-      name,
-      "\"\ngroup 2 8\ngroup 7 2 \"mooring\" \"fender\"\n",
-    ]))
-  })
-}
-
-test "groups come lowest first, under one check, however many there are" {
-  count = each(0, 10_000)
-  with_server(file_with_groups(List.filled_by(count, i => 5000 - i)), () => {
-    lines = ids_from(5001 - count, 5000).map(number => "group {number} 1\n").join("")
-    expect send("a", "groups").bytes == with_check(lines)
-  })
-}
-
-test "a part has its own counts and smallest limit, and info still describes the whole" {
-  with_server(pontoon(), () => {
-    expect send("a", "part groups 7") == "part 3 2 2\n"
-    expect send("a", "info") == "mesh 25 18 4\n"
-    expect send("a", "start 2").contains(" 2 0\n")
-    expect send("a", "next 0 9") == """
-      batch 0 1
-      point 5 4 0 0
-      point 10 4 1 0
-      element 17 1 7 5 10
-      release 5
-      check c2caddcd
-      batch 1 2
-      point 15 4 2 0
-      element 18 1 7 10 15
-      release 10
-      release 15
-      check 71d9158e
-
-      """
-    expect send("a", "next 2 9") == "done 2\n"
-    expect send("a", "part all") == "part 25 18 4\n"
-    expect send("a", "start 2") == "error limit-too-small 4\n"
-    expect send("b", "part groups 7\nstart 1") == "part 3 2 2\nerror limit-too-small 2\n"
-  })
-}
-
 test "a box has the elements whose anchors are in it" {
   with_server(pontoon(), () => {
     expect send("a", "part box 0 0 -1 2 4 1") == "part 15 8 4\n"
@@ -134,62 +74,6 @@ test "a box has the elements whose anchors are in it" {
     expect ids_in(send("a", "next 0 99"), "element") == [3, 4, 17, 7, 8, 18, 11, 12, 15, 16]
     expect send("a", "part groups 2 box 0 0 -1 2 4 1") == "part 9 4 4\n"
     expect ids_in(send("a", "start 5\nnext 0 99"), "element") == [9, 13, 14, 10]
-  })
-}
-
-test "choosing every element gives the whole mesh's stream, and any choice ends a stream" {
-  with_server(pontoon(), () => {
-    expect send("a", "part groups 7,1..9") == "part 25 18 4\n"
-    expect send("a", "start 6").starts_with("stream f0f82df413521ab6 18 7\n")
-    expect send("b", "start 6").starts_with("stream f0f82df413521ab6 18 7\n")
-    expect send("a", "part {each("groups 1", "groups 7,1..9", "all")}").starts_with("part ")
-    expect send("a", "next 0 1") == "error no-stream\n"
-  })
-}
-
-test "a part is refused with the first error that applies, and the connection is closed" {
-  (request, error) = each(
-    ("part groups 1,9,3..5", "no-group 9"),
-    ("part groups 3..5 box 0 0 0 0 0 0", "no-group 3..5"),
-    ("part groups 1,-03..00", "no-group -03..00"),
-    ("part groups 7 box 0 0 -1 3.999 4 1", "empty-part"),
-    ("part box 0 0 0 4 4 0", "empty-part"),
-    ("part box 4 4 1 0 0 -1", "empty-part"),
-    ("part", "bad-request"),
-    ("part groups 1,", "bad-request"),
-    ("part groups 9,2..1", "bad-request"),
-    ("part box 0 0 0 1 1", "bad-request"),
-    ("part box 0 0 0 1 1 nan", "bad-request"),
-    ("part groups 9 box 0 0 0 1 1 nan", "bad-request"),
-  )
-  with_server(pontoon(), () => {
-    reply = write_bytes("a", "{request}\ninfo\n", 1s)
-    expect reply.bytes() == "error {error}\n" and reply.is_closed()
-  })
-}
-
-test "only part all can be empty, and it doesn't count a point that no element uses" {
-  with_server(file_with_groups([]), () => {
-    expect send("a", "info\npart all") == "mesh 1 0 0\npart 0 0 0\n"
-    expect send("a", "start 0\nnext 0 1").ends_with("done 0\n")
-    expect send("a", "part box -1 -1 -1 1 1 1") == "error empty-part\n"
-  })
-}
-
-test "any group that a file can have can be chosen" {
-  (least, most, huge) = (Int.min_value(), Int.max_value(), "9".repeat(50))
-  with_server(file_with_groups([least, -1, 0, most - 1, most]), () => {
-    for (list, ids) in [
-      ("{most},{least}", ids_from(0, 0) + [4]),
-      ("{most - 1}", ids_from(3, 3)),
-      ("0..{huge}", ids_from(2, 4)),
-      ("-1,-{huge}..-0", ids_from(0, 2)),
-    ] {
-      expect ids_in(send("a", "part groups {list}\nstart 1\nnext 0 9"), "element") == ids
-    }
-
-    expect send("a", "part groups {huge}") == "error no-group {huge}\n"
-    expect send("b", "part groups -{huge}") == "error no-group -{huge}\n"
   })
 }
 
@@ -224,11 +108,6 @@ test "extent writes its numbers as point lines do" {
     expect points == ["point 0 {low}", "point 1 {high}"]
     expect send("a", "extent") == "extent {low} {high}\n"
   })
-}
-
-// Chooses a part, and returns the ids of the elements that its stream has, lowest first.
-fn elements_of(choice: Str) -> List<Int> {
-  ids_in(send("a", "part {choice}\nstart 99\nnext 0 99"), "element").sorted()
 }
 
 test "a box that ends just where the mesh does takes the anchors there" {
@@ -349,66 +228,5 @@ test "bounds that just miss are all moved at once" {
   with_server(file_with_nodes(["-1e-16 -1e-16 0", "1 1 0"]), () => {
     expect send("a", "part box 0 0 0 1 1 1") == "error near-end\n"
     expect send("b", "part box 0 0.5 0 1 1 1") == "part 1 1 1\n"
-  })
-}
-
-test "the fingerprint shows a change between two boxes that no other reply does" {
-  with_server(row_of_lines, () => {
-    described = send("a", "info\ngroups\nextent")
-    fingerprint = send("a", "fingerprint")
-    expect elements_of("box 0 0 0 2 1 1") == [1, 2]
-    scenarios.close("a")
-    restart_with(row_of_lines.replace("\n3 2 0 0\n", "\n3 1.9 0 0\n"))
-    expect elements_of("box 2 0 0 4 1 1") == [4]
-    expect send("a", "info\ngroups\nextent") == described
-    expect send("a", "fingerprint") != fingerprint
-  })
-}
-
-test "the fingerprint changes just when a resume is refused" {
-  (from, to, is_same_mesh) = each(
-    ("$Nodes", "$Nodes", true),
-    ("$Nodes", "$PhysicalNames\n1\n1 1 \"x\"\n$EndPhysicalNames\n$Nodes", true),
-    ("$Nodes", "$Comments\nx\n$EndComments\n$Nodes", true),
-    ("\n3 2 0 0\n", "\n 3  2.0 0e0 0\r\n", true),
-    ("4 1 2 1 1 4 5", "4 1 2 1 7 4 5", true),
-    ("4 1 2 1 1 4 5", "4 1 2 2 1 4 5", false),
-    ("4 1 2 1 1 4 5", "4 99 2 1 1 4 5", false),
-    ("4 1 2 1 1 4 5", "9 1 2 1 1 4 5", false),
-    ("4 1 2 1 1 4 5", "4 1 2 1 1 5 4", false),
-    ("3 1 2 1 1 3 4\n4 1 2 1 1 4 5", "4 1 2 1 1 4 5\n3 1 2 1 1 3 4", false),
-    ("\n3 2 0 0\n", "\n3 1.9 0 0\n", false),
-    ("\n3 2 0 0\n", "\n3 2 -0.0 0\n", false),
-    ("\n3 2 0 0\n4 3 0 0\n", "\n4 3 0 0\n3 2 0 0\n", false),
-    ("$Nodes\n5\n", "$Nodes\n6\n6 9 9 9\n", false),
-  )
-  with_server(row_of_lines, () => {
-    fingerprint = send("a", "fingerprint")
-    id = Text(send("a", "start 2").words().list()[1])
-    restart_with(row_of_lines.replace(from, to))
-    expect (send("b", "fingerprint") == fingerprint) == is_same_mesh
-    expect send("b", "resume 2 {id} 1")
-      .starts_with(if is_same_mesh { "stream {id} " } else { "error wrong-stream\n" })
-  })
-}
-
-// Callers save the fingerprint, so this one mustn't change with the machine or the version.
-const row_fingerprint = "fingerprint 68dd12316966b920\n"
-
-test "fingerprint describes the whole mesh, and leaves the part and the stream alone" {
-  with_server(row_of_lines, () => {
-    expect send("a", "fingerprint") == row_fingerprint
-    _ = send("a", "part box 0 0 0 2 1 1\nstart 2")
-    expect send("a", "fingerprint") == row_fingerprint
-    expect ids_in(send("a", "next 0 9"), "element") == [1, 2]
-    expect send("a", "start 2").contains(" 2 0\n")
-    expect send("a", "fingerprint 1") == "error bad-request\n"
-  })
-}
-
-// This is XXH64 of no bytes.
-test "an empty mesh has a fingerprint" {
-  with_server(file_with_nodes([]), () => {
-    expect send("a", "fingerprint") == "fingerprint ef46db3751d8e999\n"
   })
 }

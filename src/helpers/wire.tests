@@ -14,3 +14,8 @@ pub fn ids_in(reply: Str, kind: Str) -> List<Int> {
 pub fn ids_from(first: Int, last: Int) -> List<Int> {
   List.filled_by(last - first + 1, i => first + i)
 }
+
+// Chooses a part, and returns the ids of the elements that its stream has, lowest first.
+pub fn elements_of(choice: Str) -> List<Int> {
+  ids_in(send("a", "part {choice}\nstart 99\nnext 0 99"), "element").sorted()
+}
