@@ -7,6 +7,7 @@ import ./helpers/deck { deck }
 with scenarios
 
 const settings: List<Str> = ["--listen", "127.0.0.1:8090", "--mesh", "bridge.msh"]
+const command_line = settings.join(" ")
 
 pub fn with_server(file: [u8], scenario: fn()) {
   scenarios.run(main, settings: settings, files: [("bridge.msh", file)], scenario)
@@ -22,11 +23,11 @@ pub fn restart_with(file: Str) {
   restart()
 }
 
-// The server has to exit with 1 at once, print nothing, and log this reason.
-pub fn expect_no_start(file: [u8], reason: Str) {
+// The server has to exit at once, print nothing, and log this reason.
+pub fn expect_no_start(file: [u8], reason: Str, arguments: Str = command_line, exit_code: Int = 1) {
   scenarios.run(main, autostart: false, files: [("bridge.msh", file)], () => {
-    command = scenarios.start_command(settings.join(" "))
-    expect command.wait_for_exit(1s) == 1 and command.stdout() == ""
+    command = scenarios.start_command(arguments)
+    expect command.wait_for_exit(1s) == exit_code and command.stdout() == ""
     expect command.stderr().contains(reason)
   })
 }

@@ -65,6 +65,9 @@ const cube_faces: List<Text> = [
   "6 3 1 1 2 3 7 6",
 ]
 
+// The corners of a unit square, in order around it.
+pub const square_nodes: List<Text> = ["1 0 0 0", "2 1 0 0", "3 1 1 0", "4 0 1 0"]
+
 // Four lines along x, from 0 to 4. The file has 18 lines.
 pub const row_of_lines = file_with(
   ["1 0 0 0", "2 1 0 0", "3 2 0 0", "4 3 0 0", "5 4 0 0"],

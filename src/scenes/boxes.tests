@@ -125,3 +125,17 @@ test "bounds that just miss are all moved at once" {
     expect send("b", "part box 0 0.5 0 1 1 1") == "part 1 1 1\n"
   })
 }
+
+test "a box that runs backward is empty, and can still just miss" {
+  with_server(row_of_lines.replace("\n1 0 0 0\n", "\n1 0 0 -1e-16\n"), () => {
+    expect send("a", "part box 0 0 0 4 1 -5e-17") == "error near-end\n"
+    expect send("b", "part box 0 0 0 4 1 -1") == "error empty-part\n"
+  })
+}
+
+test "rounding inside the mesh isn't caught" {
+  with_server(row_of_lines.replace("\n3 2 0 0\n", "\n3 1.9999999999999998 0 0\n"), () => {
+    expect send("a", "part box 0 0 0 2 1 1") == "part 4 3 2\n"
+    expect send("a", "part box 2 0 0 4 1 1") == "part 2 1 2\n"
+  })
+}

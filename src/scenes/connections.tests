@@ -17,6 +17,10 @@ test "a line that isn't a request closes the connection" {
   })
 }
 
+test "a request may end with CR and LF" {
+  with_server(deck, () => { expect send("a", "info\r") == "mesh 9 4 4\n" })
+}
+
 test "a request may have 256 bytes, and no more" {
   with_server(deck, () => {
     expect send("a", "info".pad_end(256)) == "mesh 9 4 4\n"

@@ -8,8 +8,22 @@ import ../main { expect_no_start, with_server }
 
 with scenarios
 
+test "the server exits with 2 if it isn't given a mesh" {
+  expect_no_start(deck, "--mesh", arguments: "--listen 127.0.0.1:8090", exit_code: 2)
+}
+
+test "the server doesn't start on a file that doesn't exist" {
+  expect_no_start(deck, "other.msh", arguments: "--listen 127.0.0.1:8090 --mesh other.msh")
+}
+
 test "the server doesn't start on a mesh that's cut short" {
   expect_no_start(deck[..100], "the file ends too soon")
+}
+
+test "a file may begin with a byte order mark" {
+  with_server(concat([[0xEF, 0xBB, 0xBF], deck]), () => {
+    expect send("a", "start 5") == deck_heading
+  })
 }
 
 test "a line of the mesh may have 1 MiB, with its LF" {

@@ -18,6 +18,12 @@ test "a resume sends the points that were held, and goes on from there" {
   })
 }
 
+test "a stream's id may be in uppercase" {
+  with_server(deck, () => {
+    expect send("a", "resume 5 CD0EB120FE1BBCA1 1") == held_after_first
+  })
+}
+
 test "a resume that takes several sends has every point, under one check" {
   points = List.filled_by(5000, i => i)
   shape: shapes.Shape = [points, points]

@@ -21,6 +21,17 @@ test "the deck is streamed through room for five points" {
   })
 }
 
+test "info leaves the stream alone, and a second start begins it again" {
+  with_server(deck, () => {
+    _ = send("a", "start 5\nnext 0 1")
+    expect send("a", "info") == "mesh 9 4 4\n"
+    second = send("a", "next 1 1")
+    expect other_batches.starts_with(second) and second.ends_with("\ncheck 3bba53b7\n")
+    expect send("a", "start 5") == deck_heading
+    expect send("a", "next 0 1") == first_batch
+  })
+}
+
 test "a limit that's too small for an element is refused at the start" {
   with_server(deck, () => {
     reply = write_bytes("a", "start {each(0, 3)}\nnext 0 1\n", 1s)
