@@ -1,28 +1,84 @@
-// Writes the lines that callers receive.
+// Writes every line that callers receive.
 import crc
 import ./choice { Bounds }
 import ./groups { Group }
 import ./mesh { ElementIndex, Mesh, PointIndex }
+import ./parts { Part }
 import ./plan { Plan }
 import ./stream { Step }
 
+// The caller gets an `error` line, and the connection is closed. So the requests that it had
+// already sent can't run on a stream that it didn't mean, or as some other protocol's data.
+pub type Refusal =
+  | bad_request
+  | no_group(item: Text)
+  | near_end
+  | empty_part
+  | limit_too_small(smallest: Size)
+  | no_stream
+  | wrong_count(sent: Size)
+  | wrong_stream
+  | past_end(total: Size)
+  | busy
+
+pub table error_line(refusal: Refusal) -> Text {
+  :bad_request               => "error bad-request\n"
+  :no_group(item)            => "error no-group {item}\n"
+  :near_end                  => "error near-end\n"
+  :empty_part                => "error empty-part\n"
+  :limit_too_small(smallest) => "error limit-too-small {smallest}\n"
+  :no_stream                 => "error no-stream\n"
+  :wrong_count(sent)         => "error wrong-count {sent}\n"
+  :wrong_stream              => "error wrong-stream\n"
+  :past_end(total)           => "error past-end {total}\n"
+  :busy                      => "error busy\n"
+}
+
+pub fn mesh_line(mesh: Mesh) -> Text {
+  "mesh {mesh.points.size} {mesh.elements.size} {mesh.smallest_limit}\n"
+}
+
+pub fn extent_line(extent: Bounds) -> Text {
+  Bounds { low, high } = extent
+  "extent {low.x} {low.y} {low.z} {high.x} {high.y} {high.z}\n"
+}
+
+pub fn fingerprint_line(mesh: Mesh) -> Text { "fingerprint {mesh.digest().hex(16)}\n" }
+
+pub fn part_line(part: Part) -> Text {
+  "part {part.point_count} {part.element_count} {part.smallest_limit}\n"
+}
+
+pub fn done_line(plan: Plan) -> Text { "done {plan.order.size}\n" }
+
 // Lines that haven't been sent yet. A `check` line has the CRC-32 of those since the last one.
 pub type Output {
+  // The lines are `bytes` and then `text`. Numbers are faster to write into text, but a group's
+  // name may not be UTF-8.
+  bytes: List<u8> = [],
   text: Text = "",
-  // `checksum` covers the unchecked lines that were sent, or that are in `text[..summed]`.
+  // `checksum` covers the unchecked lines that come before `text[summed..]`, even those that were
+  // sent.
   checksum: u32 = 0,
   summed: Size = 0,
 }
 
 pub fn Output.new() -> Output { Output {} }
 
-pub fn Output.size(self) -> Size { @text.size }
+pub fn Output.size(self) -> Size { @bytes.size + @text.size }
 
 // Removes the lines so far, to be sent. They still count toward the next check.
-pub fn Output.take_lines(edit self) -> Text {
+pub fn Output.take_lines(edit self) -> List<u8> {
   @update_checksum()
   @summed = 0
-  replace(edit @text, "")
+  text = replace(edit @text, "").into_bytes()
+  if @bytes.is_empty() { text } else { replace(edit @bytes, []) + text }
+}
+
+fn Output.add_bytes(edit self, line: [u8]) {
+  if not @text.is_empty() { @bytes = @take_lines() }
+  @bytes.extend(line)
+  @checksum = crc.crc32(@checksum, line)
 }
 
 fn Output.update_checksum(edit self) {
@@ -32,23 +88,15 @@ fn Output.update_checksum(edit self) {
 
 pub fn Output.add_check(edit self) {
   @update_checksum()
-  @text.add(check_line(@checksum))
+  @text.add("check {@checksum.hex(8)}\n")
   @checksum = 0
   @summed = @text.size
 }
 
-pub fn check_line(checksum: u32) -> Text { "check {checksum.hex(8)}\n" }
-
-// A name may not be UTF-8, so this line can't go in an Output.
-pub fn group_line(mesh: Mesh, group: Group) -> List<u8> {
+pub fn Output.add_group(edit self, mesh: Mesh, group: Group) {
   var line = "group {group.number} {group.element_count}".into_bytes()
   for name in mesh.names_of(group.number) { line.extend(concat([" \"", name, "\""])) }
-  line + ['\n']
-}
-
-pub fn extent_line(extent: Bounds) -> Text {
-  Bounds { low, high } = extent
-  "extent {low.x} {low.y} {low.z} {high.x} {high.y} {high.z}\n"
+  @add_bytes(line + ['\n'])
 }
 
 pub fn Output.add_heading(edit self, plan: Plan) {

@@ -1,16 +1,16 @@
 import ./mesh { Point }
 
-test "a check covers the lines since the last one, wherever they were split for sending" {
-  var output = Output(), sent = ""
+test "a check covers the lines since the last one, as text or bytes, wherever they were split" {
+  var output = Output(), sent = List<u8>()
   for _ in 0..2 {
-    output.text.add("12345")
-    if each(false, true) { sent.add(output.take_lines()) }
-    output.text.add("6789")
+    if each(false, true) { output.add_bytes("12345") } else { output.text.add("12345") }
+    if each(false, true) { sent.extend(output.take_lines()) }
+    if each(false, true) { output.add_bytes("6789") } else { output.text.add("6789") }
     output.add_check()
   }
 
   // This is CRC-32's published check value.
-  expect sent + output.take_lines() == "123456789check cbf43926\n".repeat(2)
+  expect sent + output.take_lines() == "123456789check cbf43926\n".repeat(2).bytes
 }
 
 test "a coordinate is written briefly, and reads back to the same number" (bits: u64) {

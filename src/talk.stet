@@ -1,5 +1,4 @@
 // Handles one connection. The server keeps nothing about a caller once its connection has ended.
-import crc
 import net
 import tasks
 import server/listener { Connection }
@@ -9,7 +8,7 @@ import ./mesh { ElementIndex, Mesh }
 import ./parts { Part }
 import ./plan { Plan }
 import ./planner
-import ./replies { Output }
+import ./replies { Output, Refusal, error_line }
 import ./requests { Bookmark }
 import ./stream { Stream }
 
@@ -29,33 +28,6 @@ pub fn options(mesh: Mesh) -> listener.Options {
     // for its output and its held points.
     memory_per_connection: 4 * mesh.elements.size + mesh.corners.size + (1 << 20),
   }
-}
-
-// The caller gets an `error` line, and the connection is closed. So the requests that it had
-// already sent can't run on a stream that it didn't mean, or as some other protocol's data.
-type Refusal =
-  | bad_request
-  | no_group(item: Text)
-  | near_end
-  | empty_part
-  | limit_too_small(smallest: Size)
-  | no_stream
-  | wrong_count(sent: Size)
-  | wrong_stream
-  | past_end(total: Size)
-  | busy
-
-table error_line(refusal: Refusal) -> Text {
-  :bad_request               => "error bad-request\n"
-  :no_group(item)            => "error no-group {item}\n"
-  :near_end                  => "error near-end\n"
-  :empty_part                => "error empty-part\n"
-  :limit_too_small(smallest) => "error limit-too-small {smallest}\n"
-  :no_stream                 => "error no-stream\n"
-  :wrong_count(sent)         => "error wrong-count {sent}\n"
-  :wrong_stream              => "error wrong-stream\n"
-  :past_end(total)           => "error past-end {total}\n"
-  :busy                      => "error busy\n"
 }
 
 // What the caller has chosen, and how far it has got in that.
@@ -113,10 +85,10 @@ fn respond(edit connection: Connection, edit session: Session, catalog: Catalog,
 
   mesh = catalog.mesh()
   match requests.parse(line) else fail Refusal.bad_request {
-    :info => connection.send("mesh {mesh.points.size} {mesh.elements.size} {mesh.smallest_limit}\n")
+    :info => connection.send(replies.mesh_line(mesh))
     :groups => send_groups(edit connection, catalog)
     :extent => connection.send(replies.extent_line(catalog.extent else fail Refusal.empty_part))
-    :fingerprint => connection.send("fingerprint {mesh.digest().hex(16)}\n")
+    :fingerprint => connection.send(replies.fingerprint_line(mesh))
     :part(choice) => change_part(edit connection, edit session, catalog, choice)
     :start(limit) => open(edit connection, edit session, limit, none)
     :resume(limit, bookmark) => open(edit connection, edit session, limit, bookmark)
@@ -128,16 +100,14 @@ fn respond(edit connection: Connection, edit session: Session, catalog: Catalog,
 }
 
 fn send_groups(edit connection: Connection, catalog: Catalog) {
-  var lines = List<u8>(), checksum: u32 = 0
+  var output = Output()
   for group in catalog.groups {
-    line = replies.group_line(catalog.mesh(), group)
-    checksum = crc.crc32(checksum, line)
-    lines.extend(line)
-    if lines.size >= send_size { send_piece(edit connection, replace(edit lines, [])) }
+    output.add_group(catalog.mesh(), group)
+    send_if_large(edit connection, edit output)
   }
 
-  lines.extend(replies.check_line(checksum))
-  connection.send(lines)
+  output.add_check()
+  connection.send(output.take_lines())
 }
 
 fn change_part(
@@ -149,7 +119,7 @@ fn change_part(
   session.stream = none  // Free the old plan before waiting for a turn.
   connection.flush()
   part = choose_part(catalog, choice)
-  connection.send("part {part.point_count} {part.element_count} {part.smallest_limit}\n")
+  connection.send(replies.part_line(part))
   session.part = part
 }
 
@@ -316,7 +286,7 @@ fn send_next(edit connection: Connection, edit stream: Stream, confirmed: Size, 
 
   total = stream.plan.order.size
   if confirmed != stream.position { fail Refusal.wrong_count(stream.position) }
-  if confirmed == total { return connection.send("done {total}\n") }
+  if confirmed == total { return connection.send(replies.done_line(stream.plan.value)) }
 
   end = min(confirmed + count, total)
   var output = Output()
@@ -343,11 +313,8 @@ spec fn is_written_up_to(start: Int, position: Int) -> Bool {
 }
 
 fn send_if_large(edit connection: Connection, edit output: Output) {
-  if output.size() >= send_size { send_piece(edit connection, output.take_lines()) }
-}
-
-fn send_piece(edit connection: Connection, lines: [u8]) {
-  connection.send(lines)
+  if output.size() < send_size { return }
+  connection.send(output.take_lines())
 
   // A send to a fast reader never waits, so this gives the other callers their turns.
   if not tasks.yield_now() { fail listener.EndReason.aborted }
