@@ -1,6 +1,5 @@
 // Handles one connection. The server keeps nothing about a caller once its connection has ended.
 import net
-import tasks
 import server/listener { Connection }
 import ./catalog { Catalog }
 import ./choice { Choice }
@@ -10,11 +9,10 @@ import ./plan { Plan }
 import ./planner
 import ./replies { Output, Refusal, error_line }
 import ./requests { Bookmark }
+import ./sending { send_groups, send_if_large, send_next }
 import ./stream { Stream }
 
 const max_line_size = 256
-const max_batch_size = 256  // in elements
-const send_size = 64 << 10  // A long reply is sent in pieces of about this many bytes.
 
 pub fn options(mesh: Mesh) -> listener.Options {
   listener.Options {
@@ -97,17 +95,6 @@ fn respond(edit connection: Connection, edit session: Session, catalog: Catalog,
       send_next(edit connection, edit current, confirmed, count)
     }
   }
-}
-
-fn send_groups(edit connection: Connection, catalog: Catalog) {
-  var output = Output()
-  for group in catalog.groups {
-    output.add_group(catalog.mesh(), group)
-    send_if_large(edit connection, edit output)
-  }
-
-  output.add_check()
-  connection.send(output.take_lines())
 }
 
 fn change_part(
@@ -258,64 +245,4 @@ fn prepare(part: Frozen<Part>, limit: Size, bookmark: Bookmark?) -> Stream {
   position = bookmark?.confirmed else 0
   if position > plan.order.size { fail Refusal.past_end(plan.order.size) }
   planner.rebuild(plan, position, deadline) else fail Refusal.busy
-}
-
-// Sends the next `count` elements, or as many as are left, once all earlier ones are confirmed.
-fn send_next(edit connection: Connection, edit stream: Stream, confirmed: Size, count: Size) {
-  proved require count >= 1
-
-  // Nothing is sent unless the caller has confirmed just what it was sent.
-  claim (fails Refusal(_)) == (confirmed != old stream.position)
-  claim before Connection.send(_, _) { confirmed == old stream.position }
-
-  claim identical(stream.plan, old stream.plan)
-  claim if succeeds {
-    stream.position == min(confirmed + count, stream.plan.order.size)
-  }
-
-  // The batches that are written are the plan's, from the confirmed count to the new position.
-  // The 256 is from NOTES.md.
-  claim before Output.add_batch(_, mesh, first, steps) {
-    is_written_up_to(confirmed, first)
-      and identical(mesh, (old stream).plan.mesh.value)
-      and 1 <= steps.size <= 256
-      and every i, step in steps { step.is_planned((old stream).plan.value, first + i) }
-  }
-
-  claim if succeeds { is_written_up_to(confirmed, stream.position) }
-
-  total = stream.plan.order.size
-  if confirmed != stream.position { fail Refusal.wrong_count(stream.position) }
-  if confirmed == total { return connection.send(replies.done_line(stream.plan.value)) }
-
-  end = min(confirmed + count, total)
-  var output = Output()
-  while stream.position < end {
-    invariant identical(stream.plan, old stream.plan) and stream.position <= end
-    invariant is_written_up_to(confirmed, stream.position)
-
-    first = stream.position
-    steps = stream.next_batch(min(end - first, max_batch_size))
-    output.add_batch(stream.plan.mesh.value, first, steps)
-    send_if_large(edit connection, edit output)
-  }
-
-  connection.send(output.take_lines())
-}
-
-// The latest batch ended at `position`, or there's been none since `start`.
-spec fn is_written_up_to(start: Int, position: Int) -> Bool {
-  if Output.add_batch called {
-    last Output.add_batch(_, _, first, steps) returned _ and first + steps.size == position
-  } else {
-    position == start
-  }
-}
-
-fn send_if_large(edit connection: Connection, edit output: Output) {
-  if output.size() < send_size { return }
-  connection.send(output.take_lines())
-
-  // A send to a fast reader never waits, so this gives the other callers their turns.
-  if not tasks.yield_now() { fail listener.EndReason.aborted }
 }
