@@ -1,6 +1,7 @@
 import ./choice { Bounds, GroupList, Location, Range }
-import ./mesh { Label, Point, PointIndex }
+import ./mesh { Label, Mesh, Point, PointIndex }
 import ./planner { Plans, Shelf }
+import ./replies { error_line }
 
 with Plans = Shelf()
 
