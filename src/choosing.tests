@@ -1,4 +1,5 @@
-import ./choice { Bounds, GroupList, Location, Range }
+import ./choice { Bounds, Location }
+import ./group_list { GroupList, Range }
 import ./mesh { Label, Mesh, Point, PointIndex }
 import ./planner { Plans, Shelf }
 import ./replies { error_line }

@@ -1,5 +1,6 @@
-import ./choice { Bounds, GroupList, Location, Range }
+import ./choice { Bounds, Location }
 import ./extent { extent_of }
+import ./group_list { GroupList, Range }
 import ./mesh { Label, Point, PointIndex }
 import ./helpers/shapes { SmallElement, kind, tangle }
 

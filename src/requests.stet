@@ -2,7 +2,8 @@
 must not panic
 
 import codec
-import ./choice { Bounds, Choice, GroupList, Location, Range }
+import ./choice { Bounds, Choice, Location }
+import ./group_list { GroupList, Range }
 
 pub type PositiveSize = Size where it >= 1
 

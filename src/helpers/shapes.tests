@@ -2,8 +2,9 @@
 // 1,001, so that a mix-up shows.
 import random
 import ../atlas { Atlas }
-import ../choice { Choice, GroupList, Range }
+import ../choice { Choice }
 import ../extent { extent_of }
+import ../group_list { GroupList, Range }
 import ../mesh { Label, Mesh, Point, PointIndex }
 import ./msh
 import ../parts { Part }
