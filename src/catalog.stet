@@ -1,7 +1,6 @@
 // What the server has to offer. All connections share it, and it never changes.
 import ./atlas { Atlas }
-import ./choice { Bounds }
-import ./extent { extent_of, is_extent_of }
+import ./boxes { Bounds, extent_of, is_extent_of }
 import ./group_list { Range }
 import ./groups { Group, are_groups_of, count_groups }
 import ./mesh { Mesh }

@@ -1,4 +1,4 @@
-import ./choice { Bounds, Location }
+import ./boxes { Bounds, Location }
 import ./group_list { GroupList, Range }
 import ./mesh { Label, Mesh, Point, PointIndex }
 import ./planner { Plans, Shelf }

@@ -3,7 +3,8 @@
 import bitset { BitSet }
 import xxh
 import ./atlas { Atlas }
-import ./choice { Bounds, Choice }
+import ./boxes { Bounds }
+import ./choice { Choice }
 import ./extract { is_in_file_order }
 import ./mesh { ElementIndex, Mesh, count_different, room_for }
 

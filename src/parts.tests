@@ -1,5 +1,4 @@
-import ./choice { Bounds, Location }
-import ./extent { extent_of }
+import ./boxes { Location, extent_of }
 import ./group_list { GroupList, Range }
 import ./mesh { Label, Point, PointIndex }
 import ./helpers/shapes { SmallElement, kind, tangle }

@@ -7,7 +7,8 @@ import lru
 import runtime
 import tasks
 import server/slots
-import ./choice { Bounds, Choice }
+import ./boxes { Bounds }
+import ./choice { Choice }
 import ./parts { Part }
 import ./plan { Plan }
 import ./stream { Stream }

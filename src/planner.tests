@@ -1,6 +1,6 @@
 import sim
 import server/slots
-import ./extent { extent_of }
+import ./boxes { extent_of }
 import ./helpers/shapes { group_of, mesh_of, plate, whole_of }
 
 with Plans = Shelf()

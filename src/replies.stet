@@ -1,6 +1,6 @@
 // Writes every line that callers receive.
 import crc
-import ./choice { Bounds }
+import ./boxes { Bounds }
 import ./groups { Group }
 import ./mesh { ElementIndex, Mesh, PointIndex }
 import ./parts { Part }

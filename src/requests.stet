@@ -2,7 +2,8 @@
 must not panic
 
 import codec
-import ./choice { Bounds, Choice, Location }
+import ./boxes { Bounds, Location }
+import ./choice { Choice }
 import ./group_list { GroupList, Range }
 
 pub type PositiveSize = Size where it >= 1

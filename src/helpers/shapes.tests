@@ -2,8 +2,8 @@
 // 1,001, so that a mix-up shows.
 import random
 import ../atlas { Atlas }
+import ../boxes { extent_of }
 import ../choice { Choice }
-import ../extent { extent_of }
 import ../group_list { GroupList, Range }
 import ../mesh { Label, Mesh, Point, PointIndex }
 import ./msh
