@@ -1,27 +1,23 @@
 // What the server has to offer. All connections share it, and it never changes.
 import ./atlas { Atlas }
-import ./boxes { Bounds, extent_of, is_extent_of }
+import ./boxes { Bounds }
 import ./group_list { Range }
 import ./groups { Group, are_groups_of, count_groups }
 import ./mesh { Mesh }
 import ./parts { Part }
 
-pub type Catalog {
-  pub readonly whole: Frozen<Part>,
-  pub readonly groups: List<Group>,
-  pub readonly extent: Bounds?,
-}
+pub type Catalog { pub readonly whole: Frozen<Part>, pub readonly groups: List<Group> }
   claim @whole.is_whole() and are_groups_of(@whole.mesh(), @groups)
-  claim is_extent_of(@whole.mesh(), @extent)
 
 pub fn Catalog.new(take mesh: Mesh) -> Catalog {
   whole = Frozen.of(Part.whole(Atlas(mesh)))
   groups = count_groups(whole.mesh())
-  extent = extent_of(whole.mesh())
-  Catalog { whole, groups, extent }
+  Catalog { whole, groups }
 }
 
 pub fn Catalog.mesh(self) -> read Mesh { @whole.mesh() }
+
+pub fn Catalog.extent(self) -> Bounds? { @whole.mesh_extent }
 
 pub fn Catalog.has_group_in(self, range: Range) -> Bool {
   claim result == any element in @mesh().elements { range.has(element.label.group) }

@@ -22,9 +22,7 @@ pub fn change_part(
 }
 
 fn choose_part(catalog: Catalog, choice: Choice) -> Frozen<Part> {
-  claim if succeeds {
-    result.is_narrowed(catalog.whole.value, choice, catalog.extent)
-  }
+  claim if succeeds { result.is_narrowed(catalog.whole.value, choice) }
 
   claim if fails refusal { is_fair_refusal(catalog, choice, refusal) }
 
@@ -40,7 +38,8 @@ fn choose_part(catalog: Catalog, choice: Choice) -> Frozen<Part> {
   // No element is left out because a bound just misses the mesh's end.
   claim if succeeds {
     every i in 0..catalog.mesh().elements.size {
-      if choice.moved_out(catalog.extent).takes(catalog.mesh(), catalog.extent, ElementIndex(i)) {
+      if choice.moved_out(catalog.extent())
+          .takes(catalog.mesh(), catalog.extent(), ElementIndex(i)) {
         result.chosen.has(i)
       }
     }
@@ -52,8 +51,7 @@ fn choose_part(catalog: Catalog, choice: Choice) -> Frozen<Part> {
   }
 
   deadline = planner.new_deadline()
-  selection =
-    planner.part_for(catalog.whole, choice, catalog.extent, deadline) else fail Refusal.busy
+  selection = planner.part_for(catalog.whole, choice, deadline) else fail Refusal.busy
   :chosen(part) = selection else fail Refusal.near_end
   if part.is_empty() { fail Refusal.empty_part }
   part
@@ -63,11 +61,11 @@ pub spec fn is_fair_refusal(catalog: Catalog, choice: Choice, refusal: Refusal) 
   match refusal {
     :no_group(item) =>
       choice.groups?.items.first_where(range => not catalog.has_group_in(range))?.written == item
-    :near_end => choice.just_misses(catalog.mesh(), catalog.extent)
+    :near_end => choice.just_misses(catalog.mesh(), catalog.extent())
     :empty_part => not choice.is_all()
-      and not choice.just_misses(catalog.mesh(), catalog.extent)
+      and not choice.just_misses(catalog.mesh(), catalog.extent())
       and every i in 0..catalog.mesh().elements.size {
-        not choice.takes(catalog.mesh(), catalog.extent, ElementIndex(i))
+        not choice.takes(catalog.mesh(), catalog.extent(), ElementIndex(i))
       }
     :busy => not choice.is_all()
     :bad_request

@@ -3,14 +3,16 @@
 import bitset { BitSet }
 import xxh
 import ./atlas { Atlas }
-import ./boxes { Bounds }
+import ./boxes { Bounds, extent_of, is_extent_of }
 import ./choice { Choice }
 import ./extract { is_in_file_order }
 import ./mesh { ElementIndex, Mesh, count_different, room_for }
 
 pub type Part {
-  // This is the whole mesh's, and a part's elements and points keep their positions in it.
+  // These two are the whole mesh's. A part's elements and points keep their positions in it, and
+  // boxes are judged by where it ends.
   pub readonly atlas: Frozen<Atlas>,
+  pub readonly mesh_extent: Bounds?,
   pub readonly chosen: BitSet,
   pub readonly element_count: Size,
   // These two count just the points that the chosen elements use.
@@ -19,6 +21,7 @@ pub type Part {
   // A hash of `chosen`. Two different parts could share one.
   pub readonly fingerprint: u64,
 }
+  claim is_extent_of(@atlas.mesh.value, @mesh_extent)
   claim every i: Int {
     if @chosen.has(i) { 0 <= i < @atlas.mesh.elements.size }
   }
@@ -42,25 +45,34 @@ spec fn is_smallest_limit(mesh: Mesh, chosen: BitSet, limit: Int) -> Bool {
 pub fn Part.whole(take atlas: Atlas) -> Part {
   claim identical(result.atlas.value, old atlas) and result.is_whole()
 
-  gather(Frozen.of(atlas), _ => true)
+  extent = extent_of(atlas.mesh.value)
+  gather(Frozen.of(atlas), extent, _ => true)
 }
 
-// Returns the part with those of this one's elements that the choice takes. `extent` is the whole
-// mesh's.
-pub fn Part.narrow(self, choice: Choice, extent: Bounds?) -> Part {
-  claim result.is_narrowed(self, choice, extent)
+// Returns the part with those of this one's elements that the choice takes.
+pub fn Part.narrow(self, choice: Choice) -> Part {
+  claim result.is_narrowed(self, choice)
 
   mesh = @mesh()
-  gather(@atlas, element => @chosen.has(Int(element)) and choice.takes(mesh, extent, element))
+  gather(@atlas, @mesh_extent, element => {
+    @chosen.has(Int(element)) and choice.takes(mesh, @mesh_extent, element)
+  })
 }
 
-pub spec fn Part.is_narrowed(self, from: Part, choice: Choice, extent: Bounds?) -> Bool {
+pub spec fn Part.is_narrowed(self, from: Part, choice: Choice) -> Bool {
   identical(@atlas, from.atlas) and every i in 0..@mesh().elements.size {
-    @chosen.has(i) == (from.chosen.has(i) and choice.takes(@mesh(), extent, ElementIndex(i)))
+    @chosen.has(i)
+      == (from.chosen.has(i) and choice.takes(@mesh(), from.mesh_extent, ElementIndex(i)))
   }
 }
 
-inline fn gather(atlas: Frozen<Atlas>, is_chosen: fn(ElementIndex) -> Bool) -> Part {
+inline fn gather(
+  atlas: Frozen<Atlas>,
+  mesh_extent: Bounds?,
+  is_chosen: fn(ElementIndex) -> Bool,
+) -> Part {
+  proved require is_extent_of(atlas.mesh.value, mesh_extent)
+
   mesh = atlas.mesh.value
   var chosen = BitSet(), used = BitSet(), element_count = 0, smallest_limit = 0
   for i in 0..mesh.elements.size {
@@ -86,7 +98,15 @@ inline fn gather(atlas: Frozen<Atlas>, is_chosen: fn(ElementIndex) -> Bool) -> P
   }
 
   fingerprint = fingerprint_of(chosen)
-  Part { atlas, chosen, element_count, point_count: used.count(), smallest_limit, fingerprint }
+  Part {
+    atlas,
+    mesh_extent,
+    chosen,
+    element_count,
+    point_count: used.count(),
+    smallest_limit,
+    fingerprint,
+  }
 }
 
 fn fingerprint_of(chosen: BitSet) -> u64 {

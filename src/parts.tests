@@ -1,4 +1,4 @@
-import ./boxes { Location, extent_of }
+import ./boxes { Location }
 import ./group_list { GroupList, Range }
 import ./mesh { Label, Point, PointIndex }
 import ./helpers/shapes { SmallElement, kind, tangle }
@@ -24,10 +24,7 @@ fn Sample.whole(self) -> Part {
   Part.whole(Atlas(mesh))
 }
 
-fn Sample.choose(self, choice: Choice) -> Part {
-  whole = @whole()
-  whole.narrow(choice, extent_of(whole.mesh()))
-}
+fn Sample.choose(self, choice: Choice) -> Part { @whole().narrow(choice) }
 
 // The least and the greatest value on this axis, among the points that elements use.
 fn Sample.span(self, axis: Int) -> (Int, Int)? {
@@ -99,7 +96,7 @@ test "boxes that divide the mesh give each element to exactly one" (sample: Samp
 }
 
 test "the extent's own box has every element, unless the mesh is flat" (sample: Sample) {
-  extent = extent_of(sample.whole().mesh())
+  extent = sample.whole().mesh_extent
   expect (extent is none) == sample.elements.is_empty()
   box = extent else return
   spans = List.filled_by(3, axis => sample.span(axis) else panic("an element has points"))

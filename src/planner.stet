@@ -7,7 +7,6 @@ import lru
 import runtime
 import tasks
 import server/slots
-import ./boxes { Bounds }
 import ./choice { Choice }
 import ./parts { Part }
 import ./plan { Plan }
@@ -56,23 +55,18 @@ pub fn new_deadline() -> MonotonicTime { Clock.monotonic() + max_wait }
 pub type Selection = chosen(Frozen<Part>) | near_end
 
 // Returns none if the server is too busy.
-pub fn part_for(
-  whole: Frozen<Part>,
-  choice: Choice,
-  extent: Bounds?,
-  deadline: MonotonicTime,
-) -> Selection? {
-  claim if result is some(:chosen(part)) { part.is_narrowed(whole.value, choice, extent) }
+pub fn part_for(whole: Frozen<Part>, choice: Choice, deadline: MonotonicTime) -> Selection? {
+  claim if result is some(:chosen(part)) { part.is_narrowed(whole.value, choice) }
   claim if result is some(selection) {
-    (selection is :near_end) == choice.just_misses(whole.mesh(), extent)
+    (selection is :near_end) == choice.just_misses(whole.mesh(), whole.mesh_extent)
   }
 
-  try in_turn(deadline, () => compute(() => select(whole.value, choice, extent)))
+  try in_turn(deadline, () => compute(() => select(whole.value, choice)))
 }
 
-fn select(whole: Part, choice: Choice, extent: Bounds?) -> Selection {
-  if choice.just_misses(whole.mesh(), extent) { return :near_end }
-  :chosen(Frozen.of(whole.narrow(choice, extent)))
+fn select(whole: Part, choice: Choice) -> Selection {
+  if choice.just_misses(whole.mesh(), whole.mesh_extent) { return :near_end }
+  :chosen(Frozen.of(whole.narrow(choice)))
 }
 
 // Returns none if the server is too busy.

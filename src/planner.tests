@@ -1,6 +1,5 @@
 import sim
 import server/slots
-import ./boxes { extent_of }
 import ./helpers/shapes { group_of, mesh_of, plate, whole_of }
 
 with Plans = Shelf()
@@ -165,7 +164,7 @@ test "one address's parts can't take the last turn" {
     () => tasks.map([1, 2], address => {
       _ = tasks.sleep(1s)
       runtime.set_tenant(address)
-      part_for(whole, Choice {}, extent_of(whole.mesh()), new_deadline()) is not none
+      part_for(whole, Choice {}, new_deadline()) is not none
     }),
   )
   expect served == [false, true]

@@ -50,8 +50,8 @@ fn respond(edit connection: Connection, edit session: Session, catalog: Catalog,
   claim if succeeds {
     requests.parse(line) is some(request) and match request {
       :info | :groups | :extent | :fingerprint => identical(session, old session)
-      :part(choice) => session.part.is_narrowed(catalog.whole.value, choice, catalog.extent)
-        and session.stream is none
+      :part(choice) =>
+        session.part.is_narrowed(catalog.whole.value, choice) and session.stream is none
       :start(limit) => session.has_opened(old session, limit, none)
       :resume(limit, bookmark) => session.has_opened(old session, limit, bookmark)
       :next(confirmed, count) => identical(session.part, old session.part)
@@ -80,7 +80,7 @@ fn respond(edit connection: Connection, edit session: Session, catalog: Catalog,
   match requests.parse(line) else fail Refusal.bad_request {
     :info => connection.send(replies.mesh_line(mesh))
     :groups => send_groups(edit connection, catalog)
-    :extent => connection.send(replies.extent_line(catalog.extent else fail Refusal.empty_part))
+    :extent => connection.send(replies.extent_line(catalog.extent() else fail Refusal.empty_part))
     :fingerprint => connection.send(replies.fingerprint_line(mesh))
     :part(choice) => change_part(edit connection, edit session, catalog, choice)
     :start(limit) => open(edit connection, edit session, limit, none)

@@ -2,7 +2,6 @@
 // 1,001, so that a mix-up shows.
 import random
 import ../atlas { Atlas }
-import ../boxes { extent_of }
 import ../choice { Choice }
 import ../group_list { GroupList, Range }
 import ../mesh { Label, Mesh, Point, PointIndex }
@@ -29,7 +28,7 @@ pub fn whole_of(take mesh: Mesh) -> Frozen<Part> { Frozen.of(Part.whole(Atlas(me
 
 pub fn group_of(whole: Frozen<Part>, number: Int) -> Frozen<Part> {
   groups = GroupList([Range { low: number, high: number, written: "" }])
-  Frozen.of(whole.narrow(Choice { groups }, extent_of(whole.mesh())))
+  Frozen.of(whole.narrow(Choice { groups }))
 }
 
 pub fn point_count(shape: Shape) -> Int { (shape.flatten().max() else -1) + 1 }
