@@ -49,6 +49,21 @@ pub fn Part.whole(take atlas: Atlas) -> Part {
   gather(Frozen.of(atlas), extent, _ => true)
 }
 
+// What a caller gets for a choice. It's no part if a bound that just misses would cost an element.
+pub type Selection = chosen(Frozen<Part>) | near_end
+
+pub fn Part.select(self, choice: Choice) -> Selection {
+  claim @selects(choice, result)
+
+  if choice.just_misses(@mesh(), @mesh_extent) { return :near_end }
+  :chosen(Frozen.of(@narrow(choice)))
+}
+
+pub spec fn Part.selects(self, choice: Choice, selection: Selection) -> Bool {
+  (selection is :near_end) == choice.just_misses(@mesh(), @mesh_extent)
+    and if selection is :chosen(part) { part.is_narrowed(self, choice) } else { true }
+}
+
 // Returns the part with those of this one's elements that the choice takes.
 pub fn Part.narrow(self, choice: Choice) -> Part {
   claim result.is_narrowed(self, choice)

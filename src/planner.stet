@@ -8,7 +8,7 @@ import runtime
 import tasks
 import server/slots
 import ./choice { Choice }
-import ./parts { Part }
+import ./parts { Part, Selection }
 import ./plan { Plan }
 import ./stream { Stream }
 
@@ -51,22 +51,11 @@ pub Shelf is Plans {
 // When a caller that asks now has waited long enough. All of a request's waits share one deadline.
 pub fn new_deadline() -> MonotonicTime { Clock.monotonic() + max_wait }
 
-// A choice gets no part if it just misses some element.
-pub type Selection = chosen(Frozen<Part>) | near_end
-
 // Returns none if the server is too busy.
 pub fn part_for(whole: Frozen<Part>, choice: Choice, deadline: MonotonicTime) -> Selection? {
-  claim if result is some(:chosen(part)) { part.is_narrowed(whole.value, choice) }
-  claim if result is some(selection) {
-    (selection is :near_end) == choice.just_misses(whole.mesh(), whole.mesh_extent)
-  }
+  claim if result is some(selection) { whole.selects(choice, selection) }
 
-  try in_turn(deadline, () => compute(() => select(whole.value, choice)))
-}
-
-fn select(whole: Part, choice: Choice) -> Selection {
-  if choice.just_misses(whole.mesh(), whole.mesh_extent) { return :near_end }
-  :chosen(Frozen.of(whole.narrow(choice)))
+  try in_turn(deadline, () => compute(() => whole.select(choice)))
 }
 
 // Returns none if the server is too busy.
