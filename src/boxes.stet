@@ -207,7 +207,7 @@ pub proof fn a_box_nearly_around_the_mesh_loses_nothing_unwarned(
   require nearly_spans((box.low.x, box.high.x), (extent.low.x, extent.high.x), extent.margin())
   require nearly_spans((box.low.y, box.high.y), (extent.low.y, extent.high.y), extent.margin())
   require nearly_spans((box.low.z, box.high.z), (extent.low.z, extent.high.z), extent.margin())
-  claim Choice { box }.takes(mesh, extent, element) or Choice { box }.just_misses(mesh, extent)
+  claim Choice { box }.takes(mesh, extent, element) or Choice { box }.loses_an_element(mesh, extent)
 
   prove Choice { box }.moved_out(extent).takes(mesh, extent, element) by {
     a_box_around_the_mesh_has_it_all(mesh, extent, box.moved_out(extent), element)
@@ -219,6 +219,6 @@ spec fn nearly_spans(box: (F64, F64), extent: (F64, F64), margin: F64) -> Bool {
   extent.0 < extent.1 and box.0 - extent.0 < margin and extent.1 - box.1 < margin
 }
 
-pub proof fn the_extent_never_just_misses(mesh: Mesh, extent: Bounds) {
-  claim not Choice { box: extent }.just_misses(mesh, extent)
+pub proof fn the_extent_is_never_refused(mesh: Mesh, extent: Bounds) {
+  claim not Choice { box: extent }.loses_an_element(mesh, extent)
 }

@@ -25,7 +25,7 @@ pub fn Choice.moved_out(self, extent: Bounds?) -> Choice {
 }
 
 // Whether an element is left out only because some bounds just miss the mesh's ends.
-pub fn Choice.just_misses(self, mesh: Mesh, extent: Bounds?) -> Bool {
+pub fn Choice.loses_an_element(self, mesh: Mesh, extent: Bounds?) -> Bool {
   claim result == any i in 0..mesh.elements.size {
     @moved_out(extent).takes(mesh, extent, ElementIndex(i))
       and not @takes(mesh, extent, ElementIndex(i))

@@ -61,9 +61,9 @@ pub spec fn is_fair_refusal(catalog: Catalog, choice: Choice, refusal: Refusal) 
   match refusal {
     :no_group(item) =>
       choice.groups?.items.first_where(range => not catalog.has_group_in(range))?.written == item
-    :near_end => choice.just_misses(catalog.mesh(), catalog.extent())
+    :near_end => choice.loses_an_element(catalog.mesh(), catalog.extent())
     :empty_part => not choice.is_all()
-      and not choice.just_misses(catalog.mesh(), catalog.extent())
+      and not choice.loses_an_element(catalog.mesh(), catalog.extent())
       and every i in 0..catalog.mesh().elements.size {
         not choice.takes(catalog.mesh(), catalog.extent(), ElementIndex(i))
       }

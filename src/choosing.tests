@@ -108,5 +108,5 @@ test "a box is refused just when rounding at the mesh's ends would cost it an el
   }
 
   expect not is_short
-  expect not taken.is_empty() and part.file_order().map(element => Int(element)) == taken
+  expect not taken.is_empty() and part.list_elements().map(element => Int(element)) == taken
 }

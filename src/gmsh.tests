@@ -147,12 +147,12 @@ test "other lines among the names are skipped" {
   expect names_in(file, 5) == ["deck"]
 }
 
-test "names keep the file's order, through all of its sections, and don't change the digest" {
+test "names keep the file's order, through all of its sections, and don't change the fingerprint" {
   plain = with_element("1 15 1 5 7")
   named = plain.replace("$Nodes", names_section("3 5 \"b\"\n1 5 \"a\"") + "$Nodes")
     + names_section("2 5 \"b\"")
   expect names_in(named, 5) == ["b", "a", "b"] and names_in(named, 3).is_empty()
-  expect parse(named).digest() == parse(plain).digest()
+  expect parse(named).fingerprint() == parse(plain).fingerprint()
 }
 
 table SectionKind | title: Str {

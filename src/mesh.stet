@@ -189,8 +189,8 @@ pub fn Mesh.names_of(self, group: Int) -> [List<u8>] {
 }
 
 // A hash of everything that a caller can learn about the mesh, apart from its groups' names.
-// Callers save it as the mesh's fingerprint, and every stream's id is made from it.
-pub fn Mesh.digest(self) -> u64 { @hash.digest() }
+// Callers save it, and every stream's id is made from it.
+pub fn Mesh.fingerprint(self) -> u64 { @hash.digest() }
 
 pub fn Mesh.points_of(self, element: ElementIndex) -> [PointIndex] {
   require Int(element) < @elements.size

@@ -19,7 +19,7 @@ pub type Part {
   pub readonly point_count: Size,
   pub readonly smallest_limit: Size,
   // A hash of `chosen`. Two different parts could share one.
-  pub readonly fingerprint: u64,
+  pub readonly elements_hash: u64,
 }
   claim is_extent_of(@atlas.mesh.value, @mesh_extent)
   claim every i: Int {
@@ -55,12 +55,12 @@ pub type Selection = chosen(Frozen<Part>) | near_end
 pub fn Part.select(self, choice: Choice) -> Selection {
   claim @selects(choice, result)
 
-  if choice.just_misses(@mesh(), @mesh_extent) { return :near_end }
+  if choice.loses_an_element(@mesh(), @mesh_extent) { return :near_end }
   :chosen(Frozen.of(@narrow(choice)))
 }
 
 pub spec fn Part.selects(self, choice: Choice, selection: Selection) -> Bool {
-  (selection is :near_end) == choice.just_misses(@mesh(), @mesh_extent)
+  (selection is :near_end) == choice.loses_an_element(@mesh(), @mesh_extent)
     and if selection is :chosen(part) { part.is_narrowed(self, choice) } else { true }
 }
 
@@ -112,7 +112,6 @@ inline fn gather(
     }
   }
 
-  fingerprint = fingerprint_of(chosen)
   Part {
     atlas,
     mesh_extent,
@@ -120,11 +119,11 @@ inline fn gather(
     element_count,
     point_count: used.count(),
     smallest_limit,
-    fingerprint,
+    elements_hash: hash_of(chosen),
   }
 }
 
-fn fingerprint_of(chosen: BitSet) -> u64 {
+fn hash_of(chosen: BitSet) -> u64 {
   var hash = xxh.Xxh64.new()
   for word in chosen.key() { hash.add(word.le_bytes()) }
   hash.digest()
@@ -164,7 +163,7 @@ pub spec fn Part.is_listed_by(self, order: [ElementIndex]) -> Bool {
 }
 
 // The chosen elements, in the order of their lines in the mesh's file.
-pub fn Part.file_order(self) -> List<ElementIndex> {
+pub fn Part.list_elements(self) -> List<ElementIndex> {
   claim @is_listed_by(result) and is_in_file_order(@mesh(), result)
   claim never panics
   claim terminates

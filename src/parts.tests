@@ -40,7 +40,7 @@ fn box_of(low: [Int], high: [Int]) -> Bounds {
   Bounds { low: location_of(low), high: location_of(high) }
 }
 
-fn positions(part: Part) -> List<Int> { part.file_order().map(element => Int(element)) }
+fn positions(part: Part) -> List<Int> { part.list_elements().map(element => Int(element)) }
 
 // The anchor is at or above a bound if all of the points are, and below one if any is. A bound
 // that's just at the mesh's end counts as past it, unless the mesh is flat along that axis.

@@ -42,7 +42,7 @@ pub fn Plan.new(part: Frozen<Part>, limit: Size) -> Plan {
   }
 
   claim if not part.is_whole()
-      and Extract(part.mesh(), part.file_order()) returns alone
+      and Extract(part.mesh(), part.list_elements()) returns alone
       and best_course(alone.atlas, limit) returns best {
     result.repeats == best.releases.repeats
       and alone.translates(best.schedule(alone.atlas), result.schedule())
@@ -60,7 +60,7 @@ pub fn Plan.new(part: Frozen<Part>, limit: Size) -> Plan {
   }
 
   // The copy takes about ten times the memory of a plan, so the plan doesn't keep it.
-  alone = Extract(part.mesh(), part.file_order())
+  alone = Extract(part.mesh(), part.list_elements())
   prove every i, element in alone.atlas.mesh.elements {
     room_for(alone.atlas.mesh.corners, element) <= limit
   } by {
@@ -83,14 +83,14 @@ fn assemble(
   part: Frozen<Part>,
   limit: Size,
   take order: List<ElementIndex>,
-  chosen: Releases,
+  releases: Releases,
   take released: BitSet,
 ) -> Plan {
   proved require part.is_listed_by(order)
   proved require Schedule.of(part.mesh(), order, released).keeps_the_rules(limit)
 
-  id = identify(part.mesh(), limit, order, chosen)
-  Plan { mesh: part.atlas.mesh, part, id, limit, order, repeats: chosen.repeats, released }
+  id = identify(part.mesh(), limit, order, releases)
+  Plan { mesh: part.atlas.mesh, part, id, limit, order, repeats: releases.repeats, released }
 }
 
 // Puts the elements in this order of their positions in the list.
@@ -154,25 +154,25 @@ fn best_course(atlas: Atlas, limit: Size) -> Course {
 
   mesh = atlas.mesh
   var order = walk.order_elements(atlas, limit)
-  var chosen = releases.choose(mesh.value, order, limit)
-  if chosen.repeats > 0 {
+  var fewest = releases.choose(mesh.value, order, limit)
+  if fewest.repeats > 0 {
     listed = file_order(mesh.elements.size)
-    if releases.choose_if_fewer(mesh.value, listed, limit, chosen.repeats) is some(better) {
+    if releases.choose_if_fewer(mesh.value, listed, limit, fewest.repeats) is some(better) {
       order = listed
-      chosen = better
+      fewest = better
     }
   }
 
-  Course { order, releases: chosen }
+  Course { order, releases: fewest }
 }
 
 // The id covers the whole mesh. It covers the order and the releases too, since they tell one part
 // from another, and another version of the server may choose differently for the same part.
-fn identify(mesh: Mesh, limit: Size, order: [ElementIndex], chosen: Releases) -> u64 {
-  var hash = xxh.Xxh64.new(mesh.digest())
+fn identify(mesh: Mesh, limit: Size, order: [ElementIndex], releases: Releases) -> u64 {
+  var hash = xxh.Xxh64.new(mesh.fingerprint())
   hash.add(u64(limit).le_bytes())
   for element in order { hash.add(u32(Int(element)).le_bytes()) }
-  for piece in chosen.by_corner.chunks(4096) {
+  for piece in releases.by_corner.chunks(4096) {
     hash.add(piece.map(is_released => u8(Int(is_released))))
   }
 

@@ -16,7 +16,7 @@ const max_kept = 8
 const max_at_once = 3
 const max_wait = 2m
 
-// A part's fingerprint, and a limit. The mesh never changes while the server runs.
+// The hash of a part's elements, and a limit. The mesh never changes while the server runs.
 type PlanKey = (u64, Int)
 
 pub shared type Shelf { plans: lru.Lru<PlanKey, Frozen<Plan>> = lru.Lru.new(max_kept, max_kept) }
@@ -37,12 +37,12 @@ pub fn Shelf.new() -> Shelf { Shelf {} }
 
 pub Shelf is Plans {
   fn find(edit self, part: Frozen<Part>, limit: Size) -> Frozen<Plan>? {
-    plan = try @plans.get((part.fingerprint, limit))
+    plan = try @plans.get((part.elements_hash, limit))
     if plan.part.has_same_elements(part.value) { plan } else { none }
   }
 
   fn keep(edit self, take plan: Frozen<Plan>) {
-    _ = @plans.put((plan.part.fingerprint, plan.limit), plan, 1)
+    _ = @plans.put((plan.part.elements_hash, plan.limit), plan, 1)
   }
 
   fn clear(edit self) { @plans.clear() }
@@ -74,7 +74,7 @@ pub fn plan_for(part: Frozen<Part>, limit: Size, deadline: MonotonicTime) -> Fro
   })
 }
 
-fn slot_key(part: Part, limit: Size) -> Text { "part {part.fingerprint} limit {limit}" }
+fn slot_key(part: Part, limit: Size) -> Text { "part {part.elements_hash} limit {limit}" }
 
 // Waits for one of the turns that plans and parts share. One address can't take the last of them.
 inline fn in_turn<R>(deadline: MonotonicTime, work: fn() -> R) -> R? {

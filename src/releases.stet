@@ -45,8 +45,8 @@ pub fn choose_if_fewer(mesh: Mesh, order: [ElementIndex], limit: Size, to_beat: 
   require limit >= mesh.smallest_limit
   proved require has_each_once(order, mesh.elements.size) and to_beat > 0
 
-  claim if result is some(chosen) {
-    Schedule { mesh, order, by_corner: chosen.by_corner }.keeps_the_rules(limit)
+  claim if result is some(releases) {
+    Schedule { mesh, order, by_corner: releases.by_corner }.keeps_the_rules(limit)
   }
 
   // Giving up never passes over a better order.

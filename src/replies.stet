@@ -43,7 +43,7 @@ pub fn extent_line(extent: Bounds) -> Text {
   "extent {low.x} {low.y} {low.z} {high.x} {high.y} {high.z}\n"
 }
 
-pub fn fingerprint_line(mesh: Mesh) -> Text { "fingerprint {mesh.digest().hex(16)}\n" }
+pub fn fingerprint_line(mesh: Mesh) -> Text { "fingerprint {mesh.fingerprint().hex(16)}\n" }
 
 pub fn part_line(part: Part) -> Text {
   "part {part.point_count} {part.element_count} {part.smallest_limit}\n"
