@@ -110,15 +110,6 @@ pub spec fn Mesh.has_corner(self, element: Int, point: PointIndex) -> Bool {
     }
 }
 
-// Whether a caller with this limit has room for each element by itself.
-pub spec fn Mesh.fits(self, limit: Int) -> Bool {
-  every element in @elements { room_for(@corners, element) <= limit }
-}
-
-pub proof fn smallest_limit_is_exact(mesh: Mesh, limit: Size) {
-  claim mesh.fits(limit) == (limit >= mesh.smallest_limit)
-}
-
 pub proof fn corners_are_in_order(mesh: Mesh, a: Int, b: Int) {
   require 0 <= a < b < mesh.elements.size
   decreases b
