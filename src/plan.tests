@@ -1,7 +1,8 @@
 import ./helpers/exhaustive { fewest_sends }
 import ./mesh { Label, Point, PointIndex }
 import ./helpers/shapes {
-  Shape, SmallElement, bar_in_rows, group_of, mesh_of, plate, plate_in_rows, tangle, whole_of,
+  Shape, Slack, SmallElement, bar_in_rows, group_of, mesh_of, plate, plate_in_rows, tangle,
+  whole_of,
 }
 
 const origin = Point { id: 1, x: 0.0, y: 0.0, z: 0.0 }
@@ -57,8 +58,6 @@ fn check_order(shape: Shape, slack: Int) {
   expect plan.order.map(element => Int(element))
     == if for_file < for_walk { List.filled_by(shape.size, i => i) } else { walked }
 }
-
-type Slack = Int where 0 <= it <= 3
 
 test "any mesh gets the better of the two orders" (elements: List<SmallElement>, slack: Slack) {
   check_order(tangle(elements), slack)

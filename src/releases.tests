@@ -1,5 +1,5 @@
 import ./helpers/exhaustive { fewest_sends }
-import ./helpers/shapes { Shape, SmallElement, mesh_of, tangle }
+import ./helpers/shapes { Shape, Slack, SmallElement, mesh_of, tangle }
 
 // Takes the elements in the order that they're listed.
 fn choose_in_order(shape: Shape, limit: Size) -> Releases {
@@ -21,8 +21,6 @@ fn count_sends(shape: Shape, releases: Releases, limit: Int) -> Int {
   expect held.is_empty()
   sends
 }
-
-type Slack = Int where 0 <= it <= 3
 
 test "no other choice of releases sends fewer points" (elements: List<SmallElement>, slack: Slack) {
   shape = tangle(elements)

@@ -1,8 +1,7 @@
 import ./helpers/shapes {
-  Shape, SmallElement, bar, mesh_of, plate, plate_in_rows, tangle, whole_of,
+  Shape, SmallElement, WideSlack, bar, mesh_of, plate, plate_in_rows, tangle, whole_of,
 }
 
-type Slack = Int where 0 <= it <= 6
 type BatchSize = Int where 1 <= it <= 5
 
 // Runs the whole stream as a caller would, and checks each rule against the shape itself.
@@ -48,7 +47,11 @@ fn check_stream(shape: Shape, slack: Int, max_steps: Size) {
   expect repeats == plan.repeats
 }
 
-test "any mesh keeps the rules" (elements: List<SmallElement>, slack: Slack, max_steps: BatchSize) {
+test "any mesh keeps the rules" (
+  elements: List<SmallElement>,
+  slack: WideSlack,
+  max_steps: BatchSize,
+) {
   check_stream(tangle(elements), slack, max_steps)
 }
 

@@ -77,6 +77,10 @@ fn shuffled(take shape: Shape) -> Shape {
   shape
 }
 
+// How much more room a caller has than the largest element needs.
+pub type Slack = Int where 0 <= it <= 3
+pub type WideSlack = Int where 0 <= it <= 6
+
 // With so few points, generated elements often share some, repeat one or are the same.
 pub type SmallPoint = Int where 0 <= it < 12
 

@@ -2,7 +2,7 @@
 import tasks
 import server/scenarios
 import ../helpers/caller { Caller, Mishap }
-import ../helpers/shapes { SmallElement, bar, file_of, plate, plate_in_rows, tangle }
+import ../helpers/shapes { Slack, SmallElement, bar, file_of, plate, plate_in_rows, tangle }
 import ../main { restart, with_server }
 
 with scenarios
@@ -61,8 +61,6 @@ test "a caller can be interrupted after every element" {
     caller.finish(1)
   })
 }
-
-type Slack = Int where 0 <= it <= 3
 
 test "any mesh can be streamed with a resume after each reply" (
   elements: List<SmallElement>,
