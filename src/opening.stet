@@ -29,7 +29,7 @@ pub fn open(edit connection: Connection, edit session: Session, limit: Size, boo
   var output = Output()
   output.add_heading(opened.plan.value)
   for point in opened.held {
-    output.add_point(opened.plan.mesh.value, point)
+    output.add_point(opened.plan.mesh(), point)
     send_if_large(edit connection, edit output)
   }
 

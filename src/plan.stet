@@ -12,7 +12,6 @@ import ./walk
 
 // The same mesh, elements and limit always give the same plan, so a resume can work it out again.
 pub type Plan {
-  pub readonly mesh: Frozen<Mesh>,
   pub readonly part: Frozen<Part>,
   pub readonly id: u64,
   pub readonly limit: Size,
@@ -21,10 +20,12 @@ pub type Plan {
   // The corners of the whole mesh whose points are released after their elements.
   pub readonly released: BitSet,
 }
-  claim identical(@mesh, @part.atlas.mesh) and @part.is_listed_by(@order)
+  claim @part.is_listed_by(@order)
   claim @schedule().keeps_the_rules(@limit)
 
-pub spec fn Plan.schedule(self) -> Schedule { Schedule.of(@mesh.value, @order, @released) }
+pub fn Plan.mesh(self) -> read Mesh { @part.mesh() }
+
+pub spec fn Plan.schedule(self) -> Schedule { Schedule.of(@mesh(), @order, @released) }
 
 pub spec fn Plan.is_for(self, part: Part, limit: Int) -> Bool {
   @limit == limit and every i: Int { @part.chosen.has(i) == part.chosen.has(i) }
@@ -90,7 +91,7 @@ fn assemble(
   proved require Schedule.of(part.mesh(), order, released).keeps_the_rules(limit)
 
   id = identify(part.mesh(), limit, order, releases)
-  Plan { mesh: part.atlas.mesh, part, id, limit, order, repeats: releases.repeats, released }
+  Plan { part, id, limit, order, repeats: releases.repeats, released }
 }
 
 // Puts the elements in this order of their positions in the list.

@@ -104,7 +104,7 @@ fn marked_mesh(shape: Shape, is_chosen: [Bool], is_alone: Bool) -> Mesh {
 // Each step's element id, and which of its corners are released.
 fn steps_of(plan: Plan) -> List<(Int, List<Bool>)> {
   plan.order.map(index => {
-    element = plan.mesh.elements[index]
+    element = plan.mesh().elements[index]
     count = Int(element.end_corner - element.first_corner)
     (element.label.id, List.filled_by(count, i => plan.released.has(element.first_corner + i)))
   })

@@ -25,7 +25,7 @@ pub fn send_next(edit connection: Connection, edit stream: Stream, confirmed: Si
   // The 256 is from NOTES.md.
   claim before Output.add_batch(_, mesh, first, steps) {
     is_written_up_to(confirmed, first)
-      and identical(mesh, (old stream).plan.mesh.value)
+      and identical(mesh, (old stream).plan.mesh())
       and 1 <= steps.size <= 256
       and every i, step in steps { step.is_planned((old stream).plan.value, first + i) }
   }
@@ -44,7 +44,7 @@ pub fn send_next(edit connection: Connection, edit stream: Stream, confirmed: Si
 
     first = stream.position
     steps = stream.next_batch(min(end - first, max_batch_size))
-    output.add_batch(stream.plan.mesh.value, first, steps)
+    output.add_batch(stream.plan.mesh(), first, steps)
     send_if_large(edit connection, edit output)
   }
 

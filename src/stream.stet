@@ -44,7 +44,7 @@ pub spec fn Step.is_planned(self, plan: Plan, position: Int) -> Bool {
     and @releases.all_distinct(point => point)
     and every point: PointIndex {
       @sends.has(point)
-          == (is_used(plan.mesh.value, plan.order, position, Int(point))
+          == (is_used(plan.mesh(), plan.order, position, Int(point))
             and not plan.schedule().should_hold(position, Int(point)))
         and @releases.has(point) == plan.schedule().is_released(position, Int(point))
     }
@@ -83,7 +83,7 @@ pub fn Stream.next_batch(edit self, max_steps: Size) -> List<Step> {
 
   // An element's points are all there when it's used.
   claim every i, step in result {
-    every point in @plan.mesh.points_of(step.element) {
+    every point in @plan.mesh().points_of(step.element) {
       step.sends.has(point) or caller_has(old @held, result[..i], point)
     }
   }
@@ -104,14 +104,14 @@ pub fn Stream.next_batch(edit self, max_steps: Size) -> List<Step> {
     invariant if batch.is_empty() {
       identical(@held, old @held)
     } else {
-      count_missing(@held, @plan.mesh.points_of(@plan.order[@position])) <= room
+      count_missing(@held, @plan.mesh().points_of(@plan.order[@position])) <= room
     }
 
     decreases max_steps - batch.size
     invariant room == @plan.limit - (old @held).size - batch.sum(step => step.sends.size)
     invariant every point: PointIndex { @held.has(point) == caller_has(old @held, batch, point) }
     invariant every i, step in batch {
-      every point in @plan.mesh.points_of(step.element) {
+      every point in @plan.mesh().points_of(step.element) {
         step.sends.has(point) or caller_has(old @held, batch[..i], point)
       }
     }
@@ -123,7 +123,7 @@ pub fn Stream.next_batch(edit self, max_steps: Size) -> List<Step> {
     if batch.size == max_steps or @position == @plan.order.size { return batch }
 
     // This counts a collapsed element's point twice, which can only end the batch early.
-    if count_missing(@held, @plan.mesh.points_of(@plan.order[@position])) > room { return batch }
+    if count_missing(@held, @plan.mesh().points_of(@plan.order[@position])) > room { return batch }
   }
 }
 
@@ -136,12 +136,12 @@ fn Stream.next_step(edit self) -> Step {
   claim result.is_planned(@plan.value, old @position) and @position == old @position + 1
   claim identical(@plan, old @plan)
   claim (old @held).size + result.sends.size <= @plan.limit
-  claim result.sends.size <= count_missing(old @held, @plan.mesh.points_of(result.element))
+  claim result.sends.size <= count_missing(old @held, @plan.mesh().points_of(result.element))
 
   // A point is sent just when this element needs it and the caller doesn't have it.
   claim every point: PointIndex {
     result.sends.has(point)
-      == (@plan.mesh.points_of(result.element).has(point) and not (old @held).has(point))
+      == (@plan.mesh().points_of(result.element).has(point) and not (old @held).has(point))
   }
 
   claim every point: PointIndex {
@@ -153,8 +153,8 @@ fn Stream.next_step(edit self) -> Step {
   claim terminates
 
   element = @plan.order[@position]
-  proof points_of_a_step(@plan.mesh.value, @plan.order, @position)
-  sends = hold(edit @held, @plan.mesh.points_of(element))
+  proof points_of_a_step(@plan.mesh(), @plan.order, @position)
+  sends = hold(edit @held, @plan.mesh().points_of(element))
   proof points_fit(@plan.value, @position, @held.keys())
   releases = released_at(@plan.value, @position)
   for point in releases { @held.swap_remove(point) }
@@ -198,17 +198,17 @@ fn released_at(plan: Plan, position: Size) -> List<PointIndex> {
   claim never panics
   claim terminates
 
-  element = plan.mesh.elements[plan.order[position]]
+  element = plan.mesh().elements[plan.order[position]]
   var points = List<PointIndex>()
   for corner in element.first_corner..element.end_corner {
     invariant points.all_distinct(point => point)
     invariant every point: PointIndex {
       points.has(point) == any earlier in element.first_corner..corner {
-        plan.mesh.corners[earlier] == point and plan.released.has(earlier)
+        plan.mesh().corners[earlier] == point and plan.released.has(earlier)
       }
     }
 
-    if plan.released.has(corner) { points.push(plan.mesh.corners[corner]) }
+    if plan.released.has(corner) { points.push(plan.mesh().corners[corner]) }
   }
 
   points
@@ -221,9 +221,9 @@ proof fn points_fit(plan: Plan, position: Int, points: [PointIndex]) {
 
   spec schedule = plan.schedule()
   spec in_memory =
-    range_list(0, plan.mesh.points.size).filter(point => schedule.is_in_memory(position, point))
+    range_list(0, plan.mesh().points.size).filter(point => schedule.is_in_memory(position, point))
   prove every point in points { in_memory.has(Int(point)) } by {
-    prove range_list(0, plan.mesh.points.size)[Int(point)] == Int(point)
+    prove range_list(0, plan.mesh().points.size)[Int(point)] == Int(point)
   }
 
   pigeonhole(points, point => Int(point), in_memory)
