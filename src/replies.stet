@@ -96,7 +96,8 @@ pub fn Output.add_check(edit self) {
 pub fn Output.add_group(edit self, mesh: Mesh, group: Group) {
   var line = "group {group.number} {group.element_count}".into_bytes()
   for name in mesh.names_of(group.number) { line.extend(concat([" \"", name, "\""])) }
-  @add_bytes(line + ['\n'])
+  line.push('\n')
+  @add_bytes(line)
 }
 
 pub fn Output.add_heading(edit self, plan: Plan) {
