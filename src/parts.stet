@@ -112,6 +112,7 @@ inline fn gather(
     }
   }
 
+  elements_hash = hash_of(chosen)
   Part {
     atlas,
     mesh_extent,
@@ -119,7 +120,7 @@ inline fn gather(
     element_count,
     point_count: used.count(),
     smallest_limit,
-    elements_hash: hash_of(chosen),
+    elements_hash,
   }
 }
 
