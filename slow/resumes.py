@@ -5,49 +5,44 @@ Each caller has to get its stream or `error busy` in about that time. The gate d
 it in an empty folder, with the built server's path in PROGRAM and a free port in PORT.
 """
 import os
-import socket
-import subprocess
 import sys
 import time
 from concurrent.futures import ThreadPoolExecutor
 
 sys.path.append(os.path.join(os.path.dirname(__file__), "..", "test"))
 from girder import count_elements, write_mesh
+from server import Connection, serving
 
-PORT = int(os.environ["PORT"])
 LENGTH = 4000
 
 
 def connect():
-    connection = socket.create_connection(("127.0.0.1", PORT), timeout=400)
-    assert ask(connection, "info")[0].startswith("mesh "), "the server has no room for the callers"
+    connection = Connection(timeout=400)
+    assert connection.ask("info").startswith("mesh "), "the server has no room for the callers"
     return connection
 
 
-def ask(connection, request):
+def timed_ask(connection, request):
     """Returns the first line of the reply, and how many seconds it took."""
     began = time.time()
-    connection.sendall(request.encode() + b"\n")
-    return connection.makefile("rb").readline().decode(), time.time() - began
+    return connection.ask(request), time.time() - began
+
+
+def keep_to_one_core():
+    os.sched_setaffinity(0, [min(os.sched_getaffinity(0))])
 
 
 write_mesh(LENGTH)
-server = subprocess.Popen(
-    [os.environ["PROGRAM"], "--listen", f"127.0.0.1:{PORT}", "--mesh", "girder.msh"],
-    stdout=subprocess.PIPE,
-    preexec_fn=lambda: os.sched_setaffinity(0, [min(os.sched_getaffinity(0))]),
-)
-try:
-    assert server.stdout.readline().startswith(b"listening"), "the server didn't start"
-    heading, _ = ask(connect(), "start 200")
+with serving("girder.msh", preexec_fn=keep_to_one_core):
+    heading = connect().ask("start 200")
     resume = f"resume 200 {heading.split()[1]} {count_elements(LENGTH)}"
-    _, seconds_each = ask(connect(), resume)
+    _, seconds_each = timed_ask(connect(), resume)
 
     newcomer, *crowd = [connect() for _ in range(int(200 / seconds_each))]
     with ThreadPoolExecutor(len(crowd)) as pool:
-        replies = pool.map(lambda connection: ask(connection, resume), crowd)
+        replies = pool.map(lambda connection: timed_ask(connection, resume), crowd)
         time.sleep(2)
-        start_reply, start_seconds = ask(newcomer, "start 200")
+        start_reply, start_seconds = timed_ask(newcomer, "start 200")
         lines, waits = zip(*replies)
 
     print(f"{lines.count(heading)} of {len(crowd)} resumed, and the last reply took {max(waits):.0f} s")
@@ -55,5 +50,3 @@ try:
     assert max(waits) < 130, "a caller waited for over 2 minutes"
     assert set(lines) == {heading, "error busy\n"}, set(lines)
     assert start_reply == heading and start_seconds < 5, "a start waited, with nothing to rebuild"
-finally:
-    server.kill()

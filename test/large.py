@@ -1,32 +1,29 @@
 #!/usr/bin/env python3
 """Streams a large mesh from the built server to a caller that checks every line.
 
-The server is killed partway, and the caller resumes from a new one. The test runner sets PROGRAM and
-PORT. The mesh is a girder of bricks, and an argument sets its length: 10000 gives 4 million.
+The server is killed partway, and the caller resumes from a new one. The mesh is a girder of bricks,
+and an argument sets its length: 10000 gives 4 million.
 """
-import os
+import contextlib
 import select
-import socket
-import subprocess
 import sys
 import time
 import zlib
 from concurrent.futures import ThreadPoolExecutor
 
 from girder import LAYER, ROW, coordinates, corners, count_elements, count_points, write_mesh
+from server import Connection, serving
 
-PORT = int(os.environ["PORT"])
 LENGTH = int(sys.argv[1]) if len(sys.argv) > 1 else 2500
 POINTS, ELEMENTS = count_points(LENGTH), count_elements(LENGTH)
 
 
-def start_server():
-    command = [os.environ["PROGRAM"], "--listen", f"127.0.0.1:{PORT}", "--mesh", "girder.msh"]
+@contextlib.contextmanager
+def timed_server():
     began = time.time()
-    server = subprocess.Popen(command, stdout=subprocess.PIPE)
-    assert server.stdout.readline().startswith(b"listening"), "the server didn't start"
-    print(f"loaded {ELEMENTS} elements in {time.time() - began:.1f} s")
-    return server
+    with serving("girder.msh") as server:
+        print(f"loaded {ELEMENTS} elements in {time.time() - began:.1f} s")
+        yield server
 
 
 class Caller:
@@ -38,13 +35,12 @@ class Caller:
 
     def connect(self):
         """Starts or resumes, with nothing in memory. Returns how many repeats the stream has."""
-        self.socket = socket.create_connection(("127.0.0.1", PORT), timeout=120)
-        self.lines = self.socket.makefile("rb")
+        self.connection = Connection()
         self.held = set()
         if self.stream_id is None:
-            self.socket.sendall(b"start %d\n" % self.limit)
+            self.connection.send(f"start {self.limit}")
         else:
-            self.socket.sendall(b"resume %d %s %d\n" % (self.limit, self.stream_id, self.confirmed))
+            self.connection.send(f"resume {self.limit} {self.stream_id.decode()} {self.confirmed}")
         heading, *points = self.read_block()
         _, self.stream_id, total, repeats = heading.split()
         assert int(total) == ELEMENTS
@@ -53,7 +49,7 @@ class Caller:
 
     def read_block(self):
         block = []
-        for line in self.lines:
+        for line in self.connection.lines:
             assert not line.startswith(b"error"), line
             if line.startswith(b"check "):
                 data = b"".join(block)
@@ -81,7 +77,7 @@ class Caller:
 
     def receive(self, count, stop_at):
         """Asks for `count` elements, and reads batches until it has confirmed `stop_at`."""
-        self.socket.sendall(b"next %d %d\n" % (self.confirmed, count))
+        self.connection.send(f"next {self.confirmed} {count}")
         while self.confirmed < stop_at:
             heading, *lines = self.read_block()
             first = self.confirmed
@@ -99,8 +95,8 @@ def sample(limit):
 
 
 def ask_from(address, limit):
-    connection = socket.create_connection(("127.0.0.1", PORT), 120, (address, 0))
-    connection.sendall(b"start %d\n" % limit)
+    connection = Connection(from_address=address)
+    connection.send(f"start {limit}")
     time.sleep(0.02)  # So that the requests arrive in order.
     return connection
 
@@ -108,22 +104,20 @@ def ask_from(address, limit):
 def check_addresses_take_turns():
     """One address queues many plans. Another wants the last of them, and doesn't wait for them all."""
     queued = [ask_from("127.0.0.1", limit) for limit in range(300, 310)]
-    assert ask_from("127.0.0.2", 309).recv(100).startswith(b"stream ")
-    answered, _, _ = select.select(queued[:-1], [], [], 0)
+    assert ask_from("127.0.0.2", 309).read_line().startswith("stream ")
+    answered, _, _ = select.select([connection.socket for connection in queued[:-1]], [], [], 0)
     assert len(answered) <= 6, f"it waited for {len(answered)} of the other address's plans"
-    assert all(connection.recv(100).startswith(b"stream ") for connection in queued)
+    assert all(connection.read_line().startswith("stream ") for connection in queued)
 
 
 write_mesh(LENGTH)
-server = start_server()
-try:
+with timed_server():
     caller = Caller(200)
     caller.connect()
     caller.receive(ELEMENTS, ELEMENTS // 2)
-    server.kill()
-    server.wait()
 
-    server = start_server()
+# That server was killed halfway through its reply.
+with timed_server() as server:
     held_before = caller.held
     caller.connect()
     assert caller.held == held_before
@@ -139,5 +133,3 @@ try:
 
     server.terminate()
     assert server.wait(10) == 0, "the server didn't stop cleanly"
-finally:
-    server.kill()

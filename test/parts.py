@@ -1,33 +1,21 @@
 #!/usr/bin/env python3
 """Streams parts of a large mesh from the built server, and watches its time and its memory.
 
-The test runner sets PROGRAM and PORT. The mesh is a girder of bricks, and an argument sets its length:
-10000 gives 4 million.
+The mesh is a girder of bricks, and an argument sets its length: 10000 gives 4 million.
 """
-import os
-import socket
-import subprocess
 import sys
 import time
 from concurrent.futures import ThreadPoolExecutor
 
 from girder import LAYER, SIDE, write_mesh
+from server import Connection, serving
 
-PORT = int(os.environ["PORT"])
 LENGTH = int(sys.argv[1]) if len(sys.argv) > 1 else 1000
 SECTION = SIDE * SIDE  # The elements in a cross-section.
 SPAN = LENGTH // 100
 
 
-class Caller:
-    def __init__(self):
-        self.socket = socket.create_connection(("127.0.0.1", PORT), timeout=120)
-        self.lines = self.socket.makefile("rb")
-
-    def ask(self, request):
-        self.socket.sendall(request.encode() + b"\n")
-        return self.lines.readline().decode()
-
+class Caller(Connection):
     def choose(self, first, end):
         """Chooses these cross-sections. The first one's anchors are just on the box's face."""
         reply = self.ask(f"part box {first}.5 0 -99 {end}.5 99 99")
@@ -35,13 +23,13 @@ class Caller:
 
     def start(self, limit):
         word, _, total, _ = self.ask(f"start {limit}").split()
-        assert word == "stream" and self.lines.readline().startswith(b"check ")
+        assert word == "stream" and self.read_line().startswith("check ")
         return int(total)
 
     def stream(self, limit):
         """Returns all of the batches, unparsed, so that the time is the server's."""
         total = self.start(limit)
-        self.socket.sendall(b"next 0 %d\nnext %d 1\n" % (total, total))
+        self.send(f"next 0 {total}\nnext {total} 1")
         received = bytearray()
         while not received.endswith(b"done %d\n" % total):
             piece = self.lines.read1(1 << 20)
@@ -104,7 +92,7 @@ def check_a_stream_goes_on():
         choosing = pool.submit(lambda: [chooser.choose(first, LENGTH) for first in range(20)])
         while not choosing.done() and confirmed < total:
             assert reader.ask(f"next {confirmed} 1").startswith("batch ")
-            while not reader.lines.readline().startswith(b"check "):
+            while not reader.read_line().startswith("check "):
                 pass
             confirmed += 1
         choosing.result()
@@ -135,17 +123,10 @@ def check_memory_levels_off():
 
 
 write_mesh(LENGTH)
-server = subprocess.Popen(
-    [os.environ["PROGRAM"], "--listen", f"127.0.0.1:{PORT}", "--mesh", "girder.msh"],
-    stdout=subprocess.PIPE,
-)
-try:
-    assert server.stdout.readline().startswith(b"listening"), "the server didn't start"
+with serving("girder.msh") as server:
     check_memory_levels_off()
     check_a_hundredth_is_quick()
     check_spans_divide_the_mesh()
     check_the_extent_has_it_all()
     check_a_near_miss_is_refused()
     check_a_stream_goes_on()
-finally:
-    server.kill()
