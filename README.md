@@ -98,7 +98,7 @@ Requests and replies are lines of words, each ended by LF. A request may have 25
 | `part …` | `part POINTS ELEMENTS SMALLEST-LIMIT`, for the chosen elements and the points that they use. See Parts |
 | `start LIMIT` | `stream ID ELEMENTS REPEATS`, then `check`. REPEATS is how many extra times points will be sent, in all. Any earlier stream on the connection ends |
 | `next CONFIRMED COUNT` | Batches with the next COUNT elements, or all that are left. If none are left, `done ELEMENTS`. COUNT has to be at least 1 |
-| `resume LIMIT ID CONFIRMED` | Forget all points first, and give the limit that the stream began with. The ID may be in either case. The reply is the `stream` line, a `point` for each one to hold, then `check` |
+| `resume LIMIT ID CONFIRMED` | Forget all points first, and give the limit that the stream began with. The ID may be in uppercase. The reply is the `stream` line, a `point` for each one to hold, then `check` |
 
 CONFIRMED is how many elements the caller has checked and used. In `next`, it has to be all that were sent. In `resume`, it can be any number up to ELEMENTS. The caller has to remember it, since the server saves nothing.
 
@@ -216,7 +216,7 @@ The proofs begin once the file has been read and a request has been parsed, and 
 - An accepted `start` or `resume` has a plan for the caller's own elements and limit, even if it was kept from earlier. A `start` begins at 0. A `resume` begins at the confirmed count, in a plan with the ID that the caller gave.
 - `next` is refused just when there's no stream, or it doesn't confirm exactly what was sent. Unless it's cut off, it gives the next COUNT elements, or all that are left.
 
-**Also checked at run time,** and proved never to fail: that the order leaves out no element, and that the limit holds.
+**The server also checks as it runs** that the order leaves out no element, and that the limit holds. Both checks are proved never to fail.
 
 **Only tested:**
 - The file is read, requests are parsed, and the lines and their checks are written and sent correctly. In particular, a good file loads with all of its elements, one with a section's end missing is refused, and the numbers that are sent read back as they were.

@@ -22,7 +22,7 @@ pub fn send_next(edit connection: Connection, edit stream: Stream, confirmed: Si
   }
 
   // The batches that are written are the plan's, from the confirmed count to the new position.
-  // The 256 is from NOTES.md.
+  // The 256 is from README.md.
   claim before Output.add_batch(_, mesh, first, steps) {
     is_written_up_to(confirmed, first)
       and identical(mesh, (old stream).plan.mesh())
