@@ -32,6 +32,11 @@ spec fn count_below(chosen: BitSet, end: Int) -> Int {
   range_list(0, end).count(i => chosen.has(i))
 }
 
+proof fn one_more_is_counted(before: BitSet, after: BitSet, added: Size) {
+  require after.has(added), every i in 0..added { after.has(i) == before.has(i) }
+  claim count_below(after, added + 1) == count_below(before, added) + 1
+}
+
 // Every chosen element fits the limit, and some chosen element needs all of it.
 spec fn is_smallest_limit(mesh: Mesh, chosen: BitSet, limit: Int) -> Bool {
   (every i, element in mesh.elements {
@@ -101,7 +106,9 @@ inline fn gather(
     invariant is_smallest_limit(mesh, chosen, smallest_limit)
 
     if not is_chosen(ElementIndex(i)) { continue }
+    spec before = chosen
     chosen.add(i)
+    proof one_more_is_counted(before, chosen, i)
     element_count += 1
     points = mesh.points_of(ElementIndex(i))
     for point in points { used.add(Int(point)) }
